@@ -1,0 +1,13 @@
+// A run of columns. In the code, columns count from 0 and `end` is the first one past the run.
+// People see them counted from 1, with both ends included.
+pub data Span { start: Size, end: Size } where start <= end
+
+pub fn Span.size(self) -> Size { @end - @start }
+
+pub fn Span.label(self) -> Text {
+  first = (@start + 1).with_commas()
+  if @size() == 1 { first } else { "{first}–{@end.with_commas()}" }
+}
+
+expect Span { start: 0, end: 1200 }.label() == "1–1,200"
+expect Span { start: 4, end: 5 }.label() == "5"
