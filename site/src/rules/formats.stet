@@ -1,0 +1,117 @@
+// Splits pasted text into named sequences. It may be FASTA, Clustal, or a row on each line.
+import ./problem { Problem }
+
+// These are the four bases, RNA's U, and the codes for a letter that isn't known for sure.
+const symbols_allowed = ascii_set("ACGTURYSWKMBDHVNX?-acgturyswkmbdhvnx")
+const everyday_symbols = ascii_set("ACGTUN?-acgtun")
+
+pub data Entry { name: Text, symbols: List<u8> = [] }
+
+data Line { number: Int, text: Text }
+
+pub fn entries(text: Str) -> List<Entry> {
+  lines = lines_of(text)
+  filled = lines.filter(line => not line.text.is_empty())
+  first = filled.first() else return []
+
+  if filled.any(line => line.text.starts_with(">")) { return fasta(filled) }
+  if first.text.starts_with("CLUSTAL") or first.text.starts_with("MUSCLE (") {
+    return named_rows(lines[first.number..].map(without_clustal_notes))
+  }
+
+  if has_names(filled) { named_rows(lines) } else { bare_rows(filled) }
+}
+
+// Text that's copied from a web page or a spreadsheet has other spaces and line endings.
+fn lines_of(text: Str) -> List<Line> {
+  spaced = text.replace("\u{feff}", "").replace("\u{a0}", " ").replace("\t", " ")
+  var lines = List<Line>()
+  for index, line in spaced.replace("\r\n", "\n").replace("\r", "\n").lines() {
+    lines.push(Line { number: index + 1, text: line.trim() })
+  }
+
+  lines
+}
+
+fn fasta(lines: [Line]) -> List<Entry> {
+  var found = List<Entry>()
+  for line in lines {
+    if line.text.strip_prefix(">") is some(name) {
+      found.push(Entry { name: name.trim() })
+    } else if not line.text.starts_with(";") {
+      if found.is_empty() { fail Problem.text_before_name(line.number) }
+      found[found.size - 1].symbols.append(symbols_in(line.text, line.number))
+    }
+  }
+
+  found
+}
+
+// Clustal puts a line of stars under each block, and may end a row with a running count.
+fn without_clustal_notes(line: Line) -> Line {
+  if line.text.bytes.all(byte => byte is '*' | ':' | '.' | ' ') { return Line { ..line, text: "" } }
+  (rest, last_word) = line.text.cut_last(' ')
+  if last_word?.to_int() is none { line } else { Line { ..line, text: rest } }
+}
+
+// "Oak ACGT" begins with a name, but "ACGT ACGT" is a sequence with a space in it. Rows that are
+// spaced like that all begin with a word of one length, which is at least a codon.
+fn has_names(lines: [Line]) -> Bool {
+  if not lines.any(line => line.text.has(' ')) { return false }
+  words = lines.map(line => Text(line.text.cut(' ').0))
+  words.any(word => word.size != words[0].size or word.size < 3 or not looks_like_dna(word))
+}
+
+// "Cat" and "YAM" are spelled in DNA's letters, but DNA keeps to one case and is seldom unsure.
+fn looks_like_dna(word: Str) -> Bool {
+  word.bytes.all(byte => symbols_allowed.has(byte))
+    and (word == word.upper_ascii() or word == word.lower_ascii())
+    and word.bytes.count(byte => everyday_symbols.has(byte)) * 2 > word.size
+}
+
+// A block that repeats the names so far, after a blank line, continues those rows.
+fn named_rows(lines: [Line]) -> List<Entry> {
+  var found = List<Entry>()
+  for block in blocks(lines) {
+    rows = block.map(named_row)
+    if rows.map(row => row.name) == found.map(row => row.name) {
+      for index, row in rows { found[index].symbols.extend(row.symbols) }
+    } else {
+      found.append(rows)
+    }
+  }
+
+  found
+}
+
+fn blocks(lines: [Line]) -> List<List<Line>> {
+  var found: List<List<Line>> = [[]]
+  for line in lines {
+    if line.text.is_empty() { found.push([]) } else { found[found.size - 1].push(line) }
+  }
+
+  found.filter(block => not block.is_empty())
+}
+
+fn named_row(line: Line) -> Entry {
+  (name, rest) = line.text.cut(' ')
+  Entry { name, symbols: symbols_in(rest else "", line.number) }
+}
+
+fn bare_rows(lines: [Line]) -> List<Entry> {
+  lines.map(line => Entry { name: "", symbols: symbols_in(line.text, line.number) })
+}
+
+fn symbols_in(text: Str, line_number: Int) -> List<u8> {
+  var symbols = List<u8>()
+  for character in text.chars {
+    if character == ' ' { continue }
+    if u8.of(Int(character)) is some(byte) and symbols_allowed.has(byte) {
+      symbols.push(byte)
+    } else {
+      fail Problem.not_dna(character, line_number)
+    }
+  }
+
+  symbols.upper_ascii()
+}

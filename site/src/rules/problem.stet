@@ -1,0 +1,30 @@
+// Why a text can't be read as an alignment, and what to tell the person who pasted it.
+
+pub type Problem =
+  | too_few(count: Int)
+  | no_letters(name: Text)
+  | text_before_name(line_number: Int)
+  | not_dna(character: Char, line_number: Int)
+  | uneven(name: Text, width: Int, usual_width: Int)
+
+pub fn Problem.message(self) -> Text {
+  match self {
+    :too_few(0) => "There are no sequences here."
+    :too_few(_) => "There's only one sequence here, and an alignment needs at least two."
+    :no_letters(name) => "“{name}” has a name but no sequence."
+    :text_before_name(line_number) =>
+      "Line {line_number} comes before the first name. In FASTA, a name begins with “>”."
+    :not_dna(character, line_number) =>
+      "Line {line_number} has “{character}”, which isn't a DNA letter or a dash.{hint(character)}"
+    :uneven(name, width, usual_width) =>
+      "“{name}” has {width.with_noun("column", "columns")}, where others have "
+        + "{usual_width.with_commas()}. Aligned rows are all one length, counting their dashes."
+  }
+}
+
+table hint(character: Char) -> Str {
+  '–' or '—'                             => " A word processor may have changed your dashes."
+  '.'                                    => " Programs use dots for different things, so export the letters in full."
+  'E' or 'F' or 'I' or 'L' or 'P' or 'Q' => " Is this a protein?"
+  else                                   => ""
+}

@@ -1,0 +1,67 @@
+fn rows_of(text: Str) -> List<Text> {
+  parse(text).rows.map(row => "{row.name}={row.symbols.utf8_lossy()}")
+}
+
+fn complaint(text: Str) -> Text {
+  _ = parse(text) catch problem { return problem.message() }
+  "It was accepted."
+}
+
+test "FASTA may be wrapped, in lower case and from another system" {
+  text = "\u{feff}; a note\r\n>Red oak\r\nac-\r\n\r\ngN\r\n> Elm \rACTG?\r"
+  expect rows_of(text) == ["Red oak=AC-GN", "Elm=ACTG?"]
+}
+
+test "Clustal's blocks are joined, without their stars and counts" {
+  text = """
+    CLUSTAL O(1.2.4) multiple sequence alignment
+
+    Oak   AC-G\t3
+    Elm   ACTG\t4
+          ** *
+
+    Oak   TT 5
+    Elm   TA 6
+          *
+    """
+  expect rows_of(text) == ["Oak=AC-GTT", "Elm=ACTGTA"]
+}
+
+test "a row may be one line, with or without a name" {
+  expect rows_of("Ash\tAC GT\nYam  AC-T") == ["Ash=ACGT", "Yam=AC-T"]
+  expect rows_of("Ash ACGT\n\nYam AC-T") == ["Ash=ACGT", "Yam=AC-T"]
+  expect rows_of("Cat ACGT\nAnt AC-T") == ["Cat=ACGT", "Ant=AC-T"]
+  expect rows_of("A ACGT\nB AC-T") == ["A=ACGT", "B=AC-T"]
+  expect rows_of("ACG TA\n\nAC- TR") == ["Sequence 1=ACGTA", "Sequence 2=AC-TR"]
+}
+
+test "an unsure letter doesn't turn the start of a row into a name" {
+  expect rows_of("ACRTACGTAC GG\nACGTACGTAC GT")
+    == ["Sequence 1=ACRTACGTACGG", "Sequence 2=ACGTACGTACGT"]
+}
+
+test "rows with the same name stay apart" {
+  expect rows_of(">Oak\nA\n>Oak\nC\n>Oak\nG") == ["Oak=A", "Oak (2)=C", "Oak (3)=G"]
+  expect rows_of("Oak A\nOak C") == ["Oak=A", "Oak (2)=C"]
+}
+
+test "the row with the odd length gets the blame" {
+  expect complaint("Oak ACG\nElm ACGT\nFir AC-T")
+    .starts_with("“Oak” has 3 columns, where others have 4.")
+}
+
+test "each mistake is explained" {
+  expect complaint(" \n") == "There are no sequences here."
+  expect complaint(">Oak\nACGT").starts_with("There's only one sequence")
+  expect complaint(">Oak\n>Elm\nAC") == "“Oak” has a name but no sequence."
+  expect complaint("\nAC\n>Elm\nAC").starts_with("Line 2 comes before the first name.")
+  expect complaint(">Oak\nAC\n>Elm\nA7") == "Line 4 has “7”, which isn't a DNA letter or a dash."
+  expect complaint(">Oak\nA—C").ends_with("may have changed your dashes.")
+  expect complaint(">Oak\nMSPQ").ends_with("Is this a protein?")
+  expect complaint(">Oak\nA..").ends_with("export the letters in full.")
+}
+
+test "any text is read or refused, without a panic" (text: Text) {
+  expect not complaint(text).is_empty()
+  expect not complaint("CLUSTAL\n{text}").is_empty()
+}
