@@ -1,0 +1,173 @@
+// Finds short windows in which the marked rows match each other and differ from all the rest.
+import ./alignment { Alignment }
+import ./group { Stance }
+import ./row { Row }
+import ./span { Span }
+
+// `margin` is how many differences the nearest outside row has there.
+pub data Find { columns: Span, margin: Size }
+
+// This is the brief's rule, in terms of the rows alone.
+spec fn distinguishes(alignment: Alignment, marked: [Bool], columns: Span) -> Bool {
+  columns.end <= alignment.width
+    and marked.has(true)
+    and marked.has(false)
+    and (every column in columns.start..columns.end { group.agrees(alignment, marked, column) })
+    and every index, row in alignment.rows {
+      marked[index] or any column in columns.start..columns.end {
+        group.is_apart(alignment, marked, column, row.cells[column])
+      }
+    }
+}
+
+// The windows to offer, best first.
+pub fn find(alignment: Alignment, marked: [Bool], longest: Size) -> List<Find> {
+  require marked.size == alignment.rows.size
+  claim every found in result {
+    distinguishes(alignment, marked, found.columns) and found.columns.size() <= longest
+  }
+
+  // When the page says that there are none, there are none.
+  claim every columns: Span {
+    if columns.size() <= longest and distinguishes(alignment, marked, columns) { result.size > 0 }
+  }
+
+  // The harm would be to take another plant for hers: some pair of rows whose pasted symbols are
+  // the same there, or unequal only where one is an N.
+  claim every found in result {
+    every i, hers in alignment.rows {
+      every j, other in alignment.rows {
+        if marked[i] and not marked[j] {
+          any column in found.columns.start..found.columns.end {
+            hers.symbols[column] != other.symbols[column]
+              and hers.symbols[column] != 'N'
+              and other.symbols[column] != 'N'
+          }
+        }
+      }
+    }
+  }
+
+  without_overlaps(best_first(candidates(alignment, marked, longest)), alignment.width)
+}
+
+// The longest window from each column, if it distinguishes. A shorter one from there can't do
+// better.
+fn candidates(alignment: Alignment, marked: [Bool], longest: Size) -> List<Find> {
+  require marked.size == alignment.rows.size
+  claim every found in result {
+    distinguishes(alignment, marked, found.columns) and found.columns.size() <= longest
+  }
+
+  claim every columns: Span {
+    if columns.size() <= longest and distinguishes(alignment, marked, columns) { result.size > 0 }
+  }
+
+  stances = group.stances(alignment, marked)
+  var found = List<Find>()
+  for start in 0..alignment.width {
+    invariant every earlier: Span {
+      if earlier.start < start
+          and earlier.size() <= longest
+          and distinguishes(alignment, marked, earlier) {
+        found.size > 0
+      }
+    }
+
+    columns = agreeing_from(stances, start, longest)
+    margin = margin_in(alignment, marked, stances, columns)
+    if margin > 0 { found.push(Find { columns, margin }) }
+  }
+
+  found
+}
+
+fn agreeing_from(stances: [Stance], start: Size, longest: Size) -> Span {
+  require start <= stances.size
+  claim result.start == start and result.end <= stances.size and result.size() <= longest
+  claim every column in start..result.end { stances[column] != :split }
+  claim result.end == stances.size or result.size() == longest or stances[result.end] == :split
+
+  var end = start
+  while end < stances.size and end - start < longest and stances[end] != :split { end += 1 }
+  Span { start, end }
+}
+
+// This is 0 if there's no outside row.
+fn margin_in(alignment: Alignment, marked: [Bool], stances: [Stance], columns: Span) -> Size {
+  require marked.size == alignment.rows.size and columns.end <= stances.size == alignment.width
+  claim (result > 0)
+    == (marked.has(false) and every index, row in alignment.rows {
+      marked[index] or any column in columns.start..columns.end {
+        stances[column].sets_apart(row.cells[column])
+      }
+    })
+
+  var margin: Size = 0
+  for index, row in alignment.rows {
+    if marked[index] { continue }
+    count = differences(row, stances, columns)
+    if count == 0 { return 0 }
+    if margin == 0 or count < margin { margin = count }
+  }
+
+  margin
+}
+
+// In how many of these columns the row differs from the whole group.
+pub fn differences(row: Row, stances: [Stance], columns: Span) -> Size {
+  require columns.end <= stances.size == row.cells.size
+  claim (result > 0)
+    == any column in columns.start..columns.end { stances[column].sets_apart(row.cells[column]) }
+
+  var count: Size = 0
+  for column in columns.start..columns.end {
+    if stances[column].sets_apart(row.cells[column]) { count += 1 }
+  }
+
+  count
+}
+
+fn best_first(found: [Find]) -> List<Find> {
+  claim result.size == found.size and every one in result { found.has(one) }
+
+  var order = List.filled_by(found.size, index => index)
+  slacks = order.map(index => slack(found, index))
+  order.sort_by(index => (-found[index].margin, -found[index].columns.size(), -slacks[index]))
+  order.map(index => found[index])
+}
+
+// How far a window could slide both ways and be as good. Among equals, the one with the most slack
+// has its differences in the middle.
+fn slack(found: [Find], index: Int) -> Int {
+  here = found[index]
+  var steps = 0
+  while steps < here.columns.size() {
+    for offset in [-steps - 1, steps + 1] {
+      other = found.get(index + offset) else return steps
+      if other.margin < here.margin or other.columns.start != here.columns.start + offset {
+        return steps
+      }
+    }
+
+    steps += 1
+  }
+
+  steps
+}
+
+fn without_overlaps(ranked: [Find], width: Size) -> List<Find> {
+  claim result.is_empty() == ranked.is_empty() and every one in result { ranked.has(one) }
+
+  var kept = List<Find>(), is_taken = List.filled(width, false)
+  for index, found in ranked {
+    invariant if kept.is_empty() { index == 0 and not is_taken.has(true) }
+
+    Span { start, end } = found.columns
+    if is_taken[start..end].has(true) { continue }
+    is_taken[start..end].fill(true)
+    kept.push(found)
+  }
+
+  kept
+}
