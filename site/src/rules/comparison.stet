@@ -1,0 +1,66 @@
+// The differences between two rows.
+import ./cell { Cell }
+import ./row { Row }
+import ./span { Span }
+
+// A column is skipped if either row is unknown there, or if both have a gap.
+type Outcome = matching | swapped | gapped | skipped
+
+fn outcome(one: Cell, other: Cell) -> Outcome {
+  claim (result is :swapped | :gapped) == one.differs_from(other)
+
+  has_gap = one == :gap or other == :gap
+  if one.differs_from(other) {
+    return if has_gap { :gapped } else { :swapped }
+  }
+
+  if one.is_known() and other.is_known() and not has_gap { :matching } else { :skipped }
+}
+
+pub data Comparison { matching: Size = 0, swapped: Size = 0, gapped: Size = 0, skipped: Size = 0 }
+
+pub fn Comparison.differences(self) -> Int { @swapped + @gapped }
+
+pub fn Comparison.compared(self) -> Int { @matching + @differences() }
+
+pub fn compare(one: Row, other: Row, columns: Span) -> Comparison {
+  require columns.end <= one.cells.size == other.cells.size
+  claim result.differences() == range_list(columns.start, columns.end)
+    .count(column => one.cells[column].differs_from(other.cells[column]))
+  claim result.compared() + result.skipped == columns.size()
+
+  var comparison = Comparison {}
+  for column in columns.start..columns.end {
+    match outcome(one.cells[column], other.cells[column]) {
+      :matching => comparison.matching += 1
+      :swapped => comparison.swapped += 1
+      :gapped => comparison.gapped += 1
+      :skipped => comparison.skipped += 1
+    }
+  }
+
+  comparison
+}
+
+// The percentage of the compared columns that match. It's rounded down to a tenth, so that rows
+// which differ never read as 100% alike.
+pub fn Comparison.identity(self) -> F64? {
+  if @compared() == 0 { return none }
+  F64(@matching * 1000 / @compared()) / 10.0
+}
+
+pub type Direction = back | forward
+
+// The nearest column past `from` in which the rows differ.
+pub fn next_difference(one: Row, other: Row, from: Size, direction: Direction) -> Size? {
+  require from < one.cells.size == other.cells.size
+
+  step = if direction == :forward { 1 } else { -1 }
+  var column: Int = from + step
+  while 0 <= column < one.cells.size {
+    if one.cells[column].differs_from(other.cells[column]) { return column }
+    column += step
+  }
+
+  none
+}
