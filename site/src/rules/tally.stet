@@ -52,27 +52,18 @@ pub fn Tally.known(self) -> Int { @a + @c + @g + @t + @gaps }
 // How many rows have the commonest cell.
 pub fn Tally.agreeing(self) -> Int { max(max(max(@a, @c), max(@g, @t)), @gaps) }
 
-// The cell that has more votes than any other, or :unknown if there's a tie.
-pub fn Tally.winner(self) -> Cell {
-  claim every cell: Cell {
-    if cell.is_known() {
-      (result == cell) == every other: Cell { other == cell or @votes(other) < @votes(cell) }
-    }
-  }
-
-  most = @agreeing()
-  var winner = Cell.unknown
-  for cell in [Cell.a, Cell.c, Cell.g, Cell.t, Cell.gap] {
-    if @votes(cell) < most { continue }
-    if winner != :unknown { return :unknown }
-    winner = cell
-  }
-
-  winner
+spec fn Tally.is_won_by(self, cell: Cell) -> Bool {
+  every other: Cell { other == cell or @votes(other) < @votes(cell) }
 }
 
 // Bases that tie are written as their IUPAC code, and a base wins a tie with a gap.
 pub fn Tally.consensus(self) -> u8 {
+  claim every base in bases {
+    if @is_won_by(base) { cell.of_letter(result) == base }
+  }
+
+  claim (result == '-') == @is_won_by(:gap)
+
   most = @agreeing()
   var set = 0
   for index, base in bases {
