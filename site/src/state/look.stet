@@ -1,0 +1,16 @@
+// How the alignment is colored.
+import browser
+import ../rules/coloring
+import ./study
+
+pub var is_dark = false
+
+pub live expected = study.tallies.map(coloring.by_consensus)
+
+// A canvas can't use the style sheet's colors, so it has to be told of the theme.
+task follow_theme {
+  query = window.match_media("(prefers-color-scheme: dark)")
+  @is_dark = query.matches
+  query.on_change(_ => @is_dark = query.matches)
+  await until false
+}

@@ -1,0 +1,14 @@
+// The alignment that's open, and what's worked out from it.
+import ../rules/alignment { Alignment }
+import ../rules/reading
+import ../rules/sample
+import ../rules/tally
+
+pub var title: Text = sample.title
+pub var alignment: Alignment = read_sample()
+
+pub live tallies = tally.of_columns(@alignment)
+
+fn read_sample() -> Alignment {
+  reading.parse(sample.fasta()) catch _ { panic("the sample is aligned") }
+}

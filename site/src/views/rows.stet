@@ -1,0 +1,30 @@
+// The sequences, each with its name and a canvas of its own.
+import browser
+import ../paint/sequence
+import ../state/camera
+import ../state/look
+import ../state/study
+
+pub view Rows() {
+  <ol class="rows" aria-label="Sequences">
+    for index, row in study.alignment.rows key index row_height 20 {
+      <li class="lane">
+        <span class="name">{row.name}</span>
+        <Letters index={index}/>
+      </li>
+    }
+  </ol>
+}
+
+view Letters(index: Int) {
+  var canvas: HTMLCanvasElement? = none
+
+  task repaint {
+    restart on @canvas, study.alignment, look.expected, camera.frame, look.is_dark
+
+    row = study.alignment.rows.get(index) else return
+    sequence.paint(@canvas else return, row, look.expected, camera.frame, look.is_dark)
+  }
+
+  <canvas id="row-{index}" aria-hidden="true" on.mount={@canvas = element}></canvas>
+}

@@ -1,0 +1,13 @@
+/* The alignment. Every lane has a name on the left, and the same columns on the right. */
+.viewer { --names: 190px; }
+.sheet { flex: 1; min-height: 0; overflow: hidden auto; scrollbar-gutter: stable; }
+.sheet-body { position: relative; }
+.rows { margin: 0; padding: 0; list-style: none; }
+
+.lane { display: grid; grid-template-columns: var(--names) minmax(0, 1fr); margin: 0; }
+.lane canvas { display: block; width: 100%; height: 20px; }
+.rows .lane { height: 20px; font-size: 12.5px; line-height: 20px; }
+.name { overflow: hidden; text-overflow: ellipsis; white-space: nowrap; }
+
+/* A surface lies over the canvases, takes the pointer, and holds whatever marks a column. */
+.surface { position: absolute; inset: 0 0 0 var(--names); overflow: clip; }
