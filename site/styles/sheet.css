@@ -11,3 +11,28 @@
 
 /* A surface lies over the canvases, takes the pointer, and holds whatever marks a column. */
 .surface { position: absolute; inset: 0 0 0 var(--names); overflow: clip; }
+
+.tracks {
+  position: sticky;
+  top: 0;
+  z-index: 2;
+  display: grid;
+  gap: 3px;
+  padding-bottom: 4px;
+  border-bottom: 1px solid var(--border);
+  background: var(--background);
+}
+
+.track-name { align-self: center; padding-left: 1rem; color: var(--muted-foreground); font-size: 12.5px; }
+#conservation { height: 60px; }
+.ruler { position: relative; height: 22px; overflow: clip; }
+
+.ruler span {
+  position: absolute;
+  bottom: 0;
+  padding-left: 3px;
+  border-left: 1px solid var(--input);
+  color: var(--muted-foreground);
+  font-size: 11px;
+  line-height: 16px;
+}

@@ -1,6 +1,7 @@
 // The alignment that's open, and what's worked out from it.
 import ../rules/alignment { Alignment }
 import ../rules/reading
+import ../rules/row { Row }
 import ../rules/sample
 import ../rules/tally
 
@@ -8,6 +9,7 @@ pub var title: Text = sample.title
 pub var alignment: Alignment = read_sample()
 
 pub live tallies = tally.of_columns(@alignment)
+pub live consensus = Row("Consensus", @tallies.map(votes => votes.consensus()))
 
 fn read_sample() -> Alignment {
   reading.parse(sample.fasta()) catch _ { panic("the sample is aligned") }

@@ -2,9 +2,11 @@
 import browser
 import ../state/camera
 import ./rows { Rows }
+import ./tracks { Tracks }
 
 pub view Sheet() {
   <div id="sheet" class="sheet">
+    <div class="tracks"><Tracks/></div>
     <div class="sheet-body">
       <Rows/>
       <div class="surface" on.mount={measure(element)}></div>
