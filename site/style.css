@@ -1,5 +1,6 @@
 @import "stet/look";
 @import "./styles/sheet.css";
+@import "./styles/dialogs.css";
 
 @palette { color: #1d6b55 }
 
@@ -8,6 +9,8 @@
   --font-heading: "Iowan Old Style", Palatino, Georgia, "Liberation Serif", serif;
   --letters: ui-monospace, Menlo, Consolas, "DejaVu Sans Mono", monospace;
 }
+
+h1, h2, h3, p { margin: 0; }
 
 .app {
   display: grid;
@@ -36,6 +39,7 @@
 }
 
 .masthead h1 svg { color: #7fdcb8; }
+.masthead > .open { border-color: transparent; background: #7fdcb8; color: #0c261f; }
 .subject { display: flex; flex: 1; gap: 0.75rem; min-width: 0; white-space: nowrap; }
 .subject strong { overflow: hidden; text-overflow: ellipsis; }
 .subject span { color: #a9c7bb; }

@@ -1,5 +1,6 @@
 import icons { Icon }
 import ./state/study
+import ./views/opener { Opener }
 import ./views/sheet { Sheet }
 
 view Page() {
@@ -7,6 +8,7 @@ view Page() {
     <header class="masthead">
       <h1><Icon name={icons.dna}/>"Aligned Sequence Viewer"</h1>
       <p class="subject"><strong>{study.title}</strong> <span>{study.alignment.summary()}</span></p>
+      <Opener/>
     </header>
     <main class="viewer">
       <Sheet/>

@@ -6,3 +6,5 @@ import ./study
 pub var frame = Viewport(study.alignment.width, 800.0)
 
 pub fn resize(pixels: F64) { @frame = @frame.resized(pixels) }
+
+pub fn start_over() { @frame = Viewport(study.alignment.width, @frame.pixels) }

@@ -14,3 +14,8 @@ pub live consensus = Row("Consensus", @tallies.map(votes => votes.consensus()))
 fn read_sample() -> Alignment {
   reading.parse(sample.fasta()) catch _ { panic("the sample is aligned") }
 }
+
+pub fn replace_with(new_title: Str, take opened: Alignment) {
+  @title = new_title
+  @alignment = opened
+}

@@ -1,0 +1,15 @@
+// Opening an alignment, which starts everything else afresh.
+import ../rules/reading
+import ../rules/sample
+import ./camera
+import ./study
+
+// If the text isn't an alignment, this fails before it changes anything.
+pub fn open(title: Str, text: Str) {
+  study.replace_with(title, reading.parse(text))
+  camera.start_over()
+}
+
+pub fn open_sample() {
+  open(sample.title, sample.fasta()) catch _ { panic("the sample is aligned") }
+}
