@@ -8,6 +8,7 @@
   --font-size: 14px;
   --font-heading: "Iowan Old Style", Palatino, Georgia, "Liberation Serif", serif;
   --letters: ui-monospace, Menlo, Consolas, "DejaVu Sans Mono", monospace;
+  --differing: #e8a2c0;
 }
 
 h1, h2, h3, p { margin: 0; }
@@ -45,3 +46,16 @@ h1, h2, h3, p { margin: 0; }
 .subject span { color: #a9c7bb; }
 
 .viewer { display: flex; flex-direction: column; min-width: 0; }
+
+.toolbar {
+  display: flex;
+  flex-wrap: wrap;
+  align-items: center;
+  gap: 0.5rem 1rem;
+  padding: 0.5rem 1rem;
+  border-bottom: 1px solid var(--border);
+}
+
+.zoom { display: flex; align-items: center; gap: 0.25rem; }
+.zoom input { width: 6rem; }
+.in-view { flex: 1; font-size: 12.5px; font-variant-numeric: tabular-nums; white-space: nowrap; }

@@ -2,6 +2,7 @@ import icons { Icon }
 import ./state/study
 import ./views/opener { Opener }
 import ./views/sheet { Sheet }
+import ./views/toolbar { Toolbar }
 
 view Page() {
   <div class="app">
@@ -11,6 +12,7 @@ view Page() {
       <Opener/>
     </header>
     <main class="viewer">
+      <Toolbar/>
       <Sheet/>
     </main>
   </div>

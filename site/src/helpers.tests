@@ -1,5 +1,5 @@
 // What the page tests share.
-import test_tabs { BrowserTab, open_tab }
+import test_tabs { BrowserTab, css, open_tab }
 
 // This is small enough to work out every answer by hand, and each column is drawn 32 pixels wide.
 pub const trees = """
@@ -21,3 +21,13 @@ pub fn tab_with(text: Str) -> BrowserTab {
   paste_alignment(tab, text)
   tab
 }
+
+// The window is sized so that each of the sample's 720 columns starts out one pixel wide.
+pub fn sample_tab() -> BrowserTab {
+  tab = open_tab("/")
+  spare = tab.bounding_box(css("#over-rows")).width - 720.0
+  tab.resize(1280 - spare.to_int_clamped(-1000, 1000), 800)
+  tab
+}
+
+pub fn in_view(tab: BrowserTab) -> Text { tab.texts(css(".in-view"))[0].replace("Columns ", "") }

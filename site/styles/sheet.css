@@ -1,6 +1,6 @@
 /* The alignment. Every lane has a name on the left, and the same columns on the right. */
 .viewer { --names: 190px; }
-.sheet { flex: 1; min-height: 0; overflow: hidden auto; scrollbar-gutter: stable; }
+.sheet { flex: 1; min-height: 0; overflow: hidden auto; scrollbar-gutter: stable; scroll-padding-top: 160px; user-select: none; }
 .sheet-body { position: relative; }
 .rows { margin: 0; padding: 0; list-style: none; }
 
@@ -10,19 +10,18 @@
 .name { overflow: hidden; text-overflow: ellipsis; white-space: nowrap; }
 
 /* A surface lies over the canvases, takes the pointer, and holds whatever marks a column. */
-.surface { position: absolute; inset: 0 0 0 var(--names); overflow: clip; }
+.surface { position: absolute; inset: 0 0 0 var(--names); overflow: clip; touch-action: pan-y; cursor: crosshair; }
 
-.tracks {
+.sheet-head {
   position: sticky;
   top: 0;
   z-index: 2;
-  display: grid;
-  gap: 3px;
-  padding-bottom: 4px;
+  padding: 8px 0 4px;
   border-bottom: 1px solid var(--border);
   background: var(--background);
 }
 
+.tracks { position: relative; display: grid; gap: 3px; }
 .track-name { align-self: center; padding-left: 1rem; color: var(--muted-foreground); font-size: 12.5px; }
 #conservation { height: 60px; }
 .ruler { position: relative; height: 22px; overflow: clip; }
@@ -35,4 +34,16 @@
   color: var(--muted-foreground);
   font-size: 11px;
   line-height: 16px;
+}
+
+#overview { position: relative; height: 30px; border-radius: 4px; background: var(--muted); cursor: ew-resize; touch-action: none; }
+#overview svg { position: absolute; bottom: 0; width: 100%; height: 24px; fill: var(--differing); }
+
+.lens {
+  position: absolute;
+  inset-block: -2px;
+  min-width: 6px;
+  border: 2px solid var(--primary-text);
+  border-radius: 4px;
+  background: color-mix(in srgb, var(--primary-text) 8%, transparent);
 }

@@ -83,3 +83,16 @@ pub fn shares(tallies: [Tally], row_count: Size) -> Shares {
   known = tallies.sum(tally => tally.known())
   Shares { agreeing: F64(agreeing) / cells, differing: F64(known - agreeing) / cells }
 }
+
+// Cuts the columns into at most this many even parts, and says how much the rows differ in each.
+// The most varied part gets 1.
+pub fn variation(tallies: [Tally], most_parts: Size) -> List<F64> {
+  parts = min(most_parts, tallies.size)
+  amounts = List.filled_by(parts, part => {
+    inside = tallies[part * tallies.size / parts..(part + 1) * tallies.size / parts]
+    F64(inside.sum(tally => tally.known() - tally.agreeing())) / F64(inside.size)
+  })
+
+  highest = amounts.max() else 0.0
+  amounts.map(amount => if highest == 0.0 { 0.0 } else { amount / highest })
+}

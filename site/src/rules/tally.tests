@@ -20,3 +20,8 @@ test "a tie is written as its IUPAC code" {
 test "an unknown letter neither agrees nor differs" {
   expect shares(tallies("AA AA AC NN"), 4) == Shares { agreeing: 0.625, differing: 0.125 }
 }
+
+test "variation is measured against the most varied part" {
+  expect variation(tallies("AAAAAA AACACC AAAAAA"), 3) == [0.0, 0.5, 1.0]
+  expect variation(tallies("AA AN"), 3) == [0.0, 0.0]
+}

@@ -28,7 +28,7 @@ fn Viewport.placing(self, column: F64, x: F64, wanted_scale: F64) -> Viewport {
 
 fn Viewport.under(self, x: F64) -> F64 { @left + x / @scale }
 
-fn Viewport.middle(self) -> F64 { @under(@pixels / 2.0) }
+pub fn Viewport.middle(self) -> F64 { @under(@pixels / 2.0) }
 
 pub fn Viewport.x_of(self, column: Int) -> F64 { (F64(column) - @left) * @scale }
 
@@ -82,12 +82,12 @@ pub fn Viewport.depth(self) -> F64 {
 }
 
 pub fn Viewport.scale_at_depth(self, depth: F64) -> F64 {
+  if depth >= 1.0 { return closest_scale }
   @farthest_scale() * ((closest_scale / @farthest_scale()).ln() * depth).exp()
 }
 
 // A frame of the glide to `target`. Both edges move steadily, so the target never swings away.
 pub fn Viewport.toward(self, target: Viewport, progress: F64) -> Viewport {
-  if progress >= 1.0 { return target.resized(@pixels) }
   columns_a_pixel = (1.0 - progress) / @scale + progress / target.scale
   @placing(@left + (target.left - @left) * progress, 0.0, 1.0 / columns_a_pixel)
 }

@@ -8,7 +8,7 @@ pub var is_dark = false
 // Where only a gap is expected, every base is colored.
 pub live only_gaps = List.filled(study.alignment.width, coloring.Expected.only(:gap))
 
-pub live expected = study.tallies.map(coloring.by_consensus)
+pub live expected = Frozen.of(study.tallies.map(coloring.by_consensus))
 
 // A canvas can't use the style sheet's colors, so it has to be told of the theme.
 task follow_theme {

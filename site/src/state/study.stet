@@ -6,7 +6,9 @@ import ../rules/sample
 import ../rules/tally
 
 pub var title: Text = sample.title
-pub var alignment: Alignment = read_sample()
+
+// Every canvas watches this, and would keep a copy of its own if it weren't frozen.
+pub var alignment = Frozen.of(read_sample())
 
 pub live tallies = tally.of_columns(@alignment)
 pub live consensus = Row("Consensus", @tallies.map(votes => votes.consensus()))
@@ -17,5 +19,5 @@ fn read_sample() -> Alignment {
 
 pub fn replace_with(new_title: Str, take opened: Alignment) {
   @title = new_title
-  @alignment = opened
+  @alignment = Frozen.of(opened)
 }

@@ -1,19 +1,21 @@
 // The alignment itself, in a box that scrolls.
-import browser
-import ../state/camera
+import ./overview { Overview }
 import ./rows { Rows }
+import ./surface { Surface }
 import ./tracks { Tracks }
 
 pub view Sheet() {
   <div id="sheet" class="sheet">
-    <div class="tracks"><Tracks/></div>
+    <div class="sheet-head">
+      <Overview/>
+      <div class="tracks">
+        <Tracks/>
+        <Surface id="over-tracks" wheel_zooms={true}/>
+      </div>
+    </div>
     <div class="sheet-body">
       <Rows/>
-      <div class="surface" on.mount={measure(element)}></div>
+      <Surface id="over-rows"/>
     </div>
   </div>
-}
-
-fn measure(element: HTMLElement) {
-  ResizeObserver(_ => camera.resize(element.get_bounding_client_rect().width)).observe(element)
 }

@@ -37,7 +37,7 @@ view Consensus() {
   var canvas: HTMLCanvasElement? = none
 
   task repaint {
-    restart on @canvas, study.consensus, camera.frame, look.is_dark
+    restart on @canvas, study.alignment, camera.frame, look.is_dark
 
     sequence.paint(@canvas else return, study.consensus, look.only_gaps, camera.frame, look.is_dark)
   }
