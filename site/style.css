@@ -1,5 +1,6 @@
 @import "stet/look";
 @import "./styles/sheet.css";
+@import "./styles/panel.css";
 @import "./styles/dialogs.css";
 
 @palette { color: #1d6b55 }
@@ -8,6 +9,7 @@
   --font-size: 14px;
   --font-heading: "Iowan Old Style", Palatino, Georgia, "Liberation Serif", serif;
   --letters: ui-monospace, Menlo, Consolas, "DejaVu Sans Mono", monospace;
+  --marked: light-dark(#d3f0e0, #17402f);
   --differing: #e8a2c0;
 }
 

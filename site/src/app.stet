@@ -1,5 +1,6 @@
 import icons { Icon }
 import ./state/study
+import ./views/marking { Marking }
 import ./views/opener { Opener }
 import ./views/sheet { Sheet }
 import ./views/toolbar { Toolbar }
@@ -15,5 +16,8 @@ view Page() {
       <Toolbar/>
       <Sheet/>
     </main>
+    <aside class="panel">
+      <Marking/>
+    </aside>
   </div>
 }

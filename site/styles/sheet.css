@@ -7,6 +7,11 @@
 .lane { display: grid; grid-template-columns: var(--names) minmax(0, 1fr); margin: 0; }
 .lane canvas { display: block; width: 100%; height: 20px; }
 .rows .lane { height: 20px; font-size: 12.5px; line-height: 20px; }
+.rows .marked { background: var(--marked); }
+.marked .name { font-weight: 700; }
+.row-head { display: flex; align-items: center; gap: 6px; min-height: 0; padding: 0 8px 0 1rem; font: inherit; cursor: pointer; }
+.row-head:hover { background: color-mix(in srgb, var(--primary-text) 10%, transparent); }
+.row-head input { flex: none; width: 14px; height: 14px; margin: 0; }
 .name { overflow: hidden; text-overflow: ellipsis; white-space: nowrap; }
 
 /* A surface lies over the canvases, takes the pointer, and holds whatever marks a column. */

@@ -1,11 +1,9 @@
 // A practice alignment. The plants are made up, and their DNA is evolved here from a fixed seed, so
 // that related species share mutations as real ones do.
 import random { Rng }
+import ./alignment { Alignment }
 
 pub const title = "Made-up sundews"
-
-// The sample opens with this species marked.
-pub const her_species = "Fen sundew"
 
 const clades = [
   ["Bog sundew", "Fen sundew", "Moor sundew"],
@@ -27,6 +25,11 @@ const regions = [
 ]
 
 const paces = regions.flat_map(region => List.filled(region.columns, region.pace))
+
+// The sample opens with one species marked.
+pub fn marks(alignment: Alignment) -> List<Bool> {
+  alignment.rows.map(row => row.name.starts_with("Fen sundew"))
+}
 
 pub fn fasta() -> Text {
   var rng = random.new(7), text = ""

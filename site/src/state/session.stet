@@ -12,4 +12,5 @@ pub fn open(title: Str, text: Str) {
 
 pub fn open_sample() {
   open(sample.title, sample.fasta()) catch _ { panic("the sample is aligned") }
+  study.mark_only(sample.marks(study.alignment))
 }

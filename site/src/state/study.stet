@@ -1,4 +1,4 @@
-// The alignment that's open, and what's worked out from it.
+// The alignment that's open, and which of its rows are marked as the person's species.
 import ../rules/alignment { Alignment }
 import ../rules/reading
 import ../rules/row { Row }
@@ -10,6 +10,10 @@ pub var title: Text = sample.title
 // Every canvas watches this, and would keep a copy of its own if it weren't frozen.
 pub var alignment = Frozen.of(read_sample())
 
+pub var marked = sample.marks(@alignment)
+var last_ticked: Size? = none
+
+pub live marked_count = @marked.count(is_marked => is_marked)
 pub live tallies = tally.of_columns(@alignment)
 pub live consensus = Row("Consensus", @tallies.map(votes => votes.consensus()))
 
@@ -20,4 +24,18 @@ fn read_sample() -> Alignment {
 pub fn replace_with(new_title: Str, take opened: Alignment) {
   @title = new_title
   @alignment = Frozen.of(opened)
+  clear_marks()
 }
+
+pub fn is_marked(row: Int) -> Bool { @marked.get(row) == true }
+
+// With `extends`, the rows back to the one that was last ticked change too.
+pub fn tick(row: Size, is_on: Bool, extends: Bool = false) {
+  other = if extends { @last_ticked else row } else { row }
+  @marked[min(row, other)..=max(row, other)].fill(is_on)
+  @last_ticked = row
+}
+
+pub fn mark_only(rows: [Bool]) { (@marked, @last_ticked) = (rows, none) }
+
+pub fn clear_marks() { mark_only(List.filled(@alignment.rows.size, false)) }

@@ -8,12 +8,27 @@ import ../state/study
 pub view Rows() {
   <ol class="rows" aria-label="Sequences">
     for index, row in study.alignment.rows key index row_height 20 {
-      <li class="lane">
-        <span class="name">{row.name}</span>
+      <li class="lane" class.marked={study.is_marked(index)}>
+        <Name index={index} name={row.name}/>
         <Letters index={index}/>
       </li>
     }
   </ol>
+}
+
+view Name(index: Size, name: Str) {
+  // Only the click knows about Shift, and it comes before the change.
+  var extends = false
+
+  <label class="row-head">
+    <input
+      type="checkbox"
+      checked={study.is_marked(index)}
+      on.click={@extends = event.shift}
+      on.change={study.tick(index, checked, extends: @extends)}
+    />
+    <span class="name" title={name}>{name}</span>
+  </label>
 }
 
 view Letters(index: Int) {

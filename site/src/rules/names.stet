@@ -1,0 +1,54 @@
+// Picking rows by their names, so that a species needn't be marked one plant at a time.
+import unicode
+
+// `marked` says for each row whether this picks it.
+pub data Pick { label: Text, marked: List<Bool> }
+
+pub fn Pick.count(self) -> Int { @marked.count(is_marked => is_marked) }
+
+// A guess at the species, which is the first two words that aren't numbers or accession codes.
+fn species_of(name: Str) -> Text {
+  var words = List<Text>()
+  for word in spaced(name).split(' ') {
+    letters = word.first_bytes(word.bytes.find_where(byte => byte.is_digit()) else word.size)
+    is_code = letters != word and letters == letters.upper_ascii()
+    if words.size < 2 and not letters.is_empty() and not is_code { words.push(letters) }
+  }
+
+  words.join(" ")
+}
+
+fn spaced(name: Str) -> Text { name.replace("_", " ").replace("|", " ") }
+
+fn mentions(name: Str, typed: Str) -> Bool {
+  unicode.lower(spaced(name)).contains(unicode.lower(spaced(typed.trim())))
+}
+
+// The species that fit what's been typed, and then every row that mentions it, if that's new.
+pub fn picks(names: [Text], typed: Str) -> List<Pick> {
+  guesses = names.map(name => species_of(name))
+  var found = List<Pick>()
+  for species in Set.of(guesses) {
+    if not species.is_empty() and mentions(species, typed) {
+      found.push(Pick { label: species, marked: guesses.map(guess => guess == species) })
+    }
+  }
+
+  marked = names.map(name => mentions(name, typed))
+  if not typed.is_blank() and marked.has(true) and found.all(pick => pick.marked != marked) {
+    found.push(Pick { label: "Names with “{typed.trim()}”", marked })
+  }
+
+  found
+}
+
+expect species_of("MN123456.1 Quercus robur voucher 12") == "Quercus robur"
+expect species_of("Quercus_robur_2") == "Quercus robur"
+expect species_of("Oak12") == "Oak"
+
+test "a species picks only its own rows, and typed text picks any that mention it" {
+  names: List<Text> = ["Oak1", "Poison oak", "Oak2", "Elm"]
+  expect picks(names, "oak ").map(pick => (pick.label, pick.count()))
+    == [("Oak", 2), ("Poison oak", 1), ("Names with “oak”", 3)]
+  expect picks(names, "elm").size == 1 and picks(names, "fir").is_empty()
+}

@@ -1,0 +1,38 @@
+// Says which rows are marked as the person's species, and marks a whole species at once.
+import widgets/combobox
+import ../rules/names
+import ../state/study
+
+pub view Marking() {
+  var typed = ""
+  live picks = names.picks(study.alignment.rows.map(row => row.name), @typed)
+
+  <section class="marking">
+    <header>
+      <h2>"Your species"</h2>
+      <span class="marked-count">"{study.marked_count} of {study.marked.size} rows"</span>
+      <button class="link end" disabled={study.marked_count == 0} on.click={study.clear_marks()}>
+        "Clear"
+      </button>
+    </header>
+    <combobox.Combobox
+      aria-label="Mark by name"
+      placeholder="Tick its rows, or choose by name"
+      text={@typed}
+      options={@picks}
+      mode={:auto_highlight}
+      no_options="No row has that name."
+      on.input={@typed = value}
+      on.pick={
+        study.mark_only(value.marked)
+        @typed = ""
+      }
+    >
+      view row(pick) {
+        <span class="pick">
+          {pick.label} <small>" {pick.count().with_noun("row", "rows")}"</small>
+        </span>
+      }
+    </combobox.Combobox>
+  </section>
+}
