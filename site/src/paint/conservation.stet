@@ -41,7 +41,7 @@ fn paint_stacks(pen: CanvasRenderingContext2D, tallies: [Tally], row_count: Size
       pen.translate(frame.x_of(column) + frame.scale / 2.0, baseline)
       pen.scale(frame.scale / glyph_width, tallness / glyph_height)
       pen.fill_style = inks.of_cell(base)
-      pen.fill_text(base.name.upper_ascii(), 0, 0)
+      pen.fill_text("{Char(base.symbol())}", 0, 0)
       pen.restore()
       baseline -= tallness
     }

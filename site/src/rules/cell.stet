@@ -14,6 +14,17 @@ pub table of_letter(letter: u8) -> Cell {
   else       => :unknown
 }
 
+pub fn Cell.symbol(self) -> u8 {
+  match self {
+    :a => 'A'
+    :c => 'C'
+    :g => 'G'
+    :t => 'T'
+    :unknown => 'N'
+    :gap | :unread => '-'
+  }
+}
+
 pub fn Cell.is_known(self) -> Bool { self != :unknown and self != :unread }
 
 // This is the page's only definition of a difference.

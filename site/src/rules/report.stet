@@ -1,0 +1,91 @@
+// What there is to say about a window, or about why there isn't one.
+import ./alignment { Alignment }
+import ./cell { Cell }
+import ./group { Stance }
+import ./row { Row }
+import ./span { Span }
+import ./windows
+
+// How many of the outside rows one column sets apart.
+pub type Weight = no_rows | some_rows | all_rows
+
+pub data Letter { cell: Cell, weight: Weight }
+
+// The numbers of the rows that are marked, or of those that aren't.
+pub fn rows_where(marked: [Bool], is_marked: Bool) -> List<Int> {
+  List.filled_by(marked.size, index => Int(index)).filter(index => marked[index] == is_marked)
+}
+
+// What the group has in each column of a window. One known letter speaks for any unknown ones.
+pub fn letters(
+  alignment: Alignment,
+  marked: [Bool],
+  stances: [Stance],
+  columns: Span,
+) -> List<Letter> {
+  (members, outsiders) = (rows_where(marked, true), rows_where(marked, false))
+  List.filled_by(columns.size(), offset => {
+    column = columns.start + offset
+    cells = members.map(index => alignment.rows[index].cells[column])
+    apart =
+      outsiders.count(index => stances[column].sets_apart(alignment.rows[index].cells[column]))
+    Letter {
+      cell: cells.first_where(cell => cell.is_known()) else :unknown,
+      weight: weigh(apart, outsiders.size),
+    }
+  })
+}
+
+fn weigh(apart: Size, outsiders: Size) -> Weight {
+  if apart == 0 { :no_rows } else if apart < outsiders { :some_rows } else { :all_rows }
+}
+
+// The DNA itself, without dashes.
+pub fn spelled(cells: [Cell]) -> Text {
+  cells.map(cell => cell.symbol()).filter(symbol => symbol != row.dash).utf8_lossy()
+}
+
+// The names of the outside rows that have just this many differences in these columns.
+pub fn outsiders_at(
+  count: Size,
+  alignment: Alignment,
+  marked: [Bool],
+  stances: [Stance],
+  columns: Span,
+) -> List<Text> {
+  rows_where(marked, false)
+    .filter(index => windows.differences(alignment.rows[index], stances, columns) == count)
+    .map(index => alignment.rows[index].name)
+}
+
+// A test in the lab knows nothing of columns. It would be fooled by an outside row that has the
+// same DNA somewhere else, or in the same place with its dashes moved.
+pub fn outsiders_having(dna: Str, alignment: Alignment, marked: [Bool]) -> List<Text> {
+  if dna.is_empty() { return [] }
+  rows_where(marked, false)
+    .filter(index => spelled(alignment.rows[index].cells).contains(dna))
+    .map(index => alignment.rows[index].name)
+}
+
+pub type Obstacle =
+  | nothing_marked
+  | everything_marked
+  | twins(names: List<Text>)
+  | needs_length(Size)
+  | no_stretch
+
+// Why a search came up empty. `limit` is the longest window that could be asked for.
+pub fn obstacle(alignment: Alignment, marked: [Bool], stances: [Stance], limit: Size) -> Obstacle {
+  if not marked.has(true) { return :nothing_marked }
+  if not marked.has(false) { return :everything_marked }
+  twins = outsiders_at(0, alignment, marked, stances, alignment.all_columns())
+  if not twins.is_empty() { return :twins(twins) }
+
+  lengths = List.filled_by(limit + 1, length => length)
+  shortest = lengths.partition_point(length => windows.find(alignment, marked, length).is_empty())
+  if shortest <= limit { :needs_length(shortest) } else { :no_stretch }
+}
+
+pub fn in_words(names: [Text]) -> Text {
+  if names.size > 2 { "{names[0]} and {names.size - 1} others" } else { names.join(" and ") }
+}
