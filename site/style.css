@@ -61,3 +61,23 @@ h1, h2, h3, p { margin: 0; }
 .zoom { display: flex; align-items: center; gap: 0.25rem; }
 .zoom input { width: 6rem; }
 .in-view { flex: 1; font-size: 12.5px; font-variant-numeric: tabular-nums; white-space: nowrap; }
+
+.rank {
+  flex: none;
+  min-width: 18px;
+  height: 18px;
+  padding: 0 3px;
+  border-radius: 9px;
+  background: var(--primary-text);
+  color: var(--background);
+  font: 700 11px/18px var(--font-sans);
+  text-align: center;
+}
+
+/* These match the canvases' colors, which are in src/paint/inks.stet. */
+.cell-a { --cell: #2fb58a; }
+.cell-c { --cell: #4f9df0; }
+.cell-g { --cell: #f0bd2e; }
+.cell-t { --cell: #f06f52; }
+.cell-gap { --cell: #b48ae6; }
+.cell-unknown, .cell-unread { --cell: #c4cac7; }

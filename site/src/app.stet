@@ -1,5 +1,7 @@
 import icons { Icon }
+import widgets/toasts
 import ./state/study
+import ./views/finds { Finds }
 import ./views/marking { Marking }
 import ./views/opener { Opener }
 import ./views/sheet { Sheet }
@@ -18,6 +20,8 @@ view Page() {
     </main>
     <aside class="panel">
       <Marking/>
+      <Finds/>
     </aside>
+    <toasts.ToastList/>
   </div>
 }

@@ -18,6 +18,7 @@ pub fn paste_alignment(tab: BrowserTab, text: Str) {
 
 pub fn tab_with(text: Str) -> BrowserTab {
   tab = open_tab("/")
+  tab.set_frame_rate(10)
   paste_alignment(tab, text)
   tab
 }
@@ -25,6 +26,7 @@ pub fn tab_with(text: Str) -> BrowserTab {
 // The window is sized so that each of the sample's 720 columns starts out one pixel wide.
 pub fn sample_tab() -> BrowserTab {
   tab = open_tab("/")
+  tab.set_frame_rate(10)
   spare = tab.bounding_box(css("#over-rows")).width - 720.0
   tab.resize(1280 - spare.to_int_clamped(-1000, 1000), 800)
   tab

@@ -16,3 +16,25 @@
 .marking h2 { font-size: 1.2rem; }
 .marked-count { padding: 0 0.5rem; border-radius: 1rem; background: var(--marked); font-size: 12.5px; }
 .pick small { color: var(--muted-foreground); }
+
+.length { display: flex; align-items: center; }
+.length span { flex: 0 0 7.5rem; }
+.length input { flex: 1; min-width: 0; }
+.obstacle { display: grid; justify-items: start; gap: 0.6rem; padding: 1rem; border: 1px dashed var(--input); border-radius: var(--radius); overflow-wrap: anywhere; }
+.finds { display: grid; gap: 0.5rem; margin: 0; padding: 0; list-style: none; }
+.find { margin: 0; border: 1px solid var(--border); border-radius: var(--radius); background: var(--background); }
+.find:hover, .find.chosen { border-color: var(--primary-text); }
+.find.chosen { box-shadow: 0 0 0 1px var(--primary-text); }
+.find > button { display: grid; gap: 0.4rem; width: 100%; padding: 0.6rem 0.7rem; }
+.find-title { display: flex; align-items: center; gap: 0.5rem; }
+.margin { margin-left: auto; color: var(--muted-foreground); font-size: 12.5px; white-space: nowrap; }
+
+.dna { display: flex; flex-wrap: wrap; gap: 2px 1px; font: 13px/20px var(--letters); }
+.dna span { width: 13px; border-radius: 2px; text-align: center; }
+.weight-no_rows { color: var(--muted-foreground); }
+.weight-some_rows { box-shadow: inset 0 -3px var(--cell); font-weight: 700; }
+.weight-all_rows { background: var(--cell); color: #10201a; font-weight: 700; }
+
+.evidence { display: grid; justify-items: start; gap: 0.5rem; margin: 0 0.7rem; padding: 0.6rem 0; border-top: 1px solid var(--border); font-size: 13px; overflow-wrap: anywhere; }
+.own-positions { margin: 0; padding: 0; list-style: none; }
+.own-positions li { margin: 0; }

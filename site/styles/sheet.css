@@ -26,16 +26,17 @@
   background: var(--background);
 }
 
-.tracks { position: relative; display: grid; gap: 3px; }
+.tracks { position: relative; display: grid; gap: 3px; margin-top: 8px; }
 .track-name { align-self: center; padding-left: 1rem; color: var(--muted-foreground); font-size: 12.5px; }
 #conservation { height: 60px; }
-.ruler { position: relative; height: 22px; overflow: clip; }
+.ruler { position: relative; height: 20px; }
 
 .ruler span {
   position: absolute;
   bottom: 0;
-  padding-left: 3px;
-  border-left: 1px solid var(--input);
+  padding-bottom: 5px;
+  background: linear-gradient(var(--input) 0 0) bottom / 1px 5px no-repeat;
+  translate: -50%;
   color: var(--muted-foreground);
   font-size: 11px;
   line-height: 16px;
@@ -51,4 +52,22 @@
   border: 2px solid var(--primary-text);
   border-radius: 4px;
   background: color-mix(in srgb, var(--primary-text) 8%, transparent);
+}
+
+.pip { position: absolute; top: 0; height: 5px; min-width: 2px; background: var(--primary-text); }
+
+.band {
+  position: absolute;
+  inset-block: 0;
+  display: flex;
+  justify-content: center;
+  min-width: 2px;
+  background: color-mix(in srgb, var(--primary-text) 11%, transparent);
+  pointer-events: none;
+}
+
+/* The shadow is a veil over everything but the chosen window. */
+.band.chosen {
+  background: none;
+  box-shadow: 0 0 0 2px var(--primary-text), 0 0 0 100vw color-mix(in srgb, var(--background) 35%, transparent);
 }

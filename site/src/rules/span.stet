@@ -4,9 +4,15 @@ pub data Span { start: Size, end: Size } where start <= end
 
 pub fn Span.size(self) -> Size { @end - @start }
 
+pub fn Span.overlaps(self, other: Span) -> Bool { @start < other.end and other.start < @end }
+
 pub fn Span.label(self) -> Text {
   first = (@start + 1).with_commas()
   if @size() == 1 { first } else { "{first}–{@end.with_commas()}" }
+}
+
+pub fn Span.as_columns(self) -> Text {
+  if @size() == 1 { "Column {@label()}" } else { "Columns {@label()}" }
 }
 
 expect Span { start: 0, end: 1200 }.label() == "1–1,200"

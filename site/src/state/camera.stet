@@ -1,5 +1,6 @@
 // Where the person is looking.
 import extra/gestures { Motion }
+import ../rules/span { Span }
 import ../rules/viewport { Viewport }
 import ./study
 
@@ -51,3 +52,5 @@ pub fn zoom_to_depth(depth: F64) {
 pub fn show_whole() { glide(@frame.whole()) }
 
 pub fn show_letters() { zoom_by(viewport.reading_scale / @settled.scale) }
+
+pub fn read(columns: Span) { glide(@settled.reading(columns)) }

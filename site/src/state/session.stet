@@ -2,12 +2,14 @@
 import ../rules/reading
 import ../rules/sample
 import ./camera
+import ./finder
 import ./study
 
 // If the text isn't an alignment, this fails before it changes anything.
 pub fn open(title: Str, text: Str) {
   study.replace_with(title, reading.parse(text))
   camera.start_over()
+  finder.clear_choice()
 }
 
 pub fn open_sample() {

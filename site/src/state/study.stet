@@ -1,5 +1,6 @@
 // The alignment that's open, and which of its rows are marked as the person's species.
 import ../rules/alignment { Alignment }
+import ../rules/group
 import ../rules/reading
 import ../rules/row { Row }
 import ../rules/sample
@@ -14,6 +15,7 @@ pub var marked = sample.marks(@alignment)
 var last_ticked: Size? = none
 
 pub live marked_count = @marked.count(is_marked => is_marked)
+pub live stances = group.stances(@alignment, @marked)
 pub live tallies = tally.of_columns(@alignment)
 pub live consensus = Row("Consensus", @tallies.map(votes => votes.consensus()))
 

@@ -2,6 +2,7 @@
 import ../rules/span { Span }
 import ../rules/tally
 import ../state/camera
+import ../state/finder
 import ../state/study
 
 live peaks = tally.variation(study.tallies, 120)
@@ -30,7 +31,10 @@ pub view Overview() {
       on.pointercancel={@is_dragging = false}
     >
       <Peaks/>
-      <Lens columns={camera.frame.visible()}/>
+      for find in finder.found key find.columns.start {
+        <Stretch class="pip" columns={find.columns}/>
+      }
+      <Stretch class="lens" columns={camera.frame.visible()}/>
     </div>
   </div>
 }
@@ -43,10 +47,6 @@ view Peaks() {
   </svg>
 }
 
-view Lens(columns: Span) {
-  <div
-    class="lens"
-    style.left="{percent(columns.start)}%"
-    style.width="{percent(columns.size())}%"
-  ></div>
+view Stretch(columns: Span, ...div) {
+  <div ... style.left="{percent(columns.start)}%" style.width="{percent(columns.size())}%"></div>
 }

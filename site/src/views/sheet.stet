@@ -1,4 +1,5 @@
 // The alignment itself, in a box that scrolls.
+import ./marks { WindowBands }
 import ./overview { Overview }
 import ./rows { Rows }
 import ./surface { Surface }
@@ -10,12 +11,12 @@ pub view Sheet() {
       <Overview/>
       <div class="tracks">
         <Tracks/>
-        <Surface id="over-tracks" wheel_zooms={true}/>
+        <Surface id="over-tracks" wheel_zooms={true}><WindowBands is_numbered={true}/></Surface>
       </div>
     </div>
     <div class="sheet-body">
       <Rows/>
-      <Surface id="over-rows"/>
+      <Surface id="over-rows"><WindowBands/></Surface>
     </div>
   </div>
 }

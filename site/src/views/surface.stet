@@ -4,7 +4,7 @@ import extra/gestures { Motion }
 import ../state/camera
 
 // Over the rows the wheel has to scroll them, so there it zooms only with Ctrl or Command.
-pub view Surface(wheel_zooms: Bool = false, ...div) {
+pub view Surface(wheel_zooms: Bool = false, children: view(), ...div) {
   var pointers = gestures.Pointers()
   var taps = gestures.Taps()
 
@@ -27,7 +27,9 @@ pub view Surface(wheel_zooms: Bool = false, ...div) {
     on.pointerup={lift(event)}
     on.pointercancel={@pointers.cancel(event)}
     on.wheel={turn_wheel(event, wheel_zooms)}
-  ></div>
+  >
+    children()
+  </div>
 }
 
 fn turn_wheel(event: PointerEvent, wheel_zooms: Bool) {

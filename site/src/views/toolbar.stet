@@ -5,7 +5,7 @@ import ../state/camera
 pub view Toolbar() {
   <div class="toolbar">
     <Zoom/>
-    <p class="in-view muted">"Columns {camera.frame.visible().label()}"</p>
+    <p class="in-view muted">{camera.frame.visible().as_columns()}</p>
   </div>
 }
 

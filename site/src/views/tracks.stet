@@ -7,6 +7,7 @@ import ../state/look
 import ../state/study
 
 pub view Tracks() {
+  <div class="lane"><span class="track-name">"Your windows"</span></div>
   <div class="lane"><span class="track-name">"Column"</span><Ruler/></div>
   <div class="lane"><span class="track-name">"Conservation"</span><Conservation/></div>
   <div class="lane"><span class="track-name">"Consensus"</span><Consensus/></div>

@@ -1,0 +1,27 @@
+// The search for distinguishing windows, and the one that's been chosen.
+import ../rules/span { Span }
+import ../rules/windows
+import ./camera
+import ./study
+
+pub const length_limit = 60
+pub type Length = Int where 1 <= it <= length_limit
+
+// A primer is about 20 letters long.
+pub var longest: Length = 20
+
+pub live found = windows.find(study.alignment, study.marked, @longest)
+
+// The choice is looked up in the results, so a window that stops distinguishing can't stay chosen.
+var picked: Span? = none
+pub live chosen = @found.find_where(find => find.columns == @picked)
+
+pub fn set_longest(length: Length) { @longest = length }
+
+pub fn choose(index: Size) {
+  columns = copy @found[index].columns
+  @picked = columns
+  camera.read(columns)
+}
+
+pub fn clear_choice() { @picked = none }

@@ -1,0 +1,69 @@
+// The windows that distinguish the marked rows, best first.
+import ../rules/report
+import ../state/finder
+import ../state/study
+import ./find_card { FindCard }
+
+const cards_at_a_time = 30
+
+pub view Finds() {
+  var extra_cards = 0
+  live shown =
+    min(max(cards_at_a_time + @extra_cards, (finder.chosen else 0) + 1), finder.found.size)
+
+  <label class="length">
+    <span>"Up to {finder.longest.with_noun("column", "columns")}"</span>
+    <input
+      type="range"
+      aria-label="Longest window"
+      min="1"
+      max={finder.length_limit}
+      value={finder.longest}
+      on.input={finder.set_longest(value)}
+    />
+  </label>
+  <div class="outcome" role="status">
+    if finder.found.is_empty() {
+      <Obstacle/>
+    } else {
+      <p>
+        <strong>{finder.found.size.with_noun("window", "windows")}</strong>
+        " where your rows match and every other row differs."
+      </p>
+    }
+  </div>
+  <ol class="finds">
+    for index, find in finder.found[..@shown] key find.columns.start {
+      <FindCard index={index} find={find}/>
+    }
+  </ol>
+  if @shown < finder.found.size {
+    <button on.click={@extra_cards = @shown}>"Show more"</button>
+  }
+}
+
+view Obstacle() {
+  live obstacle = report.obstacle(study.alignment, study.marked, study.stances, finder.length_limit)
+
+  <div class="obstacle">
+    match @obstacle {
+      :nothing_marked => <p>"Tick the rows of your species to find what sets it apart."</p>
+      :everything_marked => <p>"Every row is marked. Leave some out to compare against."</p>
+      :twins(names) => {
+        <p>
+          "No window can work, since no column sets {report.in_words(names)} apart from all of your rows."
+        </p>
+        <p class="muted">
+          "Check that the marked rows are all of one species, and that none is left out."
+        </p>
+      }
+      :needs_length(length) => {
+        <p>"No window this short sets your rows apart."</p>
+        <button on.click={finder.set_longest(length)}>"Allow {length} columns"</button>
+      }
+      :no_stretch => <p>
+        "No window works, even at {finder.length_limit} columns. Wherever your rows match each other, some other row can't be told from them."
+      </p>
+    }
+  </div>
+}

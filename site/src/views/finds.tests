@@ -1,0 +1,71 @@
+import test_tabs { BrowserTab, css, wait }
+import ../helpers { in_view, sample_tab, tab_with, trees }
+
+with test_tabs
+
+const titles = css(".find-title strong")
+const first_card = css("#find-0 > button")
+
+fn with_oaks_marked() -> BrowserTab {
+  tab = tab_with(trees)
+  tab.click("Oak1")
+  tab.click("Oak2")
+  tab
+}
+
+test "a window shows its columns, letters and evidence" {
+  tab = with_oaks_marked()
+  expect tab.texts(titles) == ["Columns 1–11"] and tab.is_visible("2+ differences")
+  expect tab.texts(css(".find .weight-some_rows")) == ["G", "A", "C", "G", "C"]
+  tab.click(first_card)
+  expect tab.texts(css(".evidence p")) == ["Nearest, with 2 differences: Fir and Yew."]
+  tab.click("Copy the letters")
+  expect tab.copied() == "ACGTACGTACG"
+}
+
+test "a length that's too short offers the shortest that works, which is drawn over its columns" {
+  tab = with_oaks_marked()
+  tab.type("Longest window", "1")
+  expect tab.texts(titles) == []
+  tab.click("Allow 2 columns")
+  expect tab.texts(titles) == ["Columns 5–6"]
+  band = tab.bounding_box(css("#over-rows .band"))
+  expect (band.x - tab.bounding_box(css("#over-rows")).x, band.width) == (128.0, 64.0)
+}
+
+test "each row's own positions skip its dashes, and a lookalike is pointed out" {
+  tab = tab_with("Oak --GGAC-TG\nAsh CCGTAC-TG\nElm CCGGA-CTG")
+  tab.click("Oak")
+  tab.click("Ash")
+  tab.click(first_card)
+  expect tab.texts(titles) == ["Columns 5–9"]
+  expect tab.texts(css(".own-positions li")) == ["Position 3–6 of Oak", "Position 5–8 of Ash"]
+  expect tab.is_visible("Dashes aside, these letters also occur in Elm.")
+}
+
+test "an unknown letter earns no window, and each empty search says why" {
+  tab = tab_with("Oak ACGT\nElm ANGT")
+  expect tab.has_text(css(".outcome"), "Tick the rows")
+  tab.click("Oak")
+  expect tab.has_text(css(".outcome"), "no column sets Elm apart")
+  tab.click("Elm")
+  expect tab.has_text(css(".outcome"), "Every row is marked")
+}
+
+test "choosing a window goes to it, and it's dropped when it stops distinguishing" {
+  tab = sample_tab()
+  tab.click(first_card)
+  wait(1s)
+  band = tab.bounding_box(css("#over-rows .band.chosen"))
+  expect (band.x - tab.bounding_box(css("#over-rows")).x, band.width) == (200.0, 320.0)
+  tab.click("Fen sundew 2")
+  expect tab.count(css(".band.chosen")) == 0 and tab.count(css(".evidence")) == 0
+}
+
+test "a shorter alignment can be opened while a window is chosen" {
+  tab = sample_tab()
+  tab.click(first_card)
+  helpers.paste_alignment(tab, trees)
+  wait(1s)
+  expect in_view(tab) == "1–12" and tab.texts(titles) == []
+}
