@@ -59,9 +59,10 @@ fn mutated(edit rng: Rng, take dna: List<u8>, rate: F64) -> List<u8> {
   dna
 }
 
+// Only a spacer can lose a stretch, since that would break a gene.
 fn with_deletion(edit rng: Rng, take dna: List<u8>) -> List<u8> {
-  start = rng.below(dna.size - 10)
-  if paces[start] > 0.5 { dna[start..start + rng.between(3, 9)].fill('-') }
+  start = rng.weighted(paces.map(pace => pace.round())) else panic("there are spacers")
+  if rng.chance(0.7) { dna[start..start + rng.between(2, 7)].fill('-') }
   dna
 }
 
