@@ -60,6 +60,8 @@ h1, h2, h3, p { margin: 0; }
 
 .zoom { display: flex; align-items: center; gap: 0.25rem; }
 .zoom input { width: 6rem; }
+.coloring { display: flex; align-items: center; gap: 0.5rem; font-size: 13px; }
+.coloring select { min-height: 28px; padding-block: 0; font-size: inherit; }
 .in-view { flex: 1; font-size: 12.5px; font-variant-numeric: tabular-nums; white-space: nowrap; }
 
 .rank {
@@ -81,3 +83,10 @@ h1, h2, h3, p { margin: 0; }
 .cell-t { --cell: #f06f52; }
 .cell-gap { --cell: #b48ae6; }
 .cell-unknown, .cell-unread { --cell: #c4cac7; }
+.share-agreeing { --cell: #5c9485; }
+.share-differing { --cell: var(--differing); }
+
+.status-line { display: flex; gap: 1rem; padding: 0.3rem 1rem; border-top: 1px solid var(--border); color: var(--muted-foreground); font-size: 12px; white-space: nowrap; }
+.legend { display: flex; gap: 0 0.7rem; margin: 0 0 0 auto; padding: 0; list-style: none; }
+.legend li { display: flex; align-items: center; gap: 4px; margin: 0; }
+.legend li::before { content: ""; width: 10px; height: 10px; border-radius: 2px; background: var(--cell); }

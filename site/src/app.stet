@@ -2,6 +2,7 @@ import icons { Icon }
 import widgets/toasts
 import ./state/study
 import ./views/finds { Finds }
+import ./views/legend { Legend }
 import ./views/marking { Marking }
 import ./views/opener { Opener }
 import ./views/sheet { Sheet }
@@ -17,6 +18,7 @@ view Page() {
     <main class="viewer">
       <Toolbar/>
       <Sheet/>
+      <div class="status-line"><Legend/></div>
     </main>
     <aside class="panel">
       <Marking/>

@@ -2,6 +2,7 @@
 import ../rules/span { Span }
 import ../rules/windows
 import ./camera
+import ./look
 import ./study
 
 pub const length_limit = 60
@@ -21,6 +22,7 @@ pub fn set_longest(length: Length) { @longest = length }
 pub fn choose(index: Size) {
   columns = copy @found[index].columns
   @picked = columns
+  look.color_by(:species)
   camera.read(columns)
 }
 

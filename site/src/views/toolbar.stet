@@ -1,11 +1,18 @@
 // The controls above the alignment.
 import icons { Icon }
 import ../state/camera
+import ../state/look
 
 pub view Toolbar() {
   <div class="toolbar">
     <Zoom/>
     <p class="in-view muted">{camera.frame.visible().as_columns()}</p>
+    <label class="coloring">
+      "Color"
+      <select value={look.scheme} on.change={look.color_by(value)}>
+        for scheme in look.schemes { <option value={scheme.name}>{scheme.label}</option> }
+      </select>
+    </label>
   </div>
 }
 
