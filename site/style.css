@@ -1,5 +1,6 @@
 @import "stet/look";
 @import "./styles/sheet.css";
+@import "./styles/cursors.css";
 @import "./styles/panel.css";
 @import "./styles/dialogs.css";
 

@@ -1,6 +1,8 @@
 import icons { Icon }
 import widgets/toasts
+import widgets/tooltips
 import ./state/study
+import ./views/cursor_bar { CursorBar }
 import ./views/finds { Finds }
 import ./views/legend { Legend }
 import ./views/marking { Marking }
@@ -19,11 +21,13 @@ view Page() {
       <Toolbar/>
       <Sheet/>
       <div class="status-line"><Legend/></div>
+      <CursorBar/>
     </main>
     <aside class="panel">
       <Marking/>
       <Finds/>
     </aside>
     <toasts.ToastList/>
+    <tooltips.Tooltips/>
   </div>
 }

@@ -33,3 +33,14 @@ pub fn sample_tab() -> BrowserTab {
 }
 
 pub fn in_view(tab: BrowserTab) -> Text { tab.texts(css(".in-view"))[0].replace("Columns ", "") }
+
+// Rows and columns count from 1 here, in an alignment that's as small as `trees`.
+pub fn point_at_cell(tab: BrowserTab, row: Int, column: Int) {
+  tab.point_at(css("#over-rows"), F64(column * 32 - 16), F64(row * 20 - 10))
+}
+
+pub fn click_cell(tab: BrowserTab, row: Int, column: Int) {
+  point_at_cell(tab, row, column)
+  tab.pointer_down()
+  tab.pointer_up()
+}

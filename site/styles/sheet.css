@@ -1,6 +1,6 @@
 /* The alignment. Every lane has a name on the left, and the same columns on the right. */
 .viewer { --names: 190px; }
-.sheet { flex: 1; min-height: 0; overflow: hidden auto; scrollbar-gutter: stable; scroll-padding-top: 160px; user-select: none; }
+.sheet { flex: 1; min-height: 0; overflow: hidden auto; scrollbar-gutter: stable; scroll-padding-top: 184px; user-select: none; }
 .sheet-body { position: relative; }
 .rows { margin: 0; padding: 0; list-style: none; }
 

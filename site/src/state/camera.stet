@@ -54,3 +54,8 @@ pub fn show_whole() { glide(@frame.whole()) }
 pub fn show_letters() { zoom_by(viewport.reading_scale / @settled.scale) }
 
 pub fn read(columns: Span) { glide(@settled.reading(columns)) }
+
+pub fn bring_into_view(column: Size) {
+  target = @settled.revealing(column)
+  if target != @settled { glide(target) }
+}

@@ -4,9 +4,9 @@ import ../rules/coloring
 import ./study
 
 pub table Scheme | label: Str {
-  consensus | "Unlike the consensus"
-  species | "Unlike your species"
-  every_letter | "Every letter"
+  consensus      | "Unlike the consensus"
+  species        | "Unlike your species"
+  every_letter   | "Every letter"
 }
 
 var wanted = Scheme.consensus

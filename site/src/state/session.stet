@@ -2,6 +2,7 @@
 import ../rules/reading
 import ../rules/sample
 import ./camera
+import ./cursors
 import ./finder
 import ./study
 
@@ -9,10 +10,12 @@ import ./study
 pub fn open(title: Str, text: Str) {
   study.replace_with(title, reading.parse(text))
   camera.start_over()
+  cursors.start_over()
   finder.clear_choice()
 }
 
 pub fn open_sample() {
   open(sample.title, sample.fasta()) catch _ { panic("the sample is aligned") }
   study.mark_only(sample.marks(study.alignment))
+  cursors.start_over()
 }

@@ -11,7 +11,11 @@ pub view FindCard(index: Size, find: Find) {
   live letters = report.letters(study.alignment, study.marked, study.stances, find.columns)
 
   <li id="find-{index}" class="find" class.chosen={@is_chosen}>
-    <button class="plain" aria-expanded={@is_chosen} on.click={if @is_chosen { finder.clear_choice() } else { finder.choose(index) }}>
+    <button
+      class="plain"
+      aria-expanded={@is_chosen}
+      on.click={if @is_chosen { finder.clear_choice() } else { finder.choose(index) }}
+    >
       <span class="find-title">
         <span class="rank">{index + 1}</span>
         <strong>{find.columns.as_columns()}</strong>

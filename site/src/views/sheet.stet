@@ -1,5 +1,9 @@
 // The alignment itself, in a box that scrolls.
-import ./marks { WindowBands }
+import ../paint/sequence
+import ../state/camera
+import ../state/cursors
+import ../state/study
+import ./marks { CursorFlags, CursorRings, WindowBands }
 import ./overview { Overview }
 import ./rows { Rows }
 import ./surface { Surface }
@@ -11,12 +15,57 @@ pub view Sheet() {
       <Overview/>
       <div class="tracks">
         <Tracks/>
-        <Surface id="over-tracks" wheel_zooms={true}><WindowBands is_numbered={true}/></Surface>
+        <Surface
+          id="over-tracks"
+          aria-hidden="true"
+          wheel_zooms={true}
+          on.tap={place_cursor(value, none)}
+        >
+          <WindowBands is_numbered={true}/>
+          <CursorFlags/>
+        </Surface>
       </div>
     </div>
     <div class="sheet-body">
       <Rows/>
-      <Surface id="over-rows"><WindowBands/></Surface>
+      <Surface
+        id="over-rows"
+        role="application"
+        tabindex="0"
+        aria-label="The alignment. The arrow keys move a cursor."
+        on.tap={place_cursor(value, row_at(value.y))}
+        on.keydown={step_cursor(event)}
+      >
+        <WindowBands/>
+        <CursorRings/>
+      </Surface>
     </div>
   </div>
+}
+
+fn row_at(y: F64) -> Size {
+  (y / sequence.height).floor().to_int_clamped(0, study.alignment.rows.size - 1)
+}
+
+// Above the rows, a click changes only the cursor's column.
+fn place_cursor(tap: PointerEvent, row: Size?) {
+  column = camera.frame.column_at(tap.x) else return
+  which = cursors.in_hand(tap.shift)
+  cursors.place(which, row else cursors.spot(which).row, column)
+}
+
+fn step_cursor(event: KeyEvent) {
+  if event.alt or event.ctrl or event.meta { return }
+  which = cursors.in_hand(event.shift)
+  match event.key {
+    "ArrowLeft" => cursors.step(which, 0, -1)
+    "ArrowRight" => cursors.step(which, 0, 1)
+    "ArrowUp" => cursors.step(which, -1, 0)
+    "ArrowDown" => cursors.step(which, 1, 0)
+    "Home" => cursors.go_to_column(which, 0)
+    "End" => cursors.go_to_column(which, study.alignment.width - 1)
+    else => return
+  }
+
+  event.prevent_default()
 }

@@ -4,7 +4,7 @@ import extra/gestures { Motion }
 import ../state/camera
 
 // Over the rows the wheel has to scroll them, so there it zooms only with Ctrl or Command.
-pub view Surface(wheel_zooms: Bool = false, children: view(), ...div) {
+pub view Surface(wheel_zooms: Bool = false, on.tap: PointerEvent, children: view(), ...div) {
   var pointers = gestures.Pointers()
   var taps = gestures.Taps()
 
@@ -15,7 +15,9 @@ pub view Surface(wheel_zooms: Bool = false, children: view(), ...div) {
   }
 
   fn lift(event: PointerEvent) {
-    if @pointers.lift(event) and @taps.is_double(event) { camera.zoom_at(event.x, 4.0) }
+    if not @pointers.lift(event) { return }
+    on.tap(event)
+    if @taps.is_double(event) { camera.zoom_at(event.x, 4.0) }
   }
 
   <div

@@ -1,0 +1,47 @@
+// The two cursors, each on one cell of the alignment.
+import ./camera
+import ./study
+
+pub table Which | label: Str {
+  a             | "A"
+  b             | "B"
+}
+
+pub data Spot { row: Size, column: Size }
+
+var spots = first_spots()
+
+// This is the one that a click or an arrow key moves.
+pub var active = Which.a
+
+pub fn spot(which: Which) -> Spot { @spots[Int(which)] }
+
+// They start near the two ends, with A on a marked row and B outside the group.
+fn first_spots() -> List<Spot> {
+  width = study.alignment.width
+  hers = study.marked.find(true) else 0
+  other = if hers == 0 { max(study.marked.find(false) else 1, 1) } else { 0 }
+  [Spot { row: hers, column: width / 15 }, Spot { row: other, column: width - 1 - width / 15 }]
+}
+
+pub fn start_over() { (@spots, @active) = (first_spots(), :a) }
+
+pub fn activate(which: Which) { @active = which }
+
+// Shift reaches the other cursor.
+pub fn in_hand(has_shift: Bool) -> Which {
+  if has_shift == (@active == :a) { :b } else { :a }
+}
+
+pub fn place(which: Which, row: Size, column: Size) { @spots[Int(which)] = Spot { row, column } }
+
+pub fn go_to_column(which: Which, column: Size) {
+  @spots[Int(which)].column = column
+  camera.bring_into_view(column)
+}
+
+pub fn step(which: Which, down: Int, right: Int) {
+  from = spot(which)
+  @spots[Int(which)].row = (from.row + down).clamp(0, study.alignment.rows.size - 1)
+  go_to_column(which, (from.column + right).clamp(0, study.alignment.width - 1))
+}
