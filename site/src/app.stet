@@ -3,10 +3,9 @@ import widgets/toasts
 import widgets/tooltips
 import ./state/study
 import ./views/cursor_bar { CursorBar }
-import ./views/finds { Finds }
 import ./views/legend { Legend }
-import ./views/marking { Marking }
 import ./views/opener { Opener }
+import ./views/panel { Panel }
 import ./views/sheet { Sheet }
 import ./views/toolbar { Toolbar }
 
@@ -23,10 +22,7 @@ view Page() {
       <div class="status-line"><Legend/></div>
       <CursorBar/>
     </main>
-    <aside class="panel">
-      <Marking/>
-      <Finds/>
-    </aside>
+    <Panel/>
     <toasts.ToastList/>
     <tooltips.Tooltips/>
   </div>

@@ -1,5 +1,7 @@
-.cursor-a { --cursor: light-dark(#1f3fb0, #9db4ff); }
-.cursor-b { --cursor: light-dark(#b0186b, #ff9bcf); }
+/* The cursors, and the bar that reports on them. */
+:root { --cursor-a: light-dark(#1f3fb0, #9db4ff); --cursor-b: light-dark(#b0186b, #ff9bcf); }
+.cursor-a { --cursor: var(--cursor-a); }
+.cursor-b { --cursor: var(--cursor-b); }
 
 .cursor { position: absolute; inset-block: 0; min-width: 1px; background: color-mix(in srgb, var(--cursor) 12%, transparent); box-shadow: 0 0 0 0.5px color-mix(in srgb, var(--cursor) 60%, transparent); pointer-events: none; }
 .ring { position: absolute; width: 100%; height: 20px; border-radius: 1px; outline: 2px solid var(--cursor); }
@@ -19,3 +21,9 @@
 .cursor-line .flag { flex: none; justify-content: center; width: 28px; height: 28px; }
 .position-note { width: 5.4rem; white-space: nowrap; }
 .symbol { flex: none; width: 20px; border-radius: 3px; background: var(--cell); color: #10201a; font: 700 13px/22px var(--letters); text-align: center; }
+
+.pair { display: flex; flex: 1 1 19rem; align-items: center; justify-content: space-between; gap: 0.75rem; min-height: 60px; padding-left: 0.75rem; border-left: 1px solid var(--border); }
+.figure { display: grid; line-height: 1.3; white-space: nowrap; }
+.pair strong { font-size: 1.15rem; }
+.figure small { color: var(--muted-foreground); font-size: 12px; }
+.steppers { display: grid; gap: 4px; }

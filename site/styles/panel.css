@@ -2,15 +2,16 @@
 .panel {
   display: flex;
   flex-direction: column;
-  gap: 1rem;
+  gap: 0.5rem;
   width: 340px;
-  padding: 0.85rem 1rem;
-  overflow-y: auto;
+  padding: 0.85rem 1rem 0;
+  min-height: 0;
   border-left: 1px solid var(--border);
   background: color-mix(in srgb, var(--muted) 55%, var(--background));
 }
 
 .panel > * { flex: none; }
+.panel [role="tabpanel"] { display: flex; flex: 1; flex-direction: column; gap: 0.6rem; margin: -0.5rem -1rem 0; padding: 0.75rem 1rem; overflow-y: auto; }
 .marking { display: grid; gap: 0.5rem; }
 .marking header { display: flex; align-items: baseline; gap: 0.6rem; }
 .marking h2 { font-size: 1.2rem; }
@@ -38,3 +39,9 @@
 .evidence { display: grid; justify-items: start; gap: 0.5rem; margin: 0 0.7rem; padding: 0.6rem 0; border-top: 1px solid var(--border); font-size: 13px; overflow-wrap: anywhere; }
 .own-positions { margin: 0; padding: 0; list-style: none; }
 .own-positions li { margin: 0; }
+
+.distances { flex: 0 1 auto; min-height: 0; background: var(--background); font-size: 13px; }
+.distances :is(td, th) { padding: 0.3rem 0.5rem; overflow-wrap: anywhere; }
+.distances .marked { font-weight: 700; }
+.distances tr:has(.marked) { --row-background: var(--marked); }
+.distances [aria-current="true"] { color: var(--cursor-b); text-decoration: underline; }

@@ -1,4 +1,5 @@
 // The two cursors, each on one cell of the alignment.
+import ../rules/span { Span }
 import ./camera
 import ./study
 
@@ -13,6 +14,9 @@ var spots = first_spots()
 
 // This is the one that a click or an arrow key moves.
 pub var active = Which.a
+
+// This includes both cursors' own columns.
+pub live between = Span { start: min(spot(:a).column, spot(:b).column), end: max(spot(:a).column, spot(:b).column) + 1 }
 
 pub fn spot(which: Which) -> Spot { @spots[Int(which)] }
 

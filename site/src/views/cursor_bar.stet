@@ -3,12 +3,14 @@ import widgets/toasts
 import ../rules/wording
 import ../state/cursors { Which }
 import ../state/study
+import ./pair { Pair }
 
 pub view CursorBar() {
   <section class="cursor-bar" aria-label="Cursors">
     <div class="cursor-lines">
       for which in Which.all { <CursorLine which={which}/> }
     </div>
+    <Pair/>
   </section>
 }
 

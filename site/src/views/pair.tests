@@ -1,0 +1,46 @@
+import test_tabs { css }
+import ../helpers { click_cell, tab_with, trees }
+
+with test_tabs
+
+test "differences are counted between the cursors and in all, leaving out what's unknown" {
+  tab = tab_with(trees)
+  click_cell(tab, 2, 6)
+  tab.key_down("shift")
+  click_cell(tab, 3, 3)
+  expect tab.texts(css(".figure")) == [
+    "2 differ from A to B 1 letter, 1 gap of 3 compared",
+    "4 differ in all 2 letters, 2 gaps of 11 compared",
+  ]
+}
+
+test "two cursors on one row measure its letters" {
+  tab = tab_with(trees)
+  click_cell(tab, 3, 4)
+  tab.type("Row of B", "Elm")
+  expect tab.texts(css(".pair strong")) == ["7 letters"]
+}
+
+test "a cursor steps from one difference to the next" {
+  tab = tab_with(trees)
+  tab.type("Row of B", "Fir")
+  for column in ["5", "10"] {
+    tab.click("Next difference")
+    expect tab.value("Column of A") == column
+  }
+
+  expect tab.is_disabled("Next difference")
+  tab.click("Previous difference")
+  expect tab.value("Column of A") == "5" and tab.is_disabled("Previous difference")
+}
+
+test "the distances from cursor A's row are listed nearest first" {
+  tab = tab_with("{trees}\nAsh NNNNNNNNNNNN")
+  tab.click("Distances")
+  expect tab.texts(css("tbody tr:has(button)"))
+    == ["Oak2 1 90.9%", "Yew 2 81.8%", "Fir 2 80.0%", "Elm 3 75.0%", "Ash – –"]
+  tab.type("Row of A", "Yew")
+  expect tab.texts(css("tbody tr:has(button)"))[..2] == ["Oak1 2 81.8%", "Fir 2 77.7%"]
+  tab.click(css("td button", text: "Elm"))
+  expect tab.texts(css(".figure"))[1] == "3 differ in all 1 letter, 2 gaps of 11 compared"
+}
