@@ -3,10 +3,10 @@ import widgets/toasts
 import widgets/tooltips
 import ./state/study
 import ./views/cursor_bar { CursorBar }
-import ./views/legend { Legend }
 import ./views/opener { Opener }
 import ./views/panel { Panel }
 import ./views/sheet { Sheet }
+import ./views/status_line { StatusLine }
 import ./views/toolbar { Toolbar }
 
 view Page() {
@@ -19,7 +19,7 @@ view Page() {
     <main class="viewer">
       <Toolbar/>
       <Sheet/>
-      <div class="status-line"><Legend/></div>
+      <StatusLine/>
       <CursorBar/>
     </main>
     <Panel/>

@@ -71,3 +71,6 @@
   background: none;
   box-shadow: 0 0 0 2px var(--primary-text), 0 0 0 100vw color-mix(in srgb, var(--background) 35%, transparent);
 }
+
+.pointed-column { position: absolute; inset-block: 0; min-width: 1px; pointer-events: none; }
+.pointed-column, .pointed-row .row-head { background: color-mix(in srgb, var(--foreground) 10%, transparent); }

@@ -16,7 +16,10 @@ var spots = first_spots()
 pub var active = Which.a
 
 // This includes both cursors' own columns.
-pub live between = Span { start: min(spot(:a).column, spot(:b).column), end: max(spot(:a).column, spot(:b).column) + 1 }
+pub live between = Span {
+  start: min(spot(:a).column, spot(:b).column),
+  end: max(spot(:a).column, spot(:b).column) + 1,
+}
 
 pub fn spot(which: Which) -> Spot { @spots[Int(which)] }
 

@@ -24,6 +24,7 @@ pub fn choose(index: Size) {
   @picked = columns
   look.color_by(:species)
   camera.read(columns)
+  Window.scroll_into_view("find-{index}")
 }
 
 pub fn clear_choice() { @picked = none }

@@ -4,6 +4,7 @@ import ../rules/sample
 import ./camera
 import ./cursors
 import ./finder
+import ./hover
 import ./study
 
 // If the text isn't an alignment, this fails before it changes anything.
@@ -12,6 +13,7 @@ pub fn open(title: Str, text: Str) {
   camera.start_over()
   cursors.start_over()
   finder.clear_choice()
+  hover.leave()
 }
 
 pub fn open_sample() {

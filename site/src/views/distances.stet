@@ -1,6 +1,6 @@
 // How far every other row is from cursor A's.
-import extra/data_table
 import fields
+import extra/data_table
 import ../rules/comparison
 import ../state/cursors
 import ../state/study
@@ -30,14 +30,28 @@ pub view Distances() {
     data_table.column("differences", "Differ"),
     data_table.column("identity", "Alike"),
   ]
-  live table = data_table.table(@distances, distance => "{distance.row}", @columns, default_sort: "-identity", is_paged: false)
+  live table = data_table.table(
+    @distances,
+    distance => "{distance.row}",
+    @columns,
+    default_sort: "-identity",
+    is_paged: false,
+  )
 
-  <p>"Each row against " <strong>{study.alignment.rows[@origin].name}</strong> ", where cursor A is. Choose one to put B on it."</p>
+  <p>
+    "Each row against "
+    <strong>{study.alignment.rows[@origin].name}</strong>
+    ", where cursor A is. Choose one to put B on it."
+  </p>
   <data_table.Table table={@table} label="Distances" cards={false} class="distances">
     view cell(distance, field) {
       match field {
         "name" => <RowButton row={distance.row} name={distance.name}/>
-        "differences" => if distance.differences is some(count) { "{count.with_commas()}" } else { "–" }
+        "differences" => if distance.differences is some(count) {
+          "{count.with_commas()}"
+        } else {
+          "–"
+        }
         else => if distance.identity is some(percent) { "{percent.to_fixed(1)}%" } else { "–" }
       }
     }
@@ -45,5 +59,12 @@ pub view Distances() {
 }
 
 view RowButton(row: Size, name: Str) {
-  <button class="plain" class.marked={study.is_marked(row)} aria-current={cursors.spot(:b).row == row} on.click={cursors.place(:b, row, cursors.spot(:b).column)}>{name}</button>
+  <button
+    class="plain"
+    class.marked={study.is_marked(row)}
+    aria-current={cursors.spot(:b).row == row}
+    on.click={cursors.place(:b, row, cursors.spot(:b).column)}
+  >
+    {name}
+  </button>
 }

@@ -69,3 +69,13 @@ test "a shorter alignment can be opened while a window is chosen" {
   wait(1s)
   expect in_view(tab) == "1–12" and tab.texts(titles) == []
 }
+
+test "a window's number on the alignment chooses it, and its card lets it go" {
+  tab = with_oaks_marked()
+  tab.point_at(css("#over-tracks"), 176.0, 9.0)
+  tab.pointer_down()
+  tab.pointer_up()
+  expect tab.count(css(".evidence")) == 1
+  tab.click(first_card)
+  expect tab.count(css(".evidence")) == 0
+}

@@ -4,6 +4,7 @@ import ../paint/sequence
 import ../state/camera
 import ../state/cursors { Which }
 import ../state/finder
+import ../state/hover
 
 pub view WindowBands(is_numbered: Bool = false) {
   visible = camera.frame.visible()
@@ -17,6 +18,16 @@ pub view WindowBands(is_numbered: Bool = false) {
     >
       if is_numbered { <span class="rank">{index + 1}</span> }
     </div>
+  }
+}
+
+pub view PointedColumn() {
+  if hover.column is some(column) {
+    <div
+      class="pointed-column"
+      style.left="{camera.frame.x_of(column)}px"
+      style.width="{camera.frame.scale}px"
+    ></div>
   }
 }
 

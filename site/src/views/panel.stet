@@ -5,7 +5,7 @@ import ./finds { Finds }
 import ./marking { Marking }
 
 table Topic | label: Str {
-  windows | "Distinguishing windows"
+  windows   | "Distinguishing windows"
   distances | "Distances"
 }
 
@@ -14,7 +14,13 @@ pub view Panel() {
 
   <aside class="panel">
     <Marking/>
-    <tabs.Tabs id="topics" aria-label="Results" items={Topic.all} selected={@topic} on.select={@topic = value}>
+    <tabs.Tabs
+      id="topics"
+      aria-label="Results"
+      items={Topic.all}
+      selected={@topic}
+      on.select={@topic = value}
+    >
       view label(choice) { {choice.label} }
     </tabs.Tabs>
     <tabs.Panel id="topics">

@@ -2,13 +2,14 @@
 import browser
 import ../paint/sequence
 import ../state/camera
+import ../state/hover
 import ../state/look
 import ../state/study
 
 pub view Rows() {
   <ol class="rows" aria-label="Sequences">
     for index, row in study.alignment.rows key index row_height 20 {
-      <li class="lane" class.marked={study.is_marked(index)}>
+      <li class="lane" class.marked={study.is_marked(index)} class.pointed-row={hover.row == index}>
         <Name index={index} name={row.name}/>
         <Letters index={index}/>
       </li>

@@ -2,8 +2,10 @@
 import ../paint/sequence
 import ../state/camera
 import ../state/cursors
+import ../state/finder
+import ../state/hover
 import ../state/study
-import ./marks { CursorFlags, CursorRings, WindowBands }
+import ./marks { CursorFlags, CursorRings, PointedColumn, WindowBands }
 import ./overview { Overview }
 import ./rows { Rows }
 import ./surface { Surface }
@@ -19,7 +21,8 @@ pub view Sheet() {
           id="over-tracks"
           aria-hidden="true"
           wheel_zooms={true}
-          on.tap={place_cursor(value, none)}
+          on.tap={tap_tracks(value)}
+          on.point={hover.move_to(value.x, none)}
         >
           <WindowBands is_numbered={true}/>
           <CursorFlags/>
@@ -34,9 +37,11 @@ pub view Sheet() {
         tabindex="0"
         aria-label="The alignment. The arrow keys move a cursor."
         on.tap={place_cursor(value, row_at(value.y))}
+        on.point={hover.move_to(value.x, row_at(value.y))}
         on.keydown={step_cursor(event)}
       >
         <WindowBands/>
+        <PointedColumn/>
         <CursorRings/>
       </Surface>
     </div>
@@ -45,6 +50,17 @@ pub view Sheet() {
 
 fn row_at(y: F64) -> Size {
   (y / sequence.height).floor().to_int_clamped(0, study.alignment.rows.size - 1)
+}
+
+// The windows' numbers are along the top, where a click chooses one.
+fn tap_tracks(tap: PointerEvent) {
+  column = camera.frame.column_at(tap.x) else return
+  window = finder.found.find_where(find => find.columns.start <= column < find.columns.end)
+  if tap.y < sequence.height and window is some(index) {
+    finder.choose(index)
+  } else {
+    place_cursor(tap, none)
+  }
 }
 
 // Above the rows, a click changes only the cursor's column.

@@ -2,13 +2,21 @@
 import browser
 import extra/gestures { Motion }
 import ../state/camera
+import ../state/hover
 
 // Over the rows the wheel has to scroll them, so there it zooms only with Ctrl or Command.
-pub view Surface(wheel_zooms: Bool = false, on.tap: PointerEvent, children: view(), ...div) {
+pub view Surface(
+  wheel_zooms: Bool = false,
+  on.tap: PointerEvent,
+  on.point: PointerEvent,
+  children: view(),
+  ...div,
+) {
   var pointers = gestures.Pointers()
   var taps = gestures.Taps()
 
   fn move(event: PointerEvent) {
+    on.point(event)
     motion = @pointers.move(event) else return
     camera.follow(motion)
     if not event.touch { document.element("div#sheet").scroll_by(0, -motion.dy) }
@@ -28,6 +36,7 @@ pub view Surface(wheel_zooms: Bool = false, on.tap: PointerEvent, children: view
     on.pointermove={move(event)}
     on.pointerup={lift(event)}
     on.pointercancel={@pointers.cancel(event)}
+    on.pointerleave={hover.leave()}
     on.wheel={turn_wheel(event, wheel_zooms)}
   >
     children()

@@ -1,0 +1,14 @@
+import test_tabs { css }
+import ../helpers { point_at_cell, tab_with, trees }
+
+with test_tabs
+
+test "pointing at a cell gives its position, and pointing at the strip gives the votes" {
+  tab = tab_with(trees)
+  point_at_cell(tab, 3, 8)
+  expect tab.texts(css(".pointed")) == ["Column 8 · T at position 6 · Elm"]
+  tab.point_at(css("#over-tracks"), 176.0, 60.0)
+  expect tab.texts(css(".pointed")) == ["Column 6 · consensus C · 4 C, 1 gap"]
+  tab.hover("Whole")
+  expect tab.has_text(css(".pointed"), "Drag to pan")
+}
