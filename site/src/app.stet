@@ -1,6 +1,7 @@
 import icons { Icon }
 import widgets/toasts
 import widgets/tooltips
+import ./state/session
 import ./state/study
 import ./views/cursor_bar { CursorBar }
 import ./views/opener { Opener }
@@ -14,6 +15,9 @@ view Page() {
     <header class="masthead">
       <h1><Icon name={icons.dna}/>"Aligned Sequence Viewer"</h1>
       <p class="subject"><strong>{study.title}</strong> <span>{study.alignment.summary()}</span></p>
+      if session.is_unsaved {
+        <span class="badge warning" role="status">"No room to save this"</span>
+      }
       <Opener/>
     </header>
     <main class="viewer">

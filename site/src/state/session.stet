@@ -1,4 +1,6 @@
-// Opening an alignment, which starts everything else afresh.
+// Opening an alignment, and keeping it in the browser for the next visit.
+import json { Json }
+import storage
 import ../rules/reading
 import ../rules/sample
 import ./camera
@@ -7,9 +9,45 @@ import ./finder
 import ./hover
 import ./study
 
+// It's saved as one value, so that one tab's marks never land on another tab's alignment.
+data Work {
+  title: Text = "",
+  text: Text = "",
+  marked: List<Bool> = [],
+  longest: finder.Length = 20,
+}
+
+Work is Json
+
+live saved = storage.slot("work", Work {}, shows_notice: false)
+pub live is_unsaved = @saved.has_failed
+
+// This is the text that was opened. It's none until the saved work has been looked at.
+var source: Text? = none
+
+task restore {
+  work = copy @saved.value
+  open(work.title, work.text) catch _ {
+    open_sample()
+    return
+  }
+
+  if work.marked.size == study.marked.size { study.mark_only(work.marked) }
+  finder.set_longest(work.longest)
+  cursors.start_over()
+}
+
+task save {
+  restart on @source, study.title, study.marked, finder.longest
+
+  text = @source else return
+  @saved.set(Work { title: study.title, text, marked: study.marked, longest: finder.longest })
+}
+
 // If the text isn't an alignment, this fails before it changes anything.
 pub fn open(title: Str, text: Str) {
   study.replace_with(title, reading.parse(text))
+  @source = text
   camera.start_over()
   cursors.start_over()
   finder.clear_choice()

@@ -1,0 +1,45 @@
+import test_tabs { css, open_blank_tab, open_tab }
+import ../helpers { paste_alignment, tab_with, trees }
+
+with test_tabs
+
+test "the alignment, the marks and the length outlast a reload" {
+  tab = tab_with(trees)
+  tab.click("Oak1")
+  tab.click("Oak2")
+  tab.type("Longest window", "2")
+  tab.reload()
+  tab.reload()
+  expect tab.texts(css(".marked .name")) == ["Oak1", "Oak2"]
+  expect tab.texts(css(".find-title strong")) == ["Columns 5–6"]
+}
+
+test "two tabs keep their own work, and the one that last changed is saved whole" {
+  first = tab_with(trees)
+  second = open_tab("/")
+  paste_alignment(second, "Ash AC\nBay AG")
+  first.click("Yew")
+  expect second.texts(css(".rows .name")) == ["Ash", "Bay"]
+  second.reload()
+  expect second.texts(css(".marked .name")) == ["Yew"]
+}
+
+test "saved work that's damaged is passed over" {
+  tab = open_blank_tab()
+  tab.store(:local, "work", `{"title":"Bad","text":"AC\nA","marked":[true],"longest":9}`)
+  tab.visit("/")
+  expect tab.is_visible("Made-up sundews") and tab.is_visible("4 of 36 rows")
+  tab.store(:local, "work", `{"title":"Odd","text":"AC\nAG","marked":[true],"longest":9}`)
+  tab.reload()
+  expect tab.is_visible("Odd") and tab.is_visible("0 of 2 rows")
+}
+
+test "the page works on when it can't save, and says so" {
+  tab = open_tab("/")
+  tab.set_storage_full(true)
+  paste_alignment(tab, trees)
+  expect tab.is_visible("5 sequences · 12 columns") and tab.is_visible("No room to save this")
+  tab.set_storage_full(false)
+  tab.click("Elm")
+  expect not tab.is_visible("No room to save this")
+}
