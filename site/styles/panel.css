@@ -41,7 +41,8 @@
 .own-positions li { margin: 0; }
 
 .distances { flex: 0 1 auto; min-height: 0; background: var(--background); font-size: 13px; }
-.distances :is(td, th) { padding: 0.3rem 0.5rem; overflow-wrap: anywhere; }
+.distances :is(td, th) { height: 2rem; padding: 0.3rem 0.5rem; }
+.distances td button { display: block; max-width: 100%; overflow: hidden; text-overflow: ellipsis; white-space: nowrap; }
 .distances .marked { font-weight: 700; }
 .distances tr:has(.marked) { --row-background: var(--marked); }
 .distances [aria-current="true"] { color: var(--cursor-b); text-decoration: underline; }

@@ -26,9 +26,9 @@ pub view Distances() {
   live origin = cursors.spot(:a).row
   live distances = distances_from(@origin)
   live columns = [
-    data_table.column("name", "Row", cell_class: "wrap"),
-    data_table.column("differences", "Differ"),
-    data_table.column("identity", "Alike"),
+    data_table.column("name", "Row", width: 140),
+    data_table.column("differences", "Differ", width: 80),
+    data_table.column("identity", "Alike", width: 80),
   ]
   live table = data_table.table(
     @distances,
@@ -61,6 +61,7 @@ pub view Distances() {
 view RowButton(row: Size, name: Str) {
   <button
     class="plain"
+    title={name}
     class.marked={study.is_marked(row)}
     aria-current={cursors.spot(:b).row == row}
     on.click={cursors.place(:b, row, cursors.spot(:b).column)}

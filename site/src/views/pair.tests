@@ -39,6 +39,7 @@ test "the distances from cursor A's row are listed nearest first" {
   tab.click("Distances")
   expect tab.texts(css("tbody tr:has(button)"))
     == ["Oak2 1 90.9%", "Yew 2 81.8%", "Fir 2 80.0%", "Elm 3 75.0%", "Ash – –"]
+  expect not tab.overflows_horizontally(css(".distances"))
   tab.type("Row of A", "Yew")
   expect tab.texts(css("tbody tr:has(button)"))[..2] == ["Oak1 2 81.8%", "Fir 2 77.7%"]
   tab.click(css("td button", text: "Elm"))
