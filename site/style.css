@@ -43,6 +43,8 @@ h1, h2, h3, p { margin: 0; }
 }
 
 .masthead h1 svg { color: #7fdcb8; }
+.masthead > .ghost { margin-right: -0.75rem; color: inherit; }
+.masthead > .ghost:hover { background: #ffffff22; }
 .masthead > .open { border-color: transparent; background: #7fdcb8; color: #0c261f; }
 .subject { display: flex; flex: 1; gap: 0.75rem; min-width: 0; white-space: nowrap; }
 .subject strong { overflow: hidden; text-overflow: ellipsis; }

@@ -1,5 +1,5 @@
-import test_tabs { css }
-import ./helpers { sample_tab }
+import test_tabs { css, wait }
+import ./helpers { in_view, sample_tab, tab_with }
 
 with test_tabs
 
@@ -9,4 +9,30 @@ test "the page opens on the sample" {
   expect tab.texts(css(".ruler span")) == ["1", "100", "200", "300", "400", "500", "600", "700"]
   expect tab.is_visible("Bog sundew 1")
   expect tab.color_at(css("#row-0"), 300.0, 10.0).a > 0
+}
+
+test "the keys zoom, except while a name is being typed" {
+  tab = sample_tab()
+  tab.press("l")
+  wait(1s)
+  expect in_view(tab) == "338–383"
+  tab.type("Mark by name", "0")
+  wait(1s)
+  expect in_view(tab) == "338–383"
+  tab.press_in(css("#over-rows"), "0")
+  wait(1s)
+  expect in_view(tab) == "1–720"
+  tab.press("?")
+  expect tab.is_visible("What counts as a difference")
+}
+
+test "the keys go round the windows, and do nothing if there are none" {
+  tab = tab_with("Oak AAAAA\nElm CACAC")
+  tab.press("n")
+  tab.click("Oak")
+  tab.type("Longest window", "1")
+  for (key, title) in [("p", "Column 5"), ("n", "Column 1"), ("n", "Column 3")] {
+    tab.press(key)
+    expect tab.texts(css(".chosen .find-title strong")) == [title]
+  }
 }

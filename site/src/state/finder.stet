@@ -28,3 +28,10 @@ pub fn choose(index: Size) {
 }
 
 pub fn clear_choice() { @picked = none }
+
+// Goes this far down the list, and round to the other end if it runs out.
+pub fn step(places: Int) {
+  if @found.is_empty() { return }
+  from = @chosen.map(index => Int(index)) else (if places > 0 { -1 } else { 0 })
+  choose((from + places).floor_mod(@found.size))
+}

@@ -30,8 +30,6 @@ fn judge(text: Str) -> Verdict {
   :readable("{alignment.summary()}, starting with “{alignment.rows[0].name}”")
 }
 
-pub fn show() { @is_open = true }
-
 fn open_draft() {
   session.open(if @title.is_blank() { pasted_title } else { @title.trim() }, @draft) catch _ {
     return
@@ -53,7 +51,7 @@ action read_files(files: List<File>) {
 }
 
 pub view Opener() {
-  <button class="open" on.click={show()}>
+  <button class="open" on.click={@is_open = true}>
     <Icon name={icons.clipboard_paste}/>"Paste an alignment"
   </button>
   if @is_open {
