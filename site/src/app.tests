@@ -36,3 +36,17 @@ test "the keys go round the windows, and do nothing if there are none" {
     expect tab.texts(css(".chosen .find-title strong")) == [title]
   }
 }
+
+test "the names can be given more room" {
+  tab = sample_tab()
+  tab.press_in(css(".names-divider"), "right")
+  expect tab.bounding_box(css("#over-rows")).width == 704.0 and in_view(tab) == "1–720"
+}
+
+test "the page fits a phone, a tablet and a small laptop" {
+  tab = sample_tab()
+  for width in [360, 600, 920] {
+    tab.resize(width, 800)
+    expect not tab.overflows_horizontally(css("html, .viewer")) and in_view(tab) == "1–720"
+  }
+}

@@ -1,6 +1,5 @@
 /* The alignment. Every lane has a name on the left, and the same columns on the right. */
-.viewer { --names: 190px; }
-.sheet { flex: 1; min-height: 0; overflow: hidden auto; scrollbar-gutter: stable; scroll-padding-top: 184px; user-select: none; }
+.sheet { --names: min(var(--names-wanted), 36vw); flex: 1; min-height: 0; overflow: hidden auto; scrollbar-gutter: stable; scroll-padding-top: 184px; user-select: none; }
 .sheet-body { position: relative; }
 .rows { margin: 0; padding: 0; list-style: none; }
 
@@ -27,7 +26,7 @@
 }
 
 .tracks { position: relative; display: grid; gap: 3px; margin-top: 8px; }
-.track-name { align-self: center; padding-left: 1rem; color: var(--muted-foreground); font-size: 12.5px; }
+.track-name { overflow: hidden; white-space: nowrap; align-self: center; padding-left: 1rem; color: var(--muted-foreground); font-size: 12.5px; }
 #conservation { height: 60px; }
 .ruler { position: relative; height: 20px; }
 
@@ -74,3 +73,6 @@
 
 .pointed-column { position: absolute; inset-block: 0; min-width: 1px; pointer-events: none; }
 .pointed-column, .pointed-row .row-head { background: color-mix(in srgb, var(--foreground) 10%, transparent); }
+
+.names-divider { position: absolute; inset-block: 0; left: calc(var(--names) - 7px); width: 7px; cursor: col-resize; }
+.names-divider:is(:hover, .dragging) { background: var(--input); }

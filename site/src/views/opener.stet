@@ -52,7 +52,7 @@ action read_files(files: List<File>) {
 
 pub view Opener() {
   <button class="open" on.click={@is_open = true}>
-    <Icon name={icons.clipboard_paste}/>"Paste an alignment"
+    <Icon name={icons.clipboard_paste}/><span>"Paste an alignment"</span>
   </button>
   if @is_open {
     <dialog.Dialog class="opener" aria-label="Your alignment" on.close={@is_open = false}>

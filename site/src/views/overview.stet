@@ -19,7 +19,7 @@ pub view Overview() {
   }
 
   <div class="lane">
-    <span class="track-name">"Variation, end to end"</span>
+    <span class="track-name">"Map of variation"</span>
     <div
       id="overview"
       on.pointerdown={

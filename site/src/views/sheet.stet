@@ -1,4 +1,5 @@
 // The alignment itself, in a box that scrolls.
+import extra/panes/divider { Divider }
 import ../paint/sequence
 import ../state/camera
 import ../state/cursors
@@ -11,8 +12,13 @@ import ./rows { Rows }
 import ./surface { Surface }
 import ./tracks { Tracks }
 
+const narrowest_names = 120
+const widest_names = 480
+
 pub view Sheet() {
-  <div id="sheet" class="sheet">
+  var names_width = 170
+
+  <div id="sheet" class="sheet" style.--names-wanted="{@names_width}px">
     <div class="sheet-head">
       <Overview/>
       <div class="tracks">
@@ -31,6 +37,7 @@ pub view Sheet() {
     </div>
     <div class="sheet-body">
       <Rows/>
+      <NamesDivider width={edit @names_width}/>
       <Surface
         id="over-rows"
         role="application"
@@ -46,6 +53,20 @@ pub view Sheet() {
       </Surface>
     </div>
   </div>
+}
+
+view NamesDivider(edit width: Int) {
+  var width_when_grabbed = 0
+
+  <Divider
+    class="names-divider"
+    label="Width of the names"
+    size={@width}
+    least={narrowest_names}
+    most={widest_names}
+    on.grab={@width_when_grabbed = @width}
+    on.move={@width = (@width_when_grabbed + value).clamp(narrowest_names, widest_names)}
+  />
 }
 
 fn row_at(y: F64) -> Size {
