@@ -9,7 +9,7 @@
 .flag { border: 2px solid var(--cursor); border-radius: 4px; background: var(--cursor); color: var(--background); font-weight: 700; text-align: center; }
 .flag[aria-pressed="false"] { background: none; color: var(--cursor); }
 .surface:focus-visible { outline: none; }
-.surface:focus-visible .active .ring { outline-width: 4px; }
+.surface:focus-visible .ring.active { outline-width: 4px; }
 
 .cursor-bar { display: flex; flex-wrap: wrap; align-items: center; gap: 0.5rem 0.75rem; padding: 0.6rem 1rem; border-top: 1px solid var(--border); font-size: 13px; }
 .cursor-lines { display: grid; gap: 0.35rem; }

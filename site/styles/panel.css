@@ -26,7 +26,7 @@
 .find { margin: 0; border: 1px solid var(--border); border-radius: var(--radius); background: var(--background); }
 .find:hover, .find.chosen { border-color: var(--primary-text); }
 .find.chosen { box-shadow: 0 0 0 1px var(--primary-text); }
-.find > button { display: grid; gap: 0.4rem; width: 100%; padding: 0.6rem 0.7rem; }
+.find > button { display: grid; grid-template-columns: minmax(0, 1fr); gap: 0.4rem; width: 100%; padding: 0.6rem 0.7rem; }
 .find-title { display: flex; align-items: center; gap: 0.5rem; }
 .margin { margin-left: auto; color: var(--muted-foreground); font-size: 12.5px; white-space: nowrap; }
 

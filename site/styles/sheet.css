@@ -58,12 +58,12 @@
 .band {
   position: absolute;
   inset-block: 0;
-  display: flex;
-  justify-content: center;
   min-width: 2px;
   background: color-mix(in srgb, var(--primary-text) 11%, transparent);
   pointer-events: none;
 }
+
+.surface .rank { position: absolute; translate: -50%; cursor: pointer; }
 
 /* The shadow is a veil over everything but the chosen window. */
 .band.chosen {

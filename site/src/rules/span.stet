@@ -2,6 +2,8 @@
 // People see them counted from 1, with both ends included.
 pub data Span { start: Size, end: Size } where start <= end
 
+pub fn of_one(column: Size) -> Span { Span { start: column, end: column + 1 } }
+
 pub fn Span.size(self) -> Size { @end - @start }
 
 pub fn Span.overlaps(self, other: Span) -> Bool { @start < other.end and other.start < @end }

@@ -1,4 +1,5 @@
 // The search for distinguishing windows, and the one that's been chosen.
+import ../rules/spacing
 import ../rules/span { Span }
 import ../rules/windows
 import ./camera
@@ -13,6 +14,10 @@ pub var longest: Length = 20
 
 pub live found = windows.find(study.alignment, study.marked, @longest)
 
+// These get their number drawn above them, in a badge that's this wide.
+pub const badge_width = 18.0
+pub live numbered = spacing.pins(@found, camera.frame, badge_width)
+
 // The choice is looked up in the results, so a window that stops distinguishing can't stay chosen.
 var picked: Span? = none
 pub live chosen = @found.find_where(find => find.columns == @picked)
@@ -24,7 +29,9 @@ pub fn choose(index: Size) {
   @picked = columns
   look.color_by(:species)
   camera.read(columns)
-  Window.scroll_into_view("find-{index}")
+
+  // In a narrow window, going to the card would take the alignment off the screen.
+  if Window.matches_media("(width >= 900px)") { Window.scroll_into_view("find-{index}") }
 }
 
 pub fn clear_choice() { @picked = none }

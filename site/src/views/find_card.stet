@@ -65,6 +65,9 @@ view Evidence(find: Find, dna: Str) {
     <button class="small" disabled={dna.is_empty()} on.click={await copy_letters(dna)}>
       <Icon name={icons.clipboard_copy}/>"Copy the letters"
     </button>
+    <button class="small narrow-only" on.click={Window.scroll_into_view("sheet")}>
+      "See it in the alignment"
+    </button>
   </div>
 }
 

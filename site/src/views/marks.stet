@@ -1,34 +1,42 @@
 // What's drawn over the columns.
 import browser
 import ../paint/sequence
+import ../rules/spacing
+import ../rules/span { Span }
 import ../state/camera
 import ../state/cursors { Which }
 import ../state/finder
 import ../state/hover
 
-pub view WindowBands(is_numbered: Bool = false) {
-  visible = camera.frame.visible()
+pub view WindowBands() {
+  for pin in spacing.pins(finder.found, camera.frame, 4.0) if pin.index != finder.chosen {
+    <Over class="band" columns={pin.columns}/>
+  }
+  if finder.chosen is some(index) {
+    <Over class="band chosen" columns={finder.found[index].columns}/>
+  }
+}
 
-  for index, find in finder.found if find.columns.overlaps(visible) key find.columns.start {
-    <div
-      class="band"
-      class.chosen={finder.chosen == index}
-      style.left="{camera.frame.x_of(find.columns.start)}px"
-      style.width="{F64(find.columns.size()) * camera.frame.scale}px"
-    >
-      if is_numbered { <span class="rank">{index + 1}</span> }
-    </div>
+pub view WindowNumbers() {
+  for pin in finder.numbered {
+    <span class="rank" style.left="{pin.x}px">{pin.index + 1}</span>
   }
 }
 
 pub view PointedColumn() {
   if hover.column is some(column) {
-    <div
-      class="pointed-column"
-      style.left="{camera.frame.x_of(column)}px"
-      style.width="{camera.frame.scale}px"
-    ></div>
+    <Over class="pointed-column" columns={span.of_one(column)}/>
   }
+}
+
+view Over(columns: Span, children: view(), ...div) {
+  <div
+    ...
+    style.left="{camera.frame.x_of(columns.start)}px"
+    style.width="{F64(columns.size()) * camera.frame.scale}px"
+  >
+    children()
+  </div>
 }
 
 pub view CursorFlags() {
@@ -44,14 +52,9 @@ pub view CursorRings() {
 }
 
 view CursorColumn(which: Which, children: view()) {
-  <div
-    class="cursor cursor-{which.name}"
-    class.active={cursors.active == which}
-    style.left="{camera.frame.x_of(cursors.spot(which).column)}px"
-    style.width="{camera.frame.scale}px"
-  >
+  <Over class="cursor cursor-{which.name}" columns={span.of_one(cursors.spot(which).column)}>
     children()
-  </div>
+  </Over>
 }
 
 view Ring(which: Which) {
@@ -66,5 +69,10 @@ view Ring(which: Which) {
     document.element("div#ring-{which.name}").scroll_into_view(block: :nearest, inline: :nearest)
   }
 
-  <div id="ring-{which.name}" class="ring" style.top="{F64(@spot.row) * sequence.height}px"></div>
+  <div
+    id="ring-{which.name}"
+    class="ring"
+    class.active={cursors.active == which}
+    style.top="{F64(@spot.row) * sequence.height}px"
+  ></div>
 }

@@ -1,4 +1,5 @@
 // A map of the whole alignment, with a lens round the part that's in view.
+import ../rules/spacing
 import ../rules/span { Span }
 import ../rules/tally
 import ../state/camera
@@ -6,6 +7,8 @@ import ../state/finder
 import ../state/study
 
 live peaks = tally.variation(study.tallies, 120)
+live whole = camera.frame.whole()
+live pips = spacing.pins(finder.found, @whole, 3.0)
 
 fn percent(columns: Int) -> F64 { F64(columns) * 100.0 / F64(study.alignment.width) }
 
@@ -31,8 +34,8 @@ pub view Overview() {
       on.pointercancel={@is_dragging = false}
     >
       <Peaks/>
-      for find in finder.found key find.columns.start {
-        <Stretch class="pip" columns={find.columns}/>
+      for pin in @pips {
+        <Stretch class="pip" columns={pin.columns}/>
       }
       <Stretch class="lens" columns={camera.frame.visible()}/>
     </div>

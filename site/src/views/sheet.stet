@@ -6,7 +6,7 @@ import ../state/cursors
 import ../state/finder
 import ../state/hover
 import ../state/study
-import ./marks { CursorFlags, CursorRings, PointedColumn, WindowBands }
+import ./marks { CursorFlags, CursorRings, PointedColumn, WindowBands, WindowNumbers }
 import ./overview { Overview }
 import ./rows { Rows }
 import ./surface { Surface }
@@ -30,7 +30,8 @@ pub view Sheet() {
           on.tap={tap_tracks(value)}
           on.point={hover.move_to(value.x, none)}
         >
-          <WindowBands is_numbered={true}/>
+          <WindowBands/>
+          <WindowNumbers/>
           <CursorFlags/>
         </Surface>
       </div>
@@ -75,10 +76,9 @@ fn row_at(y: F64) -> Size {
 
 // The windows' numbers are along the top, where a click chooses one.
 fn tap_tracks(tap: PointerEvent) {
-  column = camera.frame.column_at(tap.x) else return
-  window = finder.found.find_where(find => find.columns.start <= column < find.columns.end)
-  if tap.y < sequence.height and window is some(index) {
-    finder.choose(index)
+  badge = finder.numbered.first_where(pin => (pin.x - tap.x).abs() <= finder.badge_width / 2.0)
+  if tap.y <= finder.badge_width and badge is some(pin) {
+    finder.choose(pin.index)
   } else {
     place_cursor(tap, none)
   }
