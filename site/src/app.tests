@@ -50,3 +50,39 @@ test "the page fits a phone, a tablet and a small laptop" {
     expect not tab.overflows_horizontally(css("html, .viewer")) and in_view(tab) == "1–720"
   }
 }
+
+// Each row is the same but for one letter in every hundred, whose place goes by the row's number.
+fn long_alignment(rows: Int, hundreds: Int) -> Text {
+  var text = ""
+  for row in 0..rows {
+    text.add(">Plant {row + 1}\n")
+    text.add("{"A".repeat(row)}C{"A".repeat(99 - row)}\n".repeat(hundreds))
+  }
+
+  text
+}
+
+test "sixty rows of ten thousand columns can be opened, searched and read" {
+  set_time_limit(180s)
+  tab = sample_tab()
+  tab.add_file("long.fasta", "text/plain", long_alignment(60, 100).bytes)
+  tab.click("Paste an alignment")
+  tab.drop_files("Aligned sequences", ["long.fasta"])
+  tab.click("View it")
+  tab.click("Plant 15")
+  expect tab.texts(css(".outcome strong")) == ["100 windows"] and tab.count(css(".find")) == 30
+  tab.click("Show more")
+  expect tab.count(css(".find")) == 60
+
+  // The C in column 15 is too near the edge to rank first.
+  tab.click(css("#find-0 > button"))
+  wait(1s)
+  expect tab.texts(css(".own-positions li")) == ["Position 105–124 of Plant 15"]
+  tab.click("Plant 16")
+  expect tab.has_text(css(".outcome"), "No window works, even at 60 columns.")
+}
+
+test "random use never breaks the page" {
+  set_time_limit(180s)
+  tab_with(helpers.trees).run_random_steps(120)
+}
