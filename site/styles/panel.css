@@ -21,7 +21,9 @@
 .length { display: flex; align-items: center; }
 .length span { flex: 0 0 7.5rem; }
 .length input { flex: 1; min-width: 0; }
-.obstacle { display: grid; justify-items: start; gap: 0.6rem; padding: 1rem; border: 1px dashed var(--input); border-radius: var(--radius); overflow-wrap: anywhere; }
+.outcome { display: flex; align-items: center; justify-content: space-between; gap: 0.5rem; }
+.outcome > button { flex: none; }
+.obstacle { flex: 1; display: grid; justify-items: start; gap: 0.6rem; padding: 1rem; border: 1px dashed var(--input); border-radius: var(--radius); overflow-wrap: anywhere; }
 .finds { display: grid; gap: 0.5rem; margin: 0; padding: 0; list-style: none; }
 .find { margin: 0; border: 1px solid var(--border); border-radius: var(--radius); background: var(--background); }
 .find:hover, .find.chosen { border-color: var(--primary-text); }

@@ -1,5 +1,8 @@
 // The windows that distinguish the marked rows, best first.
+import browser
+import icons { Icon }
 import ../rules/report
+import ../rules/spreadsheet
 import ../state/finder
 import ../state/study
 import ./find_card { FindCard }
@@ -30,6 +33,14 @@ pub view Finds() {
         <strong>{finder.found.size.with_noun("window", "windows")}</strong>
         " where your rows match and every other row differs."
       </p>
+      <button
+        class="small icon"
+        aria-label="Download as CSV"
+        data-tip="Download as CSV"
+        on.click={download()}
+      >
+        <Icon name={icons.download}/>
+      </button>
     }
   </div>
   <ol class="finds">
@@ -40,6 +51,11 @@ pub view Finds() {
   if @shown < finder.found.size {
     <button on.click={@extra_cards = @shown}>"Show more"</button>
   }
+}
+
+fn download() {
+  text = spreadsheet.of_windows(study.alignment, study.marked, finder.found)
+  Files.download(File([text], "windows.csv"))
 }
 
 view Obstacle() {

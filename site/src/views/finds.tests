@@ -41,6 +41,8 @@ test "each row's own positions skip its dashes, and a lookalike is pointed out" 
   expect tab.texts(titles) == ["Columns 5–9"]
   expect tab.texts(css(".own-positions li")) == ["Position 3–6 of Oak", "Position 5–8 of Ash"]
   expect tab.is_visible("Dashes aside, these letters also occur in Elm.")
+  tab.click("Download as CSV")
+  expect tab.downloads()[0].text().lines()[1..] == ["1,5,9,2,ACTG,Oak,3,6", "1,5,9,2,ACTG,Ash,5,8"]
 }
 
 test "an unknown letter earns no window, and each empty search says why" {
