@@ -1,6 +1,7 @@
 // Opening an alignment, and keeping it in the browser for the next visit.
 import json { Json }
 import storage
+import widgets/toasts
 import ../rules/reading
 import ../rules/sample
 import ./camera
@@ -25,8 +26,9 @@ pub live is_unsaved = @saved.has_failed
 // This is the text that was opened. It's none until the saved work has been looked at.
 var source: Text? = none
 
-task restore {
-  work = copy @saved.value
+task restore { resume(@saved.value) }
+
+fn resume(take work: Work) {
   open(work.title, work.text) catch _ {
     open_sample()
     return
@@ -40,8 +42,11 @@ task restore {
 task save {
   restart on @source, study.title, study.marked, finder.longest
 
-  text = @source else return
-  @saved.set(Work { title: study.title, text, marked: study.marked, longest: finder.longest })
+  @saved.set(work_so_far() else return)
+}
+
+fn work_so_far() -> Work? {
+  Work { title: study.title, text: try @source, marked: study.marked, longest: finder.longest }
 }
 
 // If the text isn't an alignment, this fails before it changes anything.
@@ -54,8 +59,19 @@ pub fn open(title: Str, text: Str) {
   hover.leave()
 }
 
-pub fn open_sample() {
+fn open_sample() {
   open(sample.title, sample.fasta()) catch _ { panic("the sample is aligned") }
   study.mark_only(sample.marks(study.alignment))
   cursors.start_over()
+}
+
+// It takes just one click to replace someone's own work, so that can be undone.
+pub action switch_to_sample() {
+  overlap if running
+
+  earlier = work_so_far() else return
+  open_sample()
+  if await toasts.show_with_button("The sample has replaced “{earlier.title}”.", "Undo") {
+    resume(earlier)
+  }
 }

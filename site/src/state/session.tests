@@ -43,3 +43,13 @@ test "the page works on when it can't save, and says so" {
   tab.click("Elm")
   expect not tab.is_visible("No room to save this")
 }
+
+test "switching to the sample can be undone" {
+  tab = tab_with(trees)
+  tab.click("Fir")
+  tab.click("Paste an alignment")
+  tab.click("Use the sample")
+  tab.click("Undo")
+  tab.reload()
+  expect tab.texts(css(".marked .name")) == ["Fir"]
+}

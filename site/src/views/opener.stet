@@ -93,7 +93,7 @@ view DraftForm() {
         type="button"
         class="ghost"
         on.click={
-          session.open_sample()
+          session.switch_to_sample()
           @is_open = false
         }
       >
