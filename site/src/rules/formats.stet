@@ -94,8 +94,19 @@ fn blocks(lines: [Line]) -> List<List<Line>> {
 }
 
 fn named_row(line: Line) -> Entry {
-  (name, rest) = line.text.cut(' ')
-  Entry { name, symbols: symbols_in(rest else "", line.number) }
+  words = line.text.split(' ').list().filter(word => not word.is_empty())
+  var count = 1
+  while count + 1 < words.size and continues_name(words[count], words[count + 1]) { count += 1 }
+  Entry {
+    name: words[..count].join(" "),
+    symbols: symbols_in(words[count..].join(""), line.number),
+  }
+}
+
+// Reading the A of "Species A ACGT" as DNA would put every position off by one.
+fn continues_name(word: Str, next_word: Str) -> Bool {
+  if not word.bytes.all(byte => symbols_allowed.has(byte)) { return true }
+  word.size < next_word.size and (word.size == 1 or not looks_like_dna(word))
 }
 
 fn bare_rows(lines: [Line]) -> List<Entry> {

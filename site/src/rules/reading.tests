@@ -35,6 +35,11 @@ test "a row may be one line, with or without a name" {
   expect rows_of("ACG TA\n\nAC- TR") == ["Sequence 1=ACGTA", "Sequence 2=AC-TR"]
 }
 
+test "a name of several words doesn't leak into its sequence" {
+  expect rows_of("Species A ACGT\nSpecies B AC-T") == ["Species A=ACGT", "Species B=AC-T"]
+  expect rows_of("Red oak 1 ACG T\nBlue ash AC-T") == ["Red oak 1=ACGT", "Blue ash=AC-T"]
+}
+
 test "an unsure letter doesn't turn the start of a row into a name" {
   expect rows_of("ACRTACGTAC GG\nACGTACGTAC GT")
     == ["Sequence 1=ACRTACGTACGG", "Sequence 2=ACGTACGTACGT"]
