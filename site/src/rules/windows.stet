@@ -33,15 +33,15 @@ pub fn find(alignment: Alignment, marked: [Bool], longest: Size) -> List<Find> {
   }
 
   // The harm would be to take another plant for hers: some pair of rows whose pasted symbols are
-  // the same there, or unequal only where one is an N.
+  // the same there, or unequal only where one is unknown.
   claim every found in result {
     every i, hers in alignment.rows {
       every j, other in alignment.rows {
         if marked[i] and not marked[j] {
           any column in found.columns.start..found.columns.end {
             hers.symbols[column] != other.symbols[column]
-              and hers.symbols[column] != 'N'
-              and other.symbols[column] != 'N'
+              and hers.symbols[column] is 'A' | 'C' | 'G' | 'T' | 'U' | '-'
+              and other.symbols[column] is 'A' | 'C' | 'G' | 'T' | 'U' | '-'
           }
         }
       }
