@@ -89,11 +89,27 @@ h1, h2, h3, p { margin: 0; }
 .share-agreeing { --cell: #5c9485; }
 .share-differing { --cell: var(--differing); }
 
-.status-line { display: flex; gap: 1rem; padding: 0.3rem 1rem; border-top: 1px solid var(--border); color: var(--muted-foreground); font-size: 12px; white-space: nowrap; }
+.status-line {
+  display: flex;
+  gap: 1rem;
+  padding: 0.3rem 1rem;
+  border-top: 1px solid var(--border);
+  color: var(--muted-foreground);
+  font-size: 12px;
+  white-space: nowrap;
+}
+
 .pointed { overflow: hidden; text-overflow: ellipsis; }
 .legend { display: flex; gap: 0 0.7rem; margin: 0 0 0 auto; padding: 0; list-style: none; }
 .legend li { display: flex; align-items: center; gap: 4px; margin: 0; }
-.legend li::before { content: ""; width: 10px; height: 10px; border-radius: 2px; background: var(--cell); }
+
+.legend li::before {
+  content: "";
+  width: 10px;
+  height: 10px;
+  border-radius: 2px;
+  background: var(--cell);
+}
 
 /* In a narrow window, the panel goes under the alignment and the page scrolls. */
 @media (width < 900px) {
@@ -109,7 +125,13 @@ h1, h2, h3, p { margin: 0; }
 }
 
 @media (width < 560px) {
-  .masthead > .open span { position: absolute; width: 1px; overflow: hidden; clip-path: inset(50%); }
+  .masthead > .open span {
+    position: absolute;
+    width: 1px;
+    overflow: hidden;
+    clip-path: inset(50%);
+  }
+
   .zoom { flex-basis: 100%; }
   .zoom input { flex: 1; }
   .cursor-lines { gap: 0.75rem; width: 100%; }

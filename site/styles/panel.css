@@ -11,11 +11,28 @@
 }
 
 .panel > * { flex: none; }
-.panel [role="tabpanel"] { display: flex; flex: 1; flex-direction: column; gap: 0.6rem; margin: -0.5rem -1rem 0; padding: 0.75rem 1rem; overflow-y: auto; }
+
+.panel [role="tabpanel"] {
+  display: flex;
+  flex: 1;
+  flex-direction: column;
+  gap: 0.6rem;
+  margin: -0.5rem -1rem 0;
+  padding: 0.75rem 1rem;
+  overflow-y: auto;
+}
+
 .marking { display: grid; gap: 0.5rem; }
 .marking header { display: flex; align-items: baseline; gap: 0.6rem; }
 .marking h2 { font-size: 1.2rem; }
-.marked-count { padding: 0 0.5rem; border-radius: 1rem; background: var(--marked); font-size: 12.5px; }
+
+.marked-count {
+  padding: 0 0.5rem;
+  border-radius: 1rem;
+  background: var(--marked);
+  font-size: 12.5px;
+}
+
 .pick small { color: var(--muted-foreground); }
 
 .length { display: flex; align-items: center; }
@@ -23,14 +40,46 @@
 .length input { flex: 1; min-width: 0; }
 .outcome { display: flex; align-items: center; justify-content: space-between; gap: 0.5rem; }
 .outcome > button { flex: none; }
-.obstacle { flex: 1; display: grid; justify-items: start; gap: 0.6rem; padding: 1rem; border: 1px dashed var(--input); border-radius: var(--radius); overflow-wrap: anywhere; }
+
+.obstacle {
+  flex: 1;
+  display: grid;
+  justify-items: start;
+  gap: 0.6rem;
+  padding: 1rem;
+  border: 1px dashed var(--input);
+  border-radius: var(--radius);
+  overflow-wrap: anywhere;
+}
+
 .finds { display: grid; gap: 0.5rem; margin: 0; padding: 0; list-style: none; }
-.find { margin: 0; border: 1px solid var(--border); border-radius: var(--radius); background: var(--background); }
+
+.find {
+  margin: 0;
+  border: 1px solid var(--border);
+  border-radius: var(--radius);
+  background: var(--background);
+}
+
 .find:hover, .find.chosen { border-color: var(--primary-text); }
 .find.chosen { box-shadow: 0 0 0 1px var(--primary-text); }
-.find > button { display: grid; grid-template-columns: minmax(0, 1fr); gap: 0.4rem; width: 100%; padding: 0.6rem 0.7rem; }
+
+.find > button {
+  display: grid;
+  grid-template-columns: minmax(0, 1fr);
+  gap: 0.4rem;
+  width: 100%;
+  padding: 0.6rem 0.7rem;
+}
+
 .find-title { display: flex; align-items: center; gap: 0.5rem; }
-.margin { margin-left: auto; color: var(--muted-foreground); font-size: 12.5px; white-space: nowrap; }
+
+.margin {
+  margin-left: auto;
+  color: var(--muted-foreground);
+  font-size: 12.5px;
+  white-space: nowrap;
+}
 
 .dna { display: flex; flex-wrap: wrap; gap: 2px 1px; font: 13px/20px var(--letters); }
 .dna span { width: 13px; border-radius: 2px; text-align: center; }
@@ -38,13 +87,31 @@
 .weight-some_rows { box-shadow: inset 0 -3px var(--cell); font-weight: 700; }
 .weight-all_rows { background: var(--cell); color: #10201a; font-weight: 700; }
 
-.evidence { display: grid; justify-items: start; gap: 0.5rem; margin: 0 0.7rem; padding: 0.6rem 0; border-top: 1px solid var(--border); font-size: 13px; overflow-wrap: anywhere; }
+.evidence {
+  display: grid;
+  justify-items: start;
+  gap: 0.5rem;
+  margin: 0 0.7rem;
+  padding: 0.6rem 0;
+  border-top: 1px solid var(--border);
+  font-size: 13px;
+  overflow-wrap: anywhere;
+}
+
 .own-positions { margin: 0; padding: 0; list-style: none; }
 .own-positions li { margin: 0; }
 
 .distances { flex: 0 1 auto; min-height: 0; background: var(--background); font-size: 13px; }
 .distances :is(td, th) { height: 2rem; padding: 0.3rem 0.5rem; }
-.distances td button { display: block; max-width: 100%; overflow: hidden; text-overflow: ellipsis; white-space: nowrap; }
+
+.distances td button {
+  display: block;
+  max-width: 100%;
+  overflow: hidden;
+  text-overflow: ellipsis;
+  white-space: nowrap;
+}
+
 .distances .marked { font-weight: 700; }
 .distances tr:has(.marked) { --row-background: var(--marked); }
 .distances [aria-current="true"] { color: var(--cursor-b); text-decoration: underline; }

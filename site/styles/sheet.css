@@ -1,5 +1,14 @@
 /* The alignment. Every lane has a name on the left, and the same columns on the right. */
-.sheet { --names: min(var(--names-wanted), 36vw); flex: 1; min-height: 0; overflow: hidden auto; scrollbar-gutter: stable; scroll-padding-top: 184px; user-select: none; }
+.sheet {
+  --names: min(var(--names-wanted), 36vw);
+  flex: 1;
+  min-height: 0;
+  overflow: hidden auto;
+  scrollbar-gutter: stable;
+  scroll-padding-top: 184px;
+  user-select: none;
+}
+
 .sheet-body { position: relative; }
 .rows { margin: 0; padding: 0; list-style: none; }
 
@@ -8,13 +17,29 @@
 .rows .lane { height: 20px; font-size: 12.5px; line-height: 20px; }
 .rows .marked { background: var(--marked); }
 .marked .name { font-weight: 700; }
-.row-head { display: flex; align-items: center; gap: 6px; min-height: 0; padding: 0 8px 0 1rem; font: inherit; cursor: pointer; }
+
+.row-head {
+  display: flex;
+  align-items: center;
+  gap: 6px;
+  min-height: 0;
+  padding: 0 8px 0 1rem;
+  font: inherit;
+  cursor: pointer;
+}
+
 .row-head:hover { background: color-mix(in srgb, var(--primary-text) 10%, transparent); }
 .row-head input { flex: none; width: 14px; height: 14px; margin: 0; }
 .name { overflow: hidden; text-overflow: ellipsis; white-space: nowrap; }
 
 /* A surface lies over the canvases, takes the pointer, and holds whatever marks a column. */
-.surface { position: absolute; inset: 0 0 0 var(--names); overflow: clip; touch-action: pan-y; cursor: crosshair; }
+.surface {
+  position: absolute;
+  inset: 0 0 0 var(--names);
+  overflow: clip;
+  touch-action: pan-y;
+  cursor: crosshair;
+}
 
 .sheet-head {
   position: sticky;
@@ -26,7 +51,16 @@
 }
 
 .tracks { position: relative; display: grid; gap: 3px; margin-top: 8px; }
-.track-name { overflow: hidden; white-space: nowrap; align-self: center; padding-left: 1rem; color: var(--muted-foreground); font-size: 12.5px; }
+
+.track-name {
+  overflow: hidden;
+  white-space: nowrap;
+  align-self: center;
+  padding-left: 1rem;
+  color: var(--muted-foreground);
+  font-size: 12.5px;
+}
+
 #conservation { height: 60px; }
 .ruler { position: relative; height: 20px; }
 
@@ -41,7 +75,15 @@
   line-height: 16px;
 }
 
-#overview { position: relative; height: 30px; border-radius: 4px; background: var(--muted); cursor: ew-resize; touch-action: none; }
+#overview {
+  position: relative;
+  height: 30px;
+  border-radius: 4px;
+  background: var(--muted);
+  cursor: ew-resize;
+  touch-action: none;
+}
+
 #overview svg { position: absolute; bottom: 0; width: 100%; height: 24px; fill: var(--differing); }
 
 .lens {
@@ -72,7 +114,17 @@
 }
 
 .pointed-column { position: absolute; inset-block: 0; min-width: 1px; pointer-events: none; }
-.pointed-column, .pointed-row .row-head { background: color-mix(in srgb, var(--foreground) 10%, transparent); }
 
-.names-divider { position: absolute; inset-block: 0; left: calc(var(--names) - 7px); width: 7px; cursor: col-resize; }
+.pointed-column, .pointed-row .row-head {
+  background: color-mix(in srgb, var(--foreground) 10%, transparent);
+}
+
+.names-divider {
+  position: absolute;
+  inset-block: 0;
+  left: calc(var(--names) - 7px);
+  width: 7px;
+  cursor: col-resize;
+}
+
 .names-divider:is(:hover, .dragging) { background: var(--input); }
