@@ -72,3 +72,25 @@ test "up close, the letters are drawn, and stacked by their shares" {
   stems = [(16.0, 20.0), (48.0, 20.0), (48.0, 50.0)]
   expect stems.map(((x, y)) => name_of(tab.color_at(css("#conservation"), x, y))) == ["T", " ", "T"]
 }
+
+// This samples a line across the middle of the letter in a column of the first row. It aims at
+// the pixels' centers, since a point on an edge may be rounded to either side.
+fn shape_at(tab: BrowserTab, column: Int) -> List<Int> {
+  List.filled_by(6, x => tab.color_at(css("#row-0"), F64(column * 32 + x) + 13.5, 11.5).a)
+}
+
+test "each column has its own letter" {
+  tab = tab_with("TCCT\nTCCT")
+  shapes = List.filled_by(4, column => shape_at(tab, column))
+  expect shapes[0] == shapes[3] and shapes[1] == shapes[2] and shapes[0] != shapes[1]
+}
+
+test "the ruler's numbers are over their columns, and the map's peaks over the varied ones" {
+  tab = tab_with(trees)
+  number = tab.bounding_box(css(".ruler span", text: "10"))
+  expect (number.x + number.width / 2.0 - tab.bounding_box(css("#over-rows")).x).round() == 304.0
+  peaks = [1, 3, 10].map(
+    column => tab.attribute(css("#overview rect:nth-child({column})"), "height") else ""
+  )
+  expect peaks == ["0", "1", "0.5"]
+}
