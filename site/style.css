@@ -99,7 +99,7 @@ h1, h2, h3, p { margin: 0; }
   white-space: nowrap;
 }
 
-.pointed { overflow: hidden; text-overflow: ellipsis; }
+.pointed { overflow: hidden; text-overflow: ellipsis; white-space: nowrap; }
 .legend { display: flex; gap: 0 0.7rem; margin: 0 0 0 auto; padding: 0; list-style: none; }
 .legend li { display: flex; align-items: center; gap: 4px; margin: 0; }
 

@@ -18,6 +18,7 @@
   height: 20px;
   border-radius: 1px;
   outline: 2px solid var(--cursor);
+  outline-offset: -1px;
 }
 
 .cursor .flag {

@@ -12,3 +12,10 @@ test "pointing at a cell gives its position, and pointing at the strip gives the
   tab.hover("Whole")
   expect tab.has_text(css(".pointed"), "Drag to pan")
 }
+
+test "a long name doesn't make the line grow under the pointer" {
+  tab = tab_with(">{"Quercus robur ".repeat(20)}\nACGT\n>Elm\nACGA")
+  height = tab.bounding_box(css(".status-line")).height
+  point_at_cell(tab, 1, 2)
+  expect tab.bounding_box(css(".status-line")).height == height
+}
