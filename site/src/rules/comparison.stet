@@ -51,9 +51,31 @@ pub fn Comparison.identity(self) -> F64? {
 
 pub type Direction = back | forward
 
+spec fn is_past(column: Int, from: Int, direction: Direction) -> Bool {
+  match direction {
+    :back => column < from
+    :forward => column > from
+  }
+}
+
 // The nearest column past `from` in which the rows differ.
 pub fn next_difference(one: Row, other: Row, from: Size, direction: Direction) -> Size? {
   require from < one.cells.size == other.cells.size
+  claim if result is some(stop) {
+    stop < one.cells.size
+      and is_past(stop, from, direction)
+      and one.cells[stop].differs_from(other.cells[stop])
+  }
+
+  // No difference is stepped over, or left out of reach.
+  claim every column in 0..one.cells.size {
+    if is_past(column, from, direction) and one.cells[column].differs_from(other.cells[column]) {
+      result is some(stop) and not is_past(stop, column, direction)
+    }
+  }
+
+  // The harm would be to stop at an unknown letter.
+  claim if result is some(stop) { row.are_surely_unequal(one.symbols[stop], other.symbols[stop]) }
 
   step = if direction == :forward { 1 } else { -1 }
   var column: Int = from + step

@@ -17,6 +17,14 @@ spec fn meaning(symbols: [u8], column: Int) -> Cell {
   if is_inside(symbols, column) { :gap } else { :unread }
 }
 
+// The least that any difference has to be, going by the pasted symbols alone: they're unequal, and
+// neither is an unknown letter. Claims of harm use this, so that they don't rest on `differs_from`.
+pub spec fn are_surely_unequal(one: u8, other: u8) -> Bool {
+  one != other
+    and one is 'A' | 'C' | 'G' | 'T' | 'U' | '-'
+    and other is 'A' | 'C' | 'G' | 'T' | 'U' | '-'
+}
+
 pub type Row {
   pub readonly name: Text,
   pub readonly symbols: List<u8>,

@@ -45,3 +45,20 @@ test "the distances from cursor A's row are listed nearest first" {
   tab.click(css("td button", text: "Elm"))
   expect tab.texts(css(".figure"))[1] == "3 differ in all 1 letter, 2 gaps of 11 compared"
 }
+
+test "the cursor in hand steps over unknown letters and unread ends, and stops at a gap" {
+  tab = tab_with("Oak ANCRA-TGAA\nElm CAC?ACUCN-")
+  tab.click("Move cursor B")
+  for column in ["8", "6", "1"] {
+    tab.click("Previous difference")
+    expect tab.value("Column of B") == column
+  }
+
+  expect tab.is_disabled("Previous difference")
+  for column in ["6", "8"] {
+    tab.click("Next difference")
+    expect tab.value("Column of B") == column
+  }
+
+  expect tab.is_disabled("Next difference") and tab.value("Column of A") == "1"
+}
