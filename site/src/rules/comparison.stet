@@ -75,7 +75,9 @@ pub fn next_difference(one: Row, other: Row, from: Size, direction: Direction) -
   }
 
   // The harm would be to stop at an unknown letter.
-  claim if result is some(stop) { row.are_surely_unequal(one.symbols[stop], other.symbols[stop]) }
+  claim if result is some(stop) {
+    row.are_surely_unequal(one.symbols[stop], other.symbols[stop])
+  }
 
   step = if direction == :forward { 1 } else { -1 }
   var column: Int = from + step

@@ -18,6 +18,8 @@ pub spec fn agrees(alignment: Alignment, marked: [Bool], column: Int) -> Bool {
 
 // This cell differs from every marked row's in this column.
 pub spec fn is_apart(alignment: Alignment, marked: [Bool], column: Int, outside: Cell) -> Bool {
+  require marked.size == alignment.rows.size and 0 <= column < alignment.width
+
   every i, member in alignment.rows {
     if marked[i] { outside.differs_from(member.cells[column]) }
   }

@@ -25,6 +25,13 @@ pub spec fn are_surely_unequal(one: u8, other: u8) -> Bool {
     and other is 'A' | 'C' | 'G' | 'T' | 'U' | '-'
 }
 
+pub spec fn count_surely_unequal(one: Row, other: Row, columns: Span) -> Int {
+  require columns.end <= one.symbols.size == other.symbols.size
+
+  range_list(columns.start, columns.end)
+    .count(column => are_surely_unequal(one.symbols[column], other.symbols[column]))
+}
+
 pub type Row {
   pub readonly name: Text,
   pub readonly symbols: List<u8>,

@@ -20,12 +20,43 @@ spec fn distinguishes(alignment: Alignment, marked: [Bool], columns: Span) -> Bo
     }
 }
 
+// In how many of these columns the row differs from every marked row.
+pub spec fn columns_apart(
+  alignment: Alignment,
+  marked: [Bool],
+  outside: Row,
+  columns: Span,
+) -> Int {
+  require marked.size == alignment.rows.size
+  require columns.end <= alignment.width == outside.cells.size
+  claim every index, hers in alignment.rows {
+    if marked[index] { result <= row.count_surely_unequal(hers, outside, columns) }
+  }
+
+  range_list(columns.start, columns.end)
+    .count(column => group.is_apart(alignment, marked, column, outside.cells[column]))
+}
+
+// Every outside row has at least that many differences, and one has just that many.
+spec fn has_true_margin(alignment: Alignment, marked: [Bool], found: Find) -> Bool {
+  require marked.size == alignment.rows.size and found.columns.end <= alignment.width
+
+  (every index, row in alignment.rows {
+    marked[index] or found.margin <= columns_apart(alignment, marked, row, found.columns)
+  })
+    and any index, row in alignment.rows {
+      not marked[index] and found.margin == columns_apart(alignment, marked, row, found.columns)
+    }
+}
+
 // The windows to offer, best first.
 pub fn find(alignment: Alignment, marked: [Bool], longest: Size) -> List<Find> {
   require marked.size == alignment.rows.size
   claim every found in result {
     distinguishes(alignment, marked, found.columns) and found.columns.size() <= longest
   }
+
+  claim every found in result { has_true_margin(alignment, marked, found) }
 
   // When the page says that there are none, there are none.
   claim every columns: Span {
@@ -39,10 +70,19 @@ pub fn find(alignment: Alignment, marked: [Bool], longest: Size) -> List<Find> {
       every j, other in alignment.rows {
         if marked[i] and not marked[j] {
           any column in found.columns.start..found.columns.end {
-            hers.symbols[column] != other.symbols[column]
-              and hers.symbols[column] is 'A' | 'C' | 'G' | 'T' | 'U' | '-'
-              and other.symbols[column] is 'A' | 'C' | 'G' | 'T' | 'U' | '-'
+            row.are_surely_unequal(hers.symbols[column], other.symbols[column])
           }
+        }
+      }
+    }
+  }
+
+  // Another would be to trust a window for a count that unknown letters had raised.
+  claim every found in result {
+    every i, hers in alignment.rows {
+      every j, other in alignment.rows {
+        if marked[i] and not marked[j] {
+          found.margin <= row.count_surely_unequal(hers, other, found.columns)
         }
       }
     }
@@ -59,6 +99,7 @@ fn candidates(alignment: Alignment, marked: [Bool], longest: Size) -> List<Find>
     distinguishes(alignment, marked, found.columns) and found.columns.size() <= longest
   }
 
+  claim every found in result { has_true_margin(alignment, marked, found) }
   claim every columns: Span {
     if columns.size() <= longest and distinguishes(alignment, marked, columns) { result.size > 0 }
   }
@@ -93,6 +134,13 @@ fn agreeing_from(stances: [Stance], start: Size, longest: Size) -> Span {
   Span { start, end }
 }
 
+spec fn count_set_apart(outside: Row, stances: [Stance], columns: Span) -> Int {
+  require columns.end <= stances.size == outside.cells.size
+
+  range_list(columns.start, columns.end)
+    .count(column => stances[column].sets_apart(outside.cells[column]))
+}
+
 // This is 0 if there's no outside row.
 fn margin_in(alignment: Alignment, marked: [Bool], stances: [Stance], columns: Span) -> Size {
   require marked.size == alignment.rows.size and columns.end <= stances.size == alignment.width
@@ -102,6 +150,16 @@ fn margin_in(alignment: Alignment, marked: [Bool], stances: [Stance], columns: S
         stances[column].sets_apart(row.cells[column])
       }
     })
+
+  claim every index, row in alignment.rows {
+    marked[index] or result <= count_set_apart(row, stances, columns)
+  }
+
+  claim if marked.has(false) {
+    any index, row in alignment.rows {
+      not marked[index] and result == count_set_apart(row, stances, columns)
+    }
+  }
 
   var margin: Size = 0
   for index, row in alignment.rows {
@@ -117,6 +175,7 @@ fn margin_in(alignment: Alignment, marked: [Bool], stances: [Stance], columns: S
 // In how many of these columns the row differs from the whole group.
 pub fn differences(row: Row, stances: [Stance], columns: Span) -> Size {
   require columns.end <= stances.size == row.cells.size
+  claim result == count_set_apart(row, stances, columns)
   claim (result > 0)
     == any column in columns.start..columns.end { stances[column].sets_apart(row.cells[column]) }
 

@@ -42,6 +42,11 @@ test "the margin is that of the nearest outside row" {
   expect offered("AAAA CCCA ACCA CCCC", 1, 4) == ["1–4:2"]
 }
 
+test "an unknown letter or an unread end raises no margin, in the group or outside it" {
+  expect offered("AAAAA AAAAA CN?R-", 2, 5) == ["1–5:1"]
+  expect offered("AAAAA AN?R- CCCCC", 2, 5) == ["1–5:1"]
+}
+
 type Symbol = u8 where it < 6
 
 test "margins agree with a plain count, and windows don't overlap" (
