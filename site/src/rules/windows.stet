@@ -49,6 +49,29 @@ spec fn has_true_margin(alignment: Alignment, marked: [Bool], found: Find) -> Bo
     }
 }
 
+spec fn could_offer(alignment: Alignment, marked: [Bool], longest: Int, found: Find) -> Bool {
+  require marked.size == alignment.rows.size
+
+  found.columns.size() <= longest
+    and distinguishes(alignment, marked, found.columns)
+    and has_true_margin(alignment, marked, found)
+}
+
+spec fn is_ranked(found: [Find]) -> Bool {
+  every later in 0..found.size {
+    every earlier in 0..later { found[earlier].margin >= found[later].margin }
+  }
+}
+
+spec fn are_separate(found: [Find]) -> Bool {
+  every later in 0..found.size {
+    every earlier in 0..later {
+      (one, other) = (found[earlier].columns, found[later].columns)
+      every column in one.start..one.end { not (other.start <= column < other.end) }
+    }
+  }
+}
+
 // The windows to offer, best first.
 pub fn find(alignment: Alignment, marked: [Bool], longest: Size) -> List<Find> {
   require marked.size == alignment.rows.size
@@ -57,6 +80,15 @@ pub fn find(alignment: Alignment, marked: [Bool], longest: Size) -> List<Find> {
   }
 
   claim every found in result { has_true_margin(alignment, marked, found) }
+
+  claim is_ranked(result) and are_separate(result)
+
+  // No window that short has more differences than the first.
+  claim every rival: Find {
+    if could_offer(alignment, marked, longest, rival) {
+      result.first() is some(best) and rival.margin <= best.margin
+    }
+  }
 
   // When the page says that there are none, there are none.
   claim every columns: Span {
@@ -104,6 +136,12 @@ fn candidates(alignment: Alignment, marked: [Bool], longest: Size) -> List<Find>
     if columns.size() <= longest and distinguishes(alignment, marked, columns) { result.size > 0 }
   }
 
+  claim every rival: Find {
+    if could_offer(alignment, marked, longest, rival) {
+      any one in result { rival.margin <= one.margin }
+    }
+  }
+
   stances = group.stances(alignment, marked)
   var found = List<Find>()
   for start in 0..alignment.width {
@@ -115,12 +153,60 @@ fn candidates(alignment: Alignment, marked: [Bool], longest: Size) -> List<Find>
       }
     }
 
+    invariant every rival: Find {
+      if rival.columns.start < start and could_offer(alignment, marked, longest, rival) {
+        any one in found { rival.margin <= one.margin }
+      }
+    }
+
     columns = agreeing_from(stances, start, longest)
     margin = margin_in(alignment, marked, stances, columns)
+    proof stances_count_truly(alignment, marked, stances, columns)
+    prove if marked.has(true) and marked.has(false) {
+      has_true_margin(alignment, marked, Find { columns, margin })
+    }
+
+    prove every rival: Find {
+      if rival.columns.start == start and could_offer(alignment, marked, longest, rival) {
+        0 < margin and rival.margin <= margin
+      }
+    } by {
+      prove rival.columns.end <= columns.end
+      longer_is_no_worse(alignment, marked, rival, Find { columns, margin })
+    }
+
     if margin > 0 { found.push(Find { columns, margin }) }
   }
 
   found
+}
+
+proof fn stances_count_truly(
+  alignment: Alignment,
+  marked: [Bool],
+  stances: [Stance],
+  columns: Span,
+) {
+  require marked.size == alignment.rows.size and columns.end <= stances.size == alignment.width
+  require every column in columns.start..columns.end {
+    stances[column] != :split and group.describes(stances[column], alignment, marked, column)
+  }
+
+  claim if marked.has(true) {
+    every row in alignment.rows {
+      count_set_apart(row, stances, columns) == columns_apart(alignment, marked, row, columns)
+    }
+  }
+}
+
+proof fn longer_is_no_worse(alignment: Alignment, marked: [Bool], short: Find, long: Find) {
+  require marked.size == alignment.rows.size
+  require short.columns.start == long.columns.start
+  require short.columns.end <= long.columns.end <= alignment.width
+  require has_true_margin(alignment, marked, short) and has_true_margin(alignment, marked, long)
+  claim short.margin <= long.margin
+
+  range_list_join(short.columns.start, short.columns.end, long.columns.end)
 }
 
 fn agreeing_from(stances: [Stance], start: Size, longest: Size) -> Span {
@@ -189,6 +275,8 @@ pub fn differences(row: Row, stances: [Stance], columns: Span) -> Size {
 
 fn best_first(found: [Find]) -> List<Find> {
   claim result.size == found.size and every one in result { found.has(one) }
+  claim is_ranked(result)
+  claim every one in found { one.margin <= result[0].margin }
 
   var order = List.filled_by(found.size, index => index)
   slacks = order.map(index => slack(found, index))
@@ -217,10 +305,23 @@ fn slack(found: [Find], index: Int) -> Int {
 
 fn without_overlaps(ranked: [Find], width: Size) -> List<Find> {
   claim result.is_empty() == ranked.is_empty() and every one in result { ranked.has(one) }
+  claim result.first() == ranked.first() and are_separate(result)
+  claim if is_ranked(ranked) { is_ranked(result) }
 
   var kept = List<Find>(), is_taken = List.filled(width, false)
   for index, found in ranked {
     invariant if kept.is_empty() { index == 0 and not is_taken.has(true) }
+    invariant if index > 0 { kept.first() == ranked.first() }
+    invariant are_separate(kept)
+    invariant every one in kept {
+      every column in one.columns.start..one.columns.end { is_taken.get(column) == true }
+    }
+
+    invariant if is_ranked(ranked) {
+      is_ranked(kept) and every one in kept {
+        every later in index..ranked.size { one.margin >= ranked[later].margin }
+      }
+    }
 
     Span { start, end } = found.columns
     if is_taken[start..end].has(true) { continue }
