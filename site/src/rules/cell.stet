@@ -15,6 +15,13 @@ pub table of_letter(letter: u8) -> Cell {
 }
 
 pub fn Cell.symbol(self) -> u8 {
+  claim result is 'A' | 'C' | 'G' | 'T' | 'N' | '-'
+  claim if self is :gap | :unread {
+    result == '-'
+  } else {
+    result != '-' and of_letter(result) == self
+  }
+
   match self {
     :a => 'A'
     :c => 'C'

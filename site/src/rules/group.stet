@@ -73,3 +73,37 @@ pub fn stances(alignment: Alignment, marked: [Bool]) -> List<Stance> {
 
   List.filled_by(alignment.width, column => stance_in(alignment, marked, column))
 }
+
+// This cell is one that a marked row really has there, and it hides nothing that another knows.
+pub spec fn speaks_for(shown: Cell, alignment: Alignment, marked: [Bool], column: Int) -> Bool {
+  require marked.size == alignment.rows.size and 0 <= column < alignment.width
+
+  (not marked.has(true)
+      or any i, member in alignment.rows { marked[i] and member.cells[column] == shown })
+    and every i, member in alignment.rows {
+      own = member.cells[column]
+      if marked[i] and own != :unread {
+        shown != :unread
+          and if own.is_known() and agrees(alignment, marked, column) { shown == own }
+      }
+    }
+}
+
+// One known letter speaks for any unknown ones.
+pub fn cell_in(alignment: Alignment, marked: [Bool], column: Size) -> Cell {
+  require marked.size == alignment.rows.size and column < alignment.width
+  claim speaks_for(result, alignment, marked, column)
+
+  var shown = Cell.unread
+  for index, row in alignment.rows {
+    invariant shown == :unread
+      or any i in 0..index { marked[i] and alignment.rows[i].cells[column] == shown }
+
+    if not marked[index] { continue }
+    here = row.cells[column]
+    if here.is_known() { return here }
+    if here == :unknown { shown = here }
+  }
+
+  shown
+}

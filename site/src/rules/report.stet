@@ -13,26 +13,32 @@ pub data Letter { cell: Cell, weight: Weight }
 
 // The numbers of the rows that are marked, or of those that aren't.
 pub fn rows_where(marked: [Bool], is_marked: Bool) -> List<Int> {
+  claim result == range_list(0, marked.size).filter(index => marked[index] == is_marked)
+  claim every index in result { 0 <= index < marked.size and marked[index] == is_marked }
+  claim every index, mark in marked { mark != is_marked or result.has(index) }
+
   List.filled_by(marked.size, index => Int(index)).filter(index => marked[index] == is_marked)
 }
 
-// What the group has in each column of a window. One known letter speaks for any unknown ones.
+// What the group has in each column of a window.
 pub fn letters(
   alignment: Alignment,
   marked: [Bool],
   stances: [Stance],
   columns: Span,
 ) -> List<Letter> {
-  (members, outsiders) = (rows_where(marked, true), rows_where(marked, false))
+  require marked.size == alignment.rows.size and columns.end <= stances.size == alignment.width
+  claim result.size == columns.size()
+  claim every offset, letter in result {
+    group.speaks_for(letter.cell, alignment, marked, columns.start + offset)
+  }
+
+  outsiders = rows_where(marked, false)
   List.filled_by(columns.size(), offset => {
     column = columns.start + offset
-    cells = members.map(index => alignment.rows[index].cells[column])
     apart =
       outsiders.count(index => stances[column].sets_apart(alignment.rows[index].cells[column]))
-    Letter {
-      cell: cells.first_where(cell => cell.is_known()) else :unknown,
-      weight: weigh(apart, outsiders.size),
-    }
+    Letter { cell: group.cell_in(alignment, marked, column), weight: weigh(apart, outsiders.size) }
   })
 }
 
@@ -42,6 +48,8 @@ fn weigh(apart: Size, outsiders: Size) -> Weight {
 
 // The DNA itself, without dashes.
 pub fn spelled(cells: [Cell]) -> Text {
+  claim result == cells.filter(cell => cell is not :gap | :unread).map(cell => cell.symbol())
+
   cells.map(cell => cell.symbol()).filter(symbol => symbol != row.dash).utf8_lossy()
 }
 

@@ -81,3 +81,13 @@ test "a window's number on the alignment chooses it, and its card lets it go" {
   tab.click(first_card)
   expect tab.count(css(".evidence")) == 0
 }
+
+test "a window has no letter where none of the marked rows was read" {
+  tab = tab_with("Oak --GNAC-\nElm CCGTTCA")
+  tab.click("Oak")
+  tab.click(first_card)
+  expect tab.texts(css(".dna span")).join("") == "--GNAC-"
+  expect tab.texts(css(".own-positions li")) == ["Position 1–4 of Oak"]
+  tab.click("Copy the letters")
+  expect tab.copied() == "GNAC"
+}
