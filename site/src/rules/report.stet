@@ -46,9 +46,13 @@ fn weigh(apart: Size, outsiders: Size) -> Weight {
   if apart == 0 { :no_rows } else if apart < outsiders { :some_rows } else { :all_rows }
 }
 
+pub spec fn spelling(cells: [Cell]) -> [u8] {
+  cells.filter(cell => cell is not :gap | :unread).map(cell => cell.symbol())
+}
+
 // The DNA itself, without dashes.
 pub fn spelled(cells: [Cell]) -> Text {
-  claim result == cells.filter(cell => cell is not :gap | :unread).map(cell => cell.symbol())
+  claim result == spelling(cells)
 
   cells.map(cell => cell.symbol()).filter(symbol => symbol != row.dash).utf8_lossy()
 }

@@ -9,6 +9,9 @@ pub fn Span.size(self) -> Size { @end - @start }
 pub fn Span.overlaps(self, other: Span) -> Bool { @start < other.end and other.start < @end }
 
 pub fn Span.label(self) -> Text {
+  spec last = decimal_with_commas(@end)
+  claim result == if @size() == 1 { last } else { decimal_with_commas(@start + 1) + "–" + last }
+
   first = (@start + 1).with_commas()
   if @size() == 1 { first } else { "{first}–{@end.with_commas()}" }
 }

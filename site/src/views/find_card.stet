@@ -1,6 +1,7 @@
 // One distinguishing window, which opens to show its evidence.
 import icons { Icon }
 import widgets/toasts
+import ../rules/excerpt
 import ../rules/report
 import ../rules/windows { Find }
 import ../state/finder
@@ -29,16 +30,15 @@ pub view FindCard(index: Size, find: Find) {
         }
       </span>
     </button>
-    if @is_chosen {
-      <Evidence find={find} dna={report.spelled(@letters.map(letter => letter.cell))}/>
-    }
+    if @is_chosen { <Evidence find={find}/> }
   </li>
 }
 
-view Evidence(find: Find, dna: Str) {
+view Evidence(find: Find) {
+  live dna = excerpt.of_group(study.alignment, study.marked, find.columns)
   live nearest =
     report.outsiders_at(find.margin, study.alignment, study.marked, study.stances, find.columns)
-  live lookalikes = report.outsiders_having(dna, study.alignment, study.marked)
+  live lookalikes = report.outsiders_having(@dna, study.alignment, study.marked)
 
   <div class="evidence">
     <p class="nearest">
@@ -50,19 +50,18 @@ view Evidence(find: Find, dna: Str) {
       </p>
     }
     <ul class="own-positions muted">
-      for index in report.rows_where(study.marked, true) {
-        row = study.alignment.rows[index]
-        positions = row.positions_in(find.columns)
+      for place, own in excerpt.of_members(study.alignment, study.marked, find.columns) key place {
         <li>
-          if positions.size() == 0 {
-            "No letters of {row.name}"
+          if own.letters.is_empty() {
+            "No letters of {own.name}"
           } else {
-            "Position {positions.label()} of {row.name}"
+            "Position {own.positions.label()} of {own.name}"
+            if own.letters != @dna { ", which has {own.letters}" }
           }
         </li>
       }
     </ul>
-    <button class="small" disabled={dna.is_empty()} on.click={await copy_letters(dna)}>
+    <button class="small" disabled={@dna.is_empty()} on.click={await copy_letters(@dna)}>
       <Icon name={icons.clipboard_copy}/>"Copy the letters"
     </button>
     <button class="small narrow-only" on.click={Window.scroll_into_view("sheet")}>

@@ -91,3 +91,32 @@ test "a window has no letter where none of the marked rows was read" {
   tab.click("Copy the letters")
   expect tab.copied() == "GNAC"
 }
+
+// Ash is unread at the start, and has an unknown letter where Oak has a gap.
+fn with_patchy_rows_marked() -> BrowserTab {
+  tab = tab_with("Elm CCGTTTAG\nOak CCG-AUAG\nAsh --GNARCG")
+  tab.click("Oak")
+  tab.click("Ash")
+  tab
+}
+
+test "a row whose positions don't hold the window's letters says what they do hold" {
+  tab = with_patchy_rows_marked()
+  tab.click(first_card)
+  expect tab.texts(css(".dna span")).join("") == "CCG-AT"
+  expect tab.texts(css(".own-positions li"))
+    == ["Position 1–5 of Oak", "Position 1–4 of Ash, which has GNAN"]
+  tab.click("Copy the letters")
+  expect tab.copied() == "CCGAT"
+}
+
+test "a window that's all gap has no letters to copy, and no positions" {
+  tab = tab_with("Oak A-A\nElm ACA")
+  tab.click("Oak")
+  tab.type("Longest window", "1")
+  tab.click(first_card)
+  expect tab.texts(css(".own-positions li")) == ["No letters of Oak"]
+  expect tab.is_disabled("Copy the letters")
+  tab.click("Download as CSV")
+  expect tab.downloads()[0].text().lines()[1..] == ["1,2,2,1,,Oak,,"]
+}
