@@ -8,6 +8,8 @@ type Outcome = matching | swapped | gapped | skipped
 
 fn outcome(one: Cell, other: Cell) -> Outcome {
   claim (result is :swapped | :gapped) == one.differs_from(other)
+  claim if one.differs_from(other) { (result == :gapped) == (one == :gap or other == :gap) }
+  claim (result == :matching) == (one == other and one is :a | :c | :g | :t)
 
   has_gap = one == :gap or other == :gap
   if one.differs_from(other) {

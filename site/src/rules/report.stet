@@ -20,6 +20,24 @@ pub fn rows_where(marked: [Bool], is_marked: Bool) -> List<Int> {
   List.filled_by(marked.size, index => Int(index)).filter(index => marked[index] == is_marked)
 }
 
+spec fn is_weight_of(
+  weight: Weight,
+  stance: Stance,
+  alignment: Alignment,
+  marked: [Bool],
+  column: Int,
+) -> Bool {
+  require marked.size == alignment.rows.size and 0 <= column < alignment.width
+
+  has_any = any i, row in alignment.rows { not marked[i] and stance.sets_apart(row.cells[column]) }
+  has_all = every i, row in alignment.rows { marked[i] or stance.sets_apart(row.cells[column]) }
+  match weight {
+    :no_rows => not has_any
+    :some_rows => has_any and not has_all
+    :all_rows => has_any and has_all
+  }
+}
+
 // What the group has in each column of a window.
 pub fn letters(
   alignment: Alignment,
@@ -31,6 +49,13 @@ pub fn letters(
   claim result.size == columns.size()
   claim every offset, letter in result {
     group.speaks_for(letter.cell, alignment, marked, columns.start + offset)
+  }
+
+  // A letter is picked out only where its column sets rows apart, and in full if that's all of
+  // them.
+  claim every offset, letter in result {
+    column = columns.start + offset
+    is_weight_of(letter.weight, stances[column], alignment, marked, column)
   }
 
   outsiders = rows_where(marked, false)
@@ -65,6 +90,13 @@ pub fn outsiders_at(
   stances: [Stance],
   columns: Span,
 ) -> List<Text> {
+  require marked.size == alignment.rows.size and columns.end <= stances.size == alignment.width
+  claim result
+    == range_list(0, marked.size)
+      .filter(index => marked[index] == false)
+      .filter(index => windows.count_set_apart(alignment.rows[index], stances, columns) == count)
+      .map(index => alignment.rows[index].name)
+
   rows_where(marked, false)
     .filter(index => windows.differences(alignment.rows[index], stances, columns) == count)
     .map(index => alignment.rows[index].name)

@@ -1,8 +1,8 @@
 // The windows as CSV, for a lab report.
 import csv
 import ./alignment { Alignment }
-import ./group
-import ./report
+import ./excerpt { Excerpt }
+import ./row { Row }
 import ./windows { Find }
 
 const header: List<Text> = [
@@ -10,29 +10,85 @@ const header: List<Text> = [
   "Last position",
 ]
 
-// A window has a line for each marked row, since each has its own positions.
-pub fn of_windows(alignment: Alignment, marked: [Bool], found: [Find]) -> Text {
-  stances = group.stances(alignment, marked)
-  var writer = csv.Writer.for_people(',')
-  writer.write_row(header)
-  for index, find in found {
-    columns = find.columns
-    dna = report.spelled(report.letters(alignment, marked, stances, columns).map(it => it.cell))
-    for member in report.rows_where(marked, true) {
-      row = alignment.rows[member]
-      own = row.positions_in(columns)
-      for number in [index + 1, columns.start + 1, columns.end, find.margin] {
-        writer.write_cell("{number}")
-      }
-
-      writer.write_cell(dna)
-      writer.write_cell(row.name)
-      for position in [own.start + 1, own.end] {
-        writer.write_cell(if own.size() > 0 { "{position}" } else { "" })
-      }
-
-      writer.end_row()
+// The line gives this window, with this row's own letters there and their positions in it.
+spec fn is_line_for(line: [Text], rank: Int, find: Find, member: Row) -> Bool {
+  columns = find.columns
+  if line.size != 8 or columns.end > member.symbols.size { return false }
+  before = excerpt.sequence(member.symbols[..columns.start]).size
+  letters = excerpt.sequence(member.symbols[columns.start..columns.end])
+  line[0] == signed_decimal(rank)
+    and line[1] == signed_decimal(columns.start + 1)
+    and line[2] == signed_decimal(columns.end)
+    and line[3] == signed_decimal(find.margin)
+    and line[4] == letters
+    and line[5] == member.name
+    and if letters.size == 0 {
+      line[6] == "" and line[7] == ""
+    } else {
+      line[6] == signed_decimal(before + 1) and line[7] == signed_decimal(before + letters.size)
     }
+}
+
+pub fn of_windows(alignment: Alignment, marked: [Bool], found: [Find]) -> Text {
+  require marked.size == alignment.rows.size
+  claim if lines_of(alignment, marked, found) returns lines {
+    csv.is_written_table(result, lines, ',', true)
+  }
+
+  written(lines_of(alignment, marked, found))
+}
+
+// A window has a line for each marked row, since each has its own letters and positions.
+fn lines_of(alignment: Alignment, marked: [Bool], found: [Find]) -> List<List<Text>> {
+  require marked.size == alignment.rows.size
+  spec members = excerpt.members(marked)
+  claim result.size == 1 + found.size * members.size and result[0] == header
+  claim every index, find in found {
+    every place, member in members {
+      is_line_for(result[1 + index * members.size + place], index + 1, find, alignment.rows[member])
+    }
+  }
+
+  var lines: List<List<Text>> = [header]
+  for index, find in found {
+    lines.append(
+      excerpt.of_members(alignment, marked, find.columns).map(own => line_of(index + 1, find, own))
+    )
+  }
+
+  lines
+}
+
+fn line_of(rank: Int, find: Find, own: Excerpt) -> List<Text> {
+  claim every member: Row {
+    if own.is_from(member, find.columns) { is_line_for(result, rank, find, member) }
+  }
+
+  has_letters = own.positions.size() > 0
+  [
+    "{rank}",
+    "{find.columns.start + 1}",
+    "{find.columns.end}",
+    "{find.margin}",
+    own.letters,
+    own.name,
+    if has_letters { "{own.positions.start + 1}" } else { "" },
+    if has_letters { "{own.positions.end}" } else { "" },
+  ]
+}
+
+fn written(lines: [List<Text>]) -> Text {
+  require lines.all(line => line.size > 0)
+  claim csv.is_written_table(result, lines, ',', true)
+
+  var writer = csv.Writer.for_people(',')
+  for done, line in lines {
+    invariant writer.escapes_formulas() and writer.separator_byte() == ','
+    invariant csv.is_written_table(writer.pending_text(), lines[..done], ',', true)
+
+    spec before = writer.pending_text()
+    writer.write_row(line)
+    proof csv.written_table_grows(writer.pending_text(), before, lines, done, writer)
   }
 
   writer.take_text()

@@ -21,12 +21,7 @@ spec fn distinguishes(alignment: Alignment, marked: [Bool], columns: Span) -> Bo
 }
 
 // In how many of these columns the row differs from every marked row.
-pub spec fn columns_apart(
-  alignment: Alignment,
-  marked: [Bool],
-  outside: Row,
-  columns: Span,
-) -> Int {
+spec fn columns_apart(alignment: Alignment, marked: [Bool], outside: Row, columns: Span) -> Int {
   require marked.size == alignment.rows.size
   require columns.end <= alignment.width == outside.cells.size
   claim every index, hers in alignment.rows {
@@ -220,7 +215,7 @@ fn agreeing_from(stances: [Stance], start: Size, longest: Size) -> Span {
   Span { start, end }
 }
 
-spec fn count_set_apart(outside: Row, stances: [Stance], columns: Span) -> Int {
+pub spec fn count_set_apart(outside: Row, stances: [Stance], columns: Span) -> Int {
   require columns.end <= stances.size == outside.cells.size
 
   range_list(columns.start, columns.end)

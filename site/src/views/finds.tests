@@ -94,7 +94,7 @@ test "a window has no letter where none of the marked rows was read" {
 
 // Ash is unread at the start, and has an unknown letter where Oak has a gap.
 fn with_patchy_rows_marked() -> BrowserTab {
-  tab = tab_with("Elm CCGTTTAG\nOak CCG-AUAG\nAsh --GNARCG")
+  tab = tab_with("Elm CCGTTTAC\nOak CCG-AUAG\nAsh --GNARCG")
   tab.click("Oak")
   tab.click("Ash")
   tab
@@ -103,11 +103,23 @@ fn with_patchy_rows_marked() -> BrowserTab {
 test "a row whose positions don't hold the window's letters says what they do hold" {
   tab = with_patchy_rows_marked()
   tab.click(first_card)
-  expect tab.texts(css(".dna span")).join("") == "CCG-AT"
+  expect tab.texts(css(".chosen .dna span")).join("") == "CCG-AT"
   expect tab.texts(css(".own-positions li"))
     == ["Position 1–5 of Oak", "Position 1–4 of Ash, which has GNAN"]
   tab.click("Copy the letters")
   expect tab.copied() == "CCGAT"
+}
+
+test "the download gives each row's own letters beside its positions, for each window in turn" {
+  tab = with_patchy_rows_marked()
+  tab.click("Download as CSV")
+  expect tab.downloads()[0].text().lines() == [
+    "Window,First column,Last column,Fewest differences,Letters,Row,First position,Last position",
+    "1,1,6,1,CCGAT,Oak,1,5",
+    "1,1,6,1,GNAN,Ash,1,4",
+    "2,8,8,1,G,Oak,7,7",
+    "2,8,8,1,G,Ash,6,6",
+  ]
 }
 
 test "a window that's all gap has no letters to copy, and no positions" {
