@@ -1,9 +1,6 @@
 // Splits pasted text into named sequences. It may be FASTA, Clustal, or a row on each line.
+import ./guessing { symbols_allowed }
 import ./problem { Problem }
-
-// These are the four bases, RNA's U, and the codes for a letter that isn't known for sure.
-const symbols_allowed = ascii_set("ACGTURYSWKMBDHVNX?-acgturyswkmbdhvnx")
-const everyday_symbols = ascii_set("ACGTUN?-acgtun")
 
 pub data Entry { name: Text, symbols: List<u8> = [] }
 
@@ -19,7 +16,11 @@ pub fn entries(text: Str) -> List<Entry> {
     return named_rows(lines[first.number..].map(without_clustal_notes))
   }
 
-  if has_names(filled) { named_rows(lines) } else { bare_rows(filled) }
+  if guessing.has_names(filled.map(line => line.text)) {
+    named_rows(lines)
+  } else {
+    bare_rows(filled)
+  }
 }
 
 // Text that's copied from a web page or a spreadsheet has other spaces and line endings.
@@ -54,21 +55,6 @@ fn without_clustal_notes(line: Line) -> Line {
   if last_word?.to_int() is none { line } else { Line { ..line, text: rest } }
 }
 
-// "Oak ACGT" begins with a name, but "ACGT ACGT" is a sequence with a space in it. Rows that are
-// spaced like that all begin with a word of one length, which is at least a codon.
-fn has_names(lines: [Line]) -> Bool {
-  if not lines.any(line => line.text.has(' ')) { return false }
-  words = lines.map(line => Text(line.text.cut(' ').0))
-  words.any(word => word.size != words[0].size or word.size < 3 or not looks_like_dna(word))
-}
-
-// "Cat" and "YAM" are spelled in DNA's letters, but DNA keeps to one case and is seldom unsure.
-fn looks_like_dna(word: Str) -> Bool {
-  word.bytes.all(byte => symbols_allowed.has(byte))
-    and (word == word.upper_ascii() or word == word.lower_ascii())
-    and word.bytes.count(byte => everyday_symbols.has(byte)) * 2 > word.size
-}
-
 // A block that repeats the names so far, after a blank line, continues those rows.
 fn named_rows(lines: [Line]) -> List<Entry> {
   var found = List<Entry>()
@@ -95,18 +81,12 @@ fn blocks(lines: [Line]) -> List<List<Line>> {
 
 fn named_row(line: Line) -> Entry {
   words = line.text.split(' ').list().filter(word => not word.is_empty())
-  var count = 1
-  while count + 1 < words.size and continues_name(words[count], words[count + 1]) { count += 1 }
+  if guessing.is_plainly_dna(words[0]) { fail Problem.no_name(line.number) }
+  count = guessing.name_size(words)
   Entry {
     name: words[..count].join(" "),
     symbols: symbols_in(words[count..].join(""), line.number),
   }
-}
-
-// Reading the A of "Species A ACGT" as DNA would put every position off by one.
-fn continues_name(word: Str, next_word: Str) -> Bool {
-  if not word.bytes.all(byte => symbols_allowed.has(byte)) { return true }
-  word.size < next_word.size and (word.size == 1 or not looks_like_dna(word))
 }
 
 fn bare_rows(lines: [Line]) -> List<Entry> {

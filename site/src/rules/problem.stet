@@ -4,6 +4,7 @@ pub type Problem =
   | too_few(count: Int)
   | no_letters(name: Text)
   | text_before_name(line_number: Int)
+  | no_name(line_number: Int)
   | not_dna(character: Char, line_number: Int)
   | uneven(name: Text, width: Int, usual_width: Int)
 
@@ -14,6 +15,7 @@ pub fn Problem.message(self) -> Text {
     :no_letters(name) => "“{name}” has a name but no sequence."
     :text_before_name(line_number) =>
       "Line {line_number} comes before the first name. In FASTA, a name begins with “>”."
+    :no_name(line_number) => "Line {line_number} starts with DNA, where a row's name should be."
     :not_dna(character, line_number) =>
       "Line {line_number} has “{character}”, which isn't a DNA letter or a dash.{hint(character)}"
     :uneven(name, width, usual_width) =>

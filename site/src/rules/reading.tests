@@ -45,6 +45,36 @@ test "an unsure letter doesn't turn the start of a row into a name" {
     == ["Sequence 1=ACRTACGTACGG", "Sequence 2=ACGTACGTACGT"]
 }
 
+test "a first block in mixed case isn't a name" {
+  expect rows_of("ACGTacgtAC GG\nACGTACGTAC GT")
+    == ["Sequence 1=ACGTACGTACGG", "Sequence 2=ACGTACGTACGT"]
+}
+
+test "a spreadsheet with a letter in each cell keeps its first column" {
+  expect rows_of("A\tC\tG\n-\tC\tT") == ["Sequence 1=ACG", "Sequence 2=-CT"]
+  expect rows_of("A\tC\tG\nB\tC\tT") == ["A=CG", "B=CT"]
+  expect rows_of("A CG\nC CT") == ["A=CG", "C=CT"]
+  expect rows_of("AT\tC\tG\nGA\tC\tT") == ["AT=CG", "GA=CT"]
+}
+
+test "a block with a dot or a long dash is refused, and doesn't vanish into a name" {
+  expect parse("ACGT.CGTAC GG\nACGTACGTAC GT") fails :not_dna('.', 1)
+  expect parse("ACGTACGTAC GG\nAC–ACGTAC GT") fails :not_dna('–', 2)
+  expect parse("Oak AC—ACGTRC GG\nElm ACGT—GTAC GT") fails :not_dna('—', 1)
+}
+
+test "a row that lacks a name is refused, where the others have one" {
+  expect complaint("Oak ACGT\nElm ACGA\n\nTTTTTTTTTT CCCC\nTTTTTTTTTA CCCC")
+    == "Line 4 starts with DNA, where a row's name should be."
+}
+
+test "a plant that's spelled in DNA's letters keeps its name" {
+  expect rows_of("Red ash ACG TAA\nBlue ash ACT TAA") == ["Red ash=ACGTAA", "Blue ash=ACTTAA"]
+  expect rows_of("Carex acuta ACGTAC\nQuercus acuta ACGTAA")
+    == ["Carex acuta=ACGTAC", "Quercus acuta=ACGTAA"]
+  expect rows_of("A.angustata AC\nCatharanthus AG") == ["A.angustata=AC", "Catharanthus=AG"]
+}
+
 test "rows with the same name stay apart" {
   expect rows_of(">Oak\nA\n>Oak\nC\n>Oak\nG") == ["Oak=A", "Oak (2)=C", "Oak (3)=G"]
   expect rows_of("Oak A\nOak C") == ["Oak=A", "Oak (2)=C"]
