@@ -13,11 +13,11 @@ pub fn entries(text: Str) -> List<Entry> {
 
   if filled.any(line => line.text.starts_with(">")) { return fasta(filled) }
   if first.text.starts_with("CLUSTAL") or first.text.starts_with("MUSCLE (") {
-    return named_rows(lines[first.number..].map(without_clustal_notes))
+    return clustal(lines[first.number..])
   }
 
   if guessing.has_names(filled.map(line => line.text)) {
-    named_rows(lines)
+    joined(named_blocks(lines))
   } else {
     bare_rows(filled)
   }
@@ -48,6 +48,16 @@ fn fasta(lines: [Line]) -> List<Entry> {
   found
 }
 
+// Each block has to continue all the rows, or a part of one could be taken for a row of its own.
+fn clustal(lines: [Line]) -> List<Entry> {
+  pieces = named_blocks(lines.map(without_clustal_notes))
+  for index, block in pieces {
+    if not have_same_names(block, pieces[0]) { fail Problem.odd_block(index + 1) }
+  }
+
+  joined(pieces)
+}
+
 // Clustal puts a line of stars under each block, and may end a row with a running count.
 fn without_clustal_notes(line: Line) -> Line {
   if line.text.bytes.all(byte => byte is '*' | ':' | '.' | ' ') { return Line { ..line, text: "" } }
@@ -56,18 +66,25 @@ fn without_clustal_notes(line: Line) -> Line {
 }
 
 // A block that repeats the names so far, after a blank line, continues those rows.
-fn named_rows(lines: [Line]) -> List<Entry> {
+fn joined(pieces: [List<Entry>]) -> List<Entry> {
   var found = List<Entry>()
-  for block in blocks(lines) {
-    rows = block.map(named_row)
-    if rows.map(row => row.name) == found.map(row => row.name) {
-      for index, row in rows { found[index].symbols.extend(row.symbols) }
+  for block in pieces {
+    if have_same_names(block, found) {
+      for index, row in block { found[index].symbols.extend(row.symbols) }
     } else {
-      found.append(rows)
+      found.extend(block)
     }
   }
 
   found
+}
+
+fn have_same_names(one: [Entry], other: [Entry]) -> Bool {
+  one.map(row => row.name) == other.map(row => row.name)
+}
+
+fn named_blocks(lines: [Line]) -> List<List<Entry>> {
+  blocks(lines).map(block => block.map(named_row))
 }
 
 fn blocks(lines: [Line]) -> List<List<Line>> {

@@ -27,6 +27,12 @@ test "Clustal's blocks are joined, without their stars and counts" {
   expect rows_of(text) == ["Oak=AC-GTT", "Elm=ACTGTA"]
 }
 
+test "a Clustal block that's cut short or out of order is refused, and makes no extra rows" {
+  expect complaint("CLUSTAL W\n\nOak AC\nElm AG\nFir AT\n\nOak TT\nElm CC")
+    .starts_with("Block 2 doesn't have the first block's rows")
+  expect parse("MUSCLE (3.8)\n\nOak AC\nElm AG\n\nElm TT\nOak CC") fails :odd_block(2)
+}
+
 test "a row may be one line, with or without a name" {
   expect rows_of("Ash\tAC GT\nYam  AC-T") == ["Ash=ACGT", "Yam=AC-T"]
   expect rows_of("Ash ACGT\n\nYam AC-T") == ["Ash=ACGT", "Yam=AC-T"]

@@ -1,0 +1,68 @@
+// Writes generated rows in each format, and expects to read just those rows back.
+import ./reading
+
+type Layout = fasta | clustal | named | interleaved | bare
+type Symbol = u8 where it < 18
+type Column = (Symbol, Symbol, Symbol)
+type Stretch = Int where 1 <= it <= 12
+
+table LineEnd | text: Str {
+  unix        | "\n"
+  windows     | "\r\n"
+  old_mac     | "\r"
+}
+
+table Space | text: Str {
+  plain     | " "
+  wide      | "   "
+  tab       | "\t"
+  no_break  | "\u{a0}"
+}
+
+data Style { line_end: LineEnd, space: Space, wrap: Stretch, is_lower: Bool, is_rna: Bool }
+
+const names: List<Text> = ["Oak", "Chêne_2", "MN1.1"]
+
+fn cut_up(dna: Str, size: Int) -> List<Text> {
+  dna.bytes.chunks(size).map(piece => piece.utf8_lossy())
+}
+
+fn lines_for(layout: Layout, rows: [Text], style: Style) -> List<Text> {
+  space = style.space.text
+  pieces = rows.map(row => cut_up(row, style.wrap))
+  var lines: List<Text> = if layout == :clustal { ["", "CLUSTAL W", ""] } else { [] }
+  match layout {
+    :fasta => for index, name in names { lines += [">{name}", "; ACGT"] + pieces[index] + [""] }
+    :named => for index, name in names { lines.push("{name}{space}{pieces[index].join(space)}") }
+    :bare => lines += rows
+    :clustal | :interleaved => for block in 0..pieces[0].size {
+      count = if layout == :clustal and block % 2 == 0 { "{block + 1}" } else { "" }
+      for index, name in names {
+        lines.push("{name}{space}{pieces[index][block]}{space}{count}")
+      }
+
+      lines.push(if layout == :clustal { "{space}*: ." } else { space })
+    }
+  }
+
+  lines
+}
+
+test "a row has just the symbols that were pasted for it" (
+  first: Column,
+  rest: List<Column>,
+  style: Style,
+) {
+  alphabet = if style.is_rna { "ACGU-N?XRYSWKMBDHV" } else { "ACGT-N?XRYSWKMBDHV" }
+  var rows = List.filled(3, Text(""))
+  for (a, b, c) in [first] + rest {
+    for index, symbol in [a, b, c] { rows[index].push_char(Char(alphabet[symbol])) }
+  }
+
+  typed = rows.map(row => if style.is_lower { row.lower_ascii() } else { row })
+  for layout in Layout.all {
+    found = reading.parse(lines_for(layout, typed, style).join(style.line_end.text)).rows
+    expect found.map(row => row.symbols.utf8_lossy()) == rows
+    expect layout == :bare or found.map(row => row.name) == names
+  }
+}
