@@ -1,13 +1,17 @@
 // Splits pasted text into named sequences. It may be FASTA, Clustal, or a row on each line.
 import ./guessing { symbols_allowed }
+import ./paste { Line }
 import ./problem { Problem }
 
 pub data Entry { name: Text, symbols: List<u8> = [] }
 
-data Line { number: Int, text: Text }
+// What was pasted, in capitals and without its spaces.
+spec fn symbols_of(text: [u8]) -> [u8] {
+  text.filter(byte => byte != ' ').map(byte => byte.upper_ascii())
+}
 
 pub fn entries(text: Str) -> List<Entry> {
-  lines = lines_of(text)
+  lines = paste.lines_of(text)
   filled = lines.filter(line => not line.text.is_empty())
   first = filled.first() else return []
 
@@ -23,20 +27,45 @@ pub fn entries(text: Str) -> List<Entry> {
   }
 }
 
-// Text that's copied from a web page or a spreadsheet has other spaces and line endings.
-fn lines_of(text: Str) -> List<Line> {
-  spaced = text.replace("\u{feff}", "").replace("\u{a0}", " ").replace("\t", " ")
-  var lines = List<Line>()
-  for index, line in spaced.replace("\r\n", "\n").replace("\r", "\n").lines() {
-    lines.push(Line { number: index + 1, text: line.trim() })
-  }
+spec fn is_heading(line: Line) -> Bool { line.text.starts_with(">") }
 
-  lines
+// The symbols that the first `count` lines have under this heading. Headings count from 1.
+spec fn symbols_under(heading: Int, lines: [Line], count: Int) -> [u8] {
+  require 0 <= count <= lines.size
+
+  range_list(0, count).flat_map(at => {
+    is_dna = not is_heading(lines[at]) and not lines[at].text.starts_with(";")
+    if is_dna and lines[..at].count(is_heading) == heading {
+      symbols_of(lines[at].text)
+    } else {
+      []
+    }
+  })
+}
+
+spec fn is_fasta_of(found: [Entry], lines: [Line]) -> Bool {
+  headings = lines.filter(is_heading)
+  found.size == headings.size and every index, entry in found {
+    entry.name == headings[index].text.bytes[1..].trim()
+      and entry.symbols == symbols_under(index + 1, lines, lines.size)
+  }
 }
 
 fn fasta(lines: [Line]) -> List<Entry> {
+  claim if succeeds { is_fasta_of(result, lines) }
+
   var found = List<Entry>()
-  for line in lines {
+  for at, line in lines {
+    invariant found.size == lines[..at].count(is_heading)
+    invariant every index, entry in found {
+      entry.name == lines[..at].filter(is_heading)[index].text.bytes[1..].trim()
+    }
+
+    invariant every index, entry in found { entry.symbols == symbols_under(index + 1, lines, at) }
+    invariant every later in found.size + 1..=lines.size {
+      symbols_under(later, lines, at).size == 0
+    }
+
     if line.text.strip_prefix(">") is some(name) {
       found.push(Entry { name: name.trim() })
     } else if not line.text.starts_with(";") {
@@ -106,13 +135,29 @@ fn named_row(line: Line) -> Entry {
   }
 }
 
+spec fn is_bare_of(found: [Entry], lines: [Line]) -> Bool {
+  found.size == lines.size and every index, entry in found {
+    entry.name == "" and entry.symbols == symbols_of(lines[index].text)
+  }
+}
+
 fn bare_rows(lines: [Line]) -> List<Entry> {
+  claim if succeeds { is_bare_of(result, lines) }
+
   lines.map(line => Entry { name: "", symbols: symbols_in(line.text, line.number) })
 }
 
 fn symbols_in(text: Str, line_number: Int) -> List<u8> {
+  claim succeeds == every byte in text.bytes { byte == ' ' or symbols_allowed.has(byte) }
+  claim if succeeds { result == symbols_of(text) }
+
   var symbols = List<u8>()
   for character in text.chars {
+    spec done = text.bytes[..text.size - _rest.size]
+
+    invariant text == done + _rest and symbols == done.filter(byte => byte != ' ')
+    invariant every byte in done { byte == ' ' or symbols_allowed.has(byte) }
+
     if character == ' ' { continue }
     if u8.of(Int(character)) is some(byte) and symbols_allowed.has(byte) {
       symbols.push(byte)

@@ -17,7 +17,8 @@ pub fn Problem.message(self) -> Text {
     :text_before_name(line_number) =>
       "Line {line_number} comes before the first name. In FASTA, a name begins with “>”."
     :no_name(line_number) => "Line {line_number} starts with DNA, where a row's name should be."
-    :odd_block(block_number) => "Block {block_number} doesn't have the first block's rows, in their order. Was it all copied?"
+    :odd_block(block_number) =>
+      "Block {block_number} doesn't have the first block's rows, in their order. Was it all copied?"
     :not_dna(character, line_number) =>
       "Line {line_number} has “{character}”, which isn't a DNA letter or a dash.{hint(character)}"
     :uneven(name, width, usual_width) =>
