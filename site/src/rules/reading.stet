@@ -6,6 +6,20 @@ import ./problem { Problem }
 import ./row { Row }
 
 pub fn parse(text: Str) -> Alignment {
+  claim if succeeds {
+    pasted = formats.entries(text)
+    result.rows.size == pasted.size and every index, row in result.rows {
+      row.symbols == pasted[index].symbols and row.name.starts_with(pasted[index].name)
+    }
+  }
+
+  // Once the text is split into rows, they're taken just if they're aligned.
+  claim if formats.entries(text) returns pasted {
+    succeeds
+      == (pasted.size >= 2
+        and every entry in pasted { entry.symbols.size == pasted[0].symbols.size > 0 })
+  }
+
   entries = formats.entries(text)
   for entry in entries {
     if entry.symbols.is_empty() { fail Problem.no_letters(entry.name) }
@@ -32,6 +46,9 @@ fn usual_width(entries: [Entry]) -> Size {
 
 // People tell rows apart by name, so each needs one of its own.
 fn distinct_names(entries: [Entry]) -> List<Text> {
+  claim result.size == entries.size
+    and every index, name in result { name.starts_with(entries[index].name) }
+
   var names = List<Text>(), taken = Set<Text>()
   for index, entry in entries {
     given = if entry.name.is_empty() { "Sequence {index + 1}" } else { entry.name }
