@@ -1,7 +1,8 @@
 // Turns pasted text into an alignment, or says why it isn't one. Nothing is padded or cut to fit,
 // since that would put unrelated letters in one column.
 import ./alignment { Alignment }
-import ./formats { Entry }
+import ./formats
+import ./pasted_row { Entry }
 import ./problem { Problem }
 import ./row { Row }
 
