@@ -7,8 +7,25 @@ import ./span { Span }
 // `margin` is how many differences the nearest outside row has there.
 pub data Find { columns: Span, margin: Size }
 
+spec fn tells_each_pair_apart(alignment: Alignment, marked: [Bool], columns: Span) -> Bool {
+  require marked.size == alignment.rows.size and columns.end <= alignment.width
+
+  every i, hers in alignment.rows {
+    every j, other in alignment.rows {
+      if marked[i] and not marked[j] {
+        any column in columns.start..columns.end {
+          row.are_surely_unequal(hers.symbols[column], other.symbols[column])
+        }
+      }
+    }
+  }
+}
+
 // This is the brief's rule, in terms of the rows alone.
 spec fn distinguishes(alignment: Alignment, marked: [Bool], columns: Span) -> Bool {
+  require marked.size == alignment.rows.size
+  claim if result { tells_each_pair_apart(alignment, marked, columns) }
+
   columns.end <= alignment.width
     and marked.has(true)
     and marked.has(false)
@@ -92,17 +109,7 @@ pub fn find(alignment: Alignment, marked: [Bool], longest: Size) -> List<Find> {
 
   // The harm would be to take another plant for hers: some pair of rows whose pasted symbols are
   // the same there, or unequal only where one is unknown.
-  claim every found in result {
-    every i, hers in alignment.rows {
-      every j, other in alignment.rows {
-        if marked[i] and not marked[j] {
-          any column in found.columns.start..found.columns.end {
-            row.are_surely_unequal(hers.symbols[column], other.symbols[column])
-          }
-        }
-      }
-    }
-  }
+  claim every found in result { tells_each_pair_apart(alignment, marked, found.columns) }
 
   // Another would be to trust a window for a count that unknown letters had raised.
   claim every found in result {
