@@ -30,6 +30,7 @@ pub fn compare(one: Row, other: Row, columns: Span) -> Comparison {
   claim result.differences() == range_list(columns.start, columns.end)
     .count(column => one.cells[column].differs_from(other.cells[column]))
   claim result.compared() + result.skipped == columns.size()
+  claim result.differences() <= row.count_surely_unequal(one, other, columns)
 
   var comparison = Comparison {}
   for column in columns.start..columns.end {

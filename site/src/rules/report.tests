@@ -24,3 +24,28 @@ test "an empty search has a reason" {
   expect obstacle_for("AAAAA CAAAA AAACA", [true, false, false]) == :needs_length(4)
   expect obstacle_for("AAAAA CAAAA AAACA", [true, false, false], limit: 3) == :no_stretch
 }
+
+type Symbol = u8 where it < 6
+
+test "the reason for an empty search is true" (columns: List<(Symbol, Symbol, Symbol, Symbol)>) {
+  var rows = List.filled(4, Text("G"))
+  for (a, b, c, d) in columns {
+    for index, symbol in [a, b, c, d] { rows[index].push_char(Char("AAAACN"[symbol])) }
+  }
+
+  (alignment, marked) = (aligned(rows.join(" ")), [true, true, false, false])
+  twins = [2, 3].filter(other => List.filled_by(rows[0].size, at => at).all(at => {
+    (rows[0][at], rows[1][at], rows[other][at]) is not ('A', 'A', 'C') | ('C', 'C', 'A')
+  }))
+
+  shortest = [1, 2, 3, 4].first_where(length => windows.find(alignment, marked, length).size > 0)
+  expected: Obstacle = if not twins.is_empty() {
+    :twins(twins.map(index => "Sequence {index + 1}"))
+  } else if shortest is some(length) {
+    :needs_length(length)
+  } else {
+    :no_stretch
+  }
+
+  expect obstacle_for(rows.join(" "), marked, limit: 4) == expected
+}
