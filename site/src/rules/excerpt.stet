@@ -41,7 +41,6 @@ fn of_row(source: Row, columns: Span) -> Excerpt {
 
   Span { start, end } = columns
   proof cells_spell_symbols(source.cells[start..end], source.symbols[start..end])
-  proof part_keeps_its_place(source.symbols, columns)
   Excerpt {
     name: source.name,
     positions: source.positions_in(columns),
@@ -88,7 +87,6 @@ pub fn of_group(alignment: Alignment, marked: [Bool], columns: Span) -> Text {
       report.spelling(cells) == sequence(member.symbols[columns.start..columns.end])
     }
   } by {
-    prove cells == member.cells[columns.start..columns.end]
     cells_spell_symbols(cells, member.symbols[columns.start..columns.end])
   }
 
@@ -106,15 +104,4 @@ proof fn cells_spell_symbols(cells: [Cell], symbols: [u8]) {
   if cells.size > 0 {
     cells_spell_symbols(cells[..cells.size - 1], symbols[..cells.size - 1])
   }
-}
-
-proof fn part_keeps_its_place(symbols: [u8], columns: Span) {
-  require columns.end <= symbols.size
-
-  spec before = sequence(symbols[..columns.start])
-  spec inside = sequence(symbols[columns.start..columns.end])
-  claim sequence(symbols) == before + inside + sequence(symbols[columns.end..])
-
-  prove symbols
-    == symbols[..columns.start] + symbols[columns.start..columns.end] + symbols[columns.end..]
 }

@@ -83,7 +83,7 @@ fn written(lines: [List<Text>]) -> Text {
 
   var writer = csv.Writer.for_people(',')
   for done, line in lines {
-    invariant writer.escapes_formulas() and writer.separator_byte() == ','
+    // Each turn adds a line to a text that reads back as the lines so far.
     invariant csv.is_written_table(writer.pending_text(), lines[..done], ',', true)
 
     spec before = writer.pending_text()

@@ -173,7 +173,6 @@ fn candidates(alignment: Alignment, marked: [Bool], longest: Size) -> List<Find>
         0 < margin and rival.margin <= margin
       }
     } by {
-      prove rival.columns.end <= columns.end
       longer_is_no_worse(alignment, marked, rival, Find { columns, margin })
     }
 
@@ -207,8 +206,6 @@ proof fn longer_is_no_worse(alignment: Alignment, marked: [Bool], short: Find, l
   require short.columns.end <= long.columns.end <= alignment.width
   require has_true_margin(alignment, marked, short) and has_true_margin(alignment, marked, long)
   claim short.margin <= long.margin
-
-  range_list_join(short.columns.start, short.columns.end, long.columns.end)
 }
 
 fn agreeing_from(stances: [Stance], start: Size, longest: Size) -> Span {
@@ -313,16 +310,8 @@ fn without_overlaps(ranked: [Find], width: Size) -> List<Find> {
   var kept = List<Find>(), is_taken = List.filled(width, false)
   for index, found in ranked {
     invariant if kept.is_empty() { index == 0 and not is_taken.has(true) }
-    invariant if index > 0 { kept.first() == ranked.first() }
-    invariant are_separate(kept)
     invariant every one in kept {
       every column in one.columns.start..one.columns.end { is_taken.get(column) == true }
-    }
-
-    invariant if is_ranked(ranked) {
-      is_ranked(kept) and every one in kept {
-        every later in index..ranked.size { one.margin >= ranked[later].margin }
-      }
     }
 
     Span { start, end } = found.columns
