@@ -29,28 +29,57 @@ several tabs open, each keeps its own work, and the one that changed last is sav
 
 ## The rules, and what's proved
 
-These are proved for every alignment, of the functions in site/src/rules.
+These are proved for every input, of the functions in site/src/rules, whenever they return.
 
-- **A sequence's own positions count its letters and skip its dashes, exactly.** A dash has no
-  position, and each position leads back to its own column (row.stet).
-- **An unknown letter never counts as a difference.** That holds between two cells (cell.stet), in
-  the count between two rows (comparison.stet), in which cells are picked out in color
-  (coloring.stet), and in the windows.
-- **A window is offered only if every outside row differs from the group somewhere inside it,** and
-  no two marked rows differ anywhere in it. So any marked row and any other row have a column there
+**A sequence's own positions count its letters and skip its dashes, exactly.**
+
+- A dash has no position, and each position leads back to its own column (row.stet).
+- If a paste is accepted, each row has just the symbols on its own lines, in order, in capitals and
+  without spaces. That holds for FASTA, Clustal, and rows with or without names (formats.stet,
+  reading.stet). Cutting the text into lines loses nothing but white space (paste.stet).
+- The proof stops at two guesses, outside FASTA: whether rows with spaces in them have names, and
+  where the name ends on a line of three words or more. Whichever they choose, each word goes to
+  the name or to the sequence. That they choose well is only tested (guessing.stet).
+
+**An unknown letter never counts as a difference.**
+
+- That holds between two cells (cell.stet), in the count between two rows (comparison.stet), in
+  which cells are picked out in color (coloring.stet), and in the windows and their counts.
+- Next difference and Previous difference find the nearest difference that way, if there is one,
+  and never an unknown letter (comparison.stet).
+
+**A window is offered only if every outside row differs from the group somewhere inside it.**
+
+- No two marked rows differ anywhere in it. Any marked row and any other row have a column there
   where their symbols are unequal and neither is an unknown letter (windows.stet).
-- No window is longer than you asked, and if any that short exists, at least one is offered.
-- Where a base or a gap outnumbers each of the others in its column, it's the consensus (tally.stet).
+- Its count, as in "4+ differences", is exactly that of the nearest outside row. Any marked row and
+  any other row have at least that many such columns.
+- No window is longer than you asked, and if any that short exists, at least one is offered. They're
+  in order of their counts and don't overlap, and no window that short beats the first.
+- Each cell that it shows is one that a marked row has in that column, and it's the known one if any
+  is known. It's picked out just where it sets outside rows apart (report.stet).
+- The letters to copy are exactly those of any marked row that's known throughout the window. Each
+  row's positions hold just the letters that are given as that row's own (excerpt.stet).
+- The CSV has a line for each window and marked row, with the window's columns and count, and that
+  row's own letters and positions (spreadsheet.stet).
+
+Also, where a base or a gap outnumbers each of the others in its column, it's the consensus
+(tally.stet).
 
 The rest is only tested:
 
-- reading the pasted text into rows;
-- the windows' order, their counts of differences, that they don't overlap, and the reason that's
-  given when there are none;
+- where the text's lines break, that a well-formed text is split without complaint, and what's said
+  of one that isn't;
+- the letters to copy, where every marked row is unknown or unread somewhere in the window;
+- which windows follow the first, the order of those that tie, the warning that a window's letters
+  occur elsewhere, and the reason that's given when there are none;
 - ties in the consensus, the conservation strip, percentages, and the split of a count into letters
   and gaps;
-- all that the page draws, saves and downloads, and that it gives the rules the right rows and
-  columns. The tests read the canvases' colors back, but only spot-check the letters' shapes.
+- that the page gives the rules the right rows and columns, and all that it does with their answers:
+  drawing, moving a cursor, copying, downloading and saving. The tests read the canvases' colors
+  back, but only spot-check the letters' shapes.
+
+That there's a mark for each row, and that columns are in range, is checked at run time.
 
 ## Where the brief is silent
 
@@ -64,6 +93,15 @@ A biologist might choose some of these differently.
   marked row doesn't break a window, but that column is no evidence for it.
 - Windows don't overlap. They're ranked by how many differences the nearest outside row has. The
   chosen one warns if its letters, without dashes, also occur on the same strand of an outside row.
+  That takes an exact match, so an unknown letter on one side can hide a lookalike.
+- A window's letters are pooled from the marked rows. It has an N only where none of them is known,
+  and no letter where none was read. Where a row's own letters aren't the same, the card gives them
+  beside its positions. The CSV always has each row's own.
+- Some words could be a name or DNA. The A of `Species A ACGT` is taken for part of the name, but
+  the USA of `Oak USA ACGT` for DNA. The dialog shows the width and the first name before you open
+  it. FASTA needs no guess.
+- Each Clustal block has to have the first one's rows, in order. In plain rows, a block that repeats
+  all the names so far continues them, and any other adds new rows.
 - Unknown letters have no vote in the consensus. Bases that tie are written as their IUPAC code,
   and a base wins a tie with a gap.
 
