@@ -50,10 +50,10 @@ These are proved for every input, of the functions in site/src/rules, whenever t
 
 **A window is offered only if every outside row differs from the group somewhere inside it.**
 
-- No two marked rows differ anywhere in it. Any marked row and any other row have a column there
+- No two marked rows differ anywhere in it. Any marked row and any outside row have a column there
   where their symbols are unequal and neither is an unknown letter (windows.stet).
 - Its count, as in "4+ differences", is exactly that of the nearest outside row. Any marked row and
-  any other row have at least that many such columns.
+  any outside row have at least that many such columns.
 - No window is longer than you asked, and if any that short exists, at least one is offered. They're
   in order of their counts and don't overlap, and no window that short beats the first.
 - Each cell that it shows is one that a marked row has in that column, and it's the known one if any
