@@ -53,3 +53,41 @@ test "switching to the sample can be undone" {
   tab.reload()
   expect tab.texts(css(".marked .name")) == ["Fir"]
 }
+
+// An earlier version of the page accepted this text.
+const refused_text = "ACGT.CGTAC GG\nACGTACGTAC GT"
+
+test "saved work that's no longer accepted is kept, and shown with the reason" {
+  tab = open_blank_tab()
+  tab.store(:local, "work", json.encode(Work { title: "Mine", text: refused_text }))
+  tab.visit("/")
+  tab.press("escape")
+  tab.click("Bog sundew 1")
+  later = open_tab("/")
+  expect later.is_visible("Your alignment") and later.value("Aligned sequences") == refused_text
+  expect later.has_text(css(".verdict"), "Line 1 has “.”")
+  later.type("Aligned sequences", refused_text.replace(".", "-"))
+  later.click("View it")
+  later.reload()
+  expect later.texts(css(".subject > *")) == ["Mine", "2 sequences · 12 columns"]
+  expect not later.is_visible("Your alignment")
+}
+
+test "an Undo doesn't throw away what was pasted since" {
+  tab = tab_with(trees)
+  tab.click("Paste an alignment")
+  tab.click("Use the sample")
+  paste_alignment(tab, "Ash AC\nBay AG")
+  tab.click("Undo")
+  expect tab.is_visible("5 sequences · 12 columns") and tab.is_visible("Undo")
+  tab.click("Undo")
+  expect tab.texts(css(".rows .name")) == ["Ash", "Bay"]
+}
+
+test "a look at the sample in another tab doesn't cost this tab its work" {
+  other = open_tab("/")
+  tab = tab_with(trees)
+  other.click("Bog sundew 1")
+  tab.reload()
+  expect tab.is_visible("5 sequences · 12 columns")
+}
