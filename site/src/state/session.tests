@@ -1,4 +1,4 @@
-import test_tabs { css, open_blank_tab, open_tab }
+import test_tabs { BrowserTab, css, open_blank_tab, open_tab }
 import ../helpers { paste_alignment, tab_with, trees }
 
 with test_tabs
@@ -90,4 +90,58 @@ test "a look at the sample in another tab doesn't cost this tab its work" {
   other.click("Bog sundew 1")
   tab.reload()
   expect tab.is_visible("5 sequences · 12 columns")
+}
+
+type Step = paste | use_sample | undo | reload | work_elsewhere
+
+fn take_step(tab: BrowserTab, step: Step, number: Int) {
+  if tab.is_visible("Your alignment") { tab.press("escape") }
+  match step {
+    :paste => {
+      tab.click("Paste an alignment")
+      tab.type("Aligned sequences", trees)
+      tab.type("Title", "Paste {number}")
+      tab.click("View it")
+    }
+    :use_sample => {
+      tab.click("Paste an alignment")
+      tab.click("Use the sample")
+    }
+    :undo => if tab.is_visible("Undo") {
+      // F8 goes to the newest toast's button.
+      tab.press("f8")
+      tab.press("enter")
+    }
+    :reload => tab.reload()
+    :work_elsewhere => {
+      other = open_tab("/")
+      take_step(other, :paste, 100 + number)
+      other.close()
+      tab.reload()
+    }
+  }
+}
+
+fn title_in_hand(tab: BrowserTab) -> Text {
+  if tab.is_visible("Your alignment") { return tab.value("Title") }
+  tab.texts(css(".subject strong"))[0]
+}
+
+test "after any step, her work is still there, or an Undo or a reload brings it back" {
+  set_time_limit(180s)
+  tab = open_blank_tab()
+  tab.store(:local, "work", json.encode(Work { title: "Mine", text: each(trees, refused_text) }))
+  tab.visit("/")
+  var before: Text = "Mine"
+  var steps: List<Step> = [Step.all[each(0..5)]]
+  steps.extend(Step.all)
+  for number, step in steps {
+    take_step(tab, step, number)
+    if before != sample.title and title_in_hand(tab) != before {
+      take_step(tab, if tab.is_visible("Undo") { :undo } else { :reload }, number)
+      expect title_in_hand(tab) == before
+    }
+
+    before = title_in_hand(tab)
+  }
 }
