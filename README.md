@@ -24,8 +24,10 @@ It opens on a sample of made-up sundews, whose DNA is simulated.
 4. **Click, and Shift-click,** to place two cursors. They report columns, each row's own positions,
    and the differences between their rows. The Distances tab compares one row with all the others.
 
-Press `?` for help and the keys. The alignment and the marks are kept for your next visit. With
-several tabs open, each keeps its own work, and the one that changed last is saved.
+Press `?` for help and the keys. The alignment and the marks are kept for your next visit, and
+replacing them can be undone for ten seconds. With several tabs open, each keeps its own work through
+a reload, and a new tab gets the work that changed last. Saved work that the page no longer accepts
+is put in the dialog to be corrected, and stays saved until you open something else.
 
 ## The rules, and what's proved
 

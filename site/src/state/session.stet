@@ -11,7 +11,7 @@ import ./hover
 import ./study
 
 // It's saved as one value, so that one tab's marks never land on another tab's alignment.
-data Work {
+pub data Work {
   title: Text = "",
   text: Text = "",
   marked: List<Bool> = [],
@@ -20,17 +20,24 @@ data Work {
 
 Work is Json
 
-live saved = storage.slot("work", Work {}, shows_notice: false)
-pub live is_unsaved = @saved.has_failed
+// A reload gets this tab's own work back, and a new tab gets the work that changed last.
+live own = storage.slot("tab-work", Work {}, area: :session, shows_notice: false)
+live latest = storage.slot("work", Work {}, shows_notice: false)
+pub live is_unsaved = @own.has_failed or @latest.has_failed
 
-// This is the text that was opened. It's none until the saved work has been looked at.
+// This is the text that was opened. It's none until there is one.
 var source: Text? = none
 
-task restore { resume(@saved.value) }
+// Saved work that only an earlier version of the page accepted. The sample shows meanwhile, but
+// this is what stays saved until something else is opened.
+pub var refused: Work? = none
+
+task restore { resume(@own.found else @latest.value) }
 
 fn resume(take work: Work) {
-  open(work.title, work.text) catch _ {
-    open_sample()
+  show(work.title, work.text) catch _ {
+    show_sample()
+    if not work.text.is_empty() { @refused = work }
     return
   }
 
@@ -40,38 +47,62 @@ fn resume(take work: Work) {
 }
 
 task save {
-  restart on @source, study.title, study.marked, finder.longest
+  restart on @source, @refused, study.title, study.marked, finder.longest
 
-  @saved.set(work_so_far() else return)
+  work = work_so_far() else return
+  if work == @own.value and not @is_unsaved { return }
+  @own.set(work)
+  @latest.set(work)
 }
 
 fn work_so_far() -> Work? {
+  if @refused is some(work) { return work }
   Work { title: study.title, text: try @source, marked: study.marked, longest: finder.longest }
 }
 
 // If the text isn't an alignment, this fails before it changes anything.
-pub fn open(title: Str, text: Str) {
+fn show(title: Str, text: Str) {
   study.replace_with(title, reading.parse(text))
-  @source = text
+  (@source, @refused) = (text, none)
   camera.start_over()
   cursors.start_over()
   finder.clear_choice()
   hover.leave()
 }
 
-fn open_sample() {
-  open(sample.title, sample.fasta()) catch _ { panic("the sample is aligned") }
+fn show_sample() {
+  show(sample.title, sample.fasta()) catch _ { panic("the sample is aligned") }
   study.mark_only(sample.marks(study.alignment))
   cursors.start_over()
 }
 
-// It takes just one click to replace someone's own work, so that can be undone.
-pub action switch_to_sample() {
+pub fn open(title: Str, text: Str) {
+  earlier = work_to_lose()
+  show(title, text)
+  offer_undo(earlier)
+}
+
+pub fn switch_to_sample() {
+  earlier = work_to_lose()
+  show_sample()
+  offer_undo(earlier)
+}
+
+// The sample is no loss, unless its marks have been changed.
+fn work_to_lose() -> Work? {
+  work = try work_so_far()
+  if work.text == sample.fasta() and work.marked == sample.marks(study.alignment) { return none }
+  work
+}
+
+// An Undo replaces work too, so it can be undone in turn.
+action offer_undo(earlier: Work?) {
   overlap if running
 
-  earlier = work_so_far() else return
-  open_sample()
-  if await toasts.show_with_button("The sample has replaced “{earlier.title}”.", "Undo") {
-    resume(earlier)
+  var replaced = earlier
+  while replaced.take() is some(work) {
+    if not await toasts.show_with_button("“{work.title}” has been replaced.", "Undo") { return }
+    replaced = work_to_lose()
+    resume(work)
   }
 }

@@ -21,7 +21,8 @@ test "two tabs keep their own work, and the one that last changed is saved whole
   first.click("Yew")
   expect second.texts(css(".rows .name")) == ["Ash", "Bay"]
   second.reload()
-  expect second.texts(css(".marked .name")) == ["Yew"]
+  expect second.texts(css(".rows .name")) == ["Ash", "Bay"]
+  expect open_tab("/").texts(css(".marked .name")) == ["Yew"]
 }
 
 test "saved work that's damaged is passed over" {
@@ -30,8 +31,8 @@ test "saved work that's damaged is passed over" {
   tab.visit("/")
   expect tab.is_visible("Made-up sundews") and tab.is_visible("4 of 36 rows")
   tab.store(:local, "work", `{"title":"Odd","text":"AC\nAG","marked":[true],"longest":9}`)
-  tab.reload()
-  expect tab.is_visible("Odd") and tab.is_visible("0 of 2 rows")
+  later = open_tab("/")
+  expect later.is_visible("Odd") and later.is_visible("0 of 2 rows")
 }
 
 test "the page works on when it can't save, and says so" {
@@ -132,6 +133,7 @@ test "after any step, her work is still there, or an Undo or a reload brings it 
   tab = open_blank_tab()
   tab.store(:local, "work", json.encode(Work { title: "Mine", text: each(trees, refused_text) }))
   tab.visit("/")
+  tab.set_frame_rate(10)
   var before: Text = "Mine"
   var steps: List<Step> = [Step.all[each(0..5)]]
   steps.extend(Step.all)

@@ -24,6 +24,14 @@ live verdict = if @file_problem is some(message) {
   judge(@draft)
 }
 
+task offer_to_mend {
+  restart on session.refused
+
+  if session.refused is some(work) {
+    (@is_open, @draft, @title, @file_problem) = (true, work.text, work.title, none)
+  }
+}
+
 fn judge(text: Str) -> Verdict {
   if text.is_blank() { return :waiting }
   alignment = reading.parse(text) catch problem { return :unreadable(problem.message()) }
@@ -64,6 +72,9 @@ pub view Opener() {
 view DraftForm() {
   <form on.submit={open_draft()}>
     <h2>"Your alignment"</h2>
+    if session.refused is some(work) {
+      <p>"“{work.title}” was saved, but has to be corrected before it can be opened again."</p>
+    }
     <label>
       "Aligned sequences"
       <textarea
