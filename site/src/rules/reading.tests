@@ -81,6 +81,24 @@ test "a plant that's spelled in DNA's letters keeps its name" {
   expect rows_of("A.angustata AC\nCatharanthus AG") == ["A.angustata=AC", "Catharanthus=AG"]
 }
 
+test "a dwarf birch and an annual grass keep their names" {
+  expect rows_of("Poa annua ACGTACGT\nArtemisia annua ACGTACGA")
+    == ["Poa annua=ACGTACGT", "Artemisia annua=ACGTACGA"]
+  expect rows_of("Betula nana 1 ACGTAC\nRed ash 2 ACGTAA")
+    == ["Betula nana 1=ACGTAC", "Red ash 2=ACGTAA"]
+}
+
+test "a word that could be a name or DNA is refused" {
+  expect complaint("Oak USA ACGT\nElm USA ACGA").starts_with("Line 1 has “USA”, which could be")
+  expect complaint("Oak\tCA\tA\tC\nElm\tGA\tA\tG").starts_with("Line 1 has “CA”, which could be")
+  expect complaint("CAN ACGT\nUSA ACGA").starts_with("Line 1 has “CAN”, which could be")
+}
+
+test "a codon with a dot, or a block with a tilde, doesn't vanish into a name" {
+  expect parse("Oak AC. TAA\nElm A.G TAA") fails :not_dna('.', 1)
+  expect parse("Oak ~~~~ACGTAC GG\nElm ~~ACACGTAC GG") fails :not_dna('~', 1)
+}
+
 test "rows with the same name stay apart" {
   expect rows_of(">Oak\nA\n>Oak\nC\n>Oak\nG") == ["Oak=A", "Oak (2)=C", "Oak (3)=G"]
   expect rows_of("Oak A\nOak C") == ["Oak=A", "Oak (2)=C"]
