@@ -4,7 +4,7 @@ import ./fasta
 import ./guessing
 import ./named_rows
 import ./paste { Line }
-import ./pasted_row { Entry, symbols_in, symbols_of }
+import ./pasted_row { Entry, starts_evenly, symbols_in, symbols_of }
 
 // These are the rows that the lines hold, in whichever format they are.
 pub spec fn is_reading_of(found: [Entry], lines: [Line]) -> Bool {
@@ -41,7 +41,9 @@ pub fn entries(text: Str) -> List<Entry> {
 
 spec fn is_bare_of(found: [Entry], lines: [Line]) -> Bool {
   found.size == lines.size and every index, entry in found {
-    entry.name == "" and entry.symbols == symbols_of(lines[index].text)
+    entry.name == ""
+      and entry.symbols == symbols_of(lines[index].text)
+      and starts_evenly(lines[index].text.bytes.parts(' ').filter(word => not word.is_empty()))
   }
 }
 

@@ -66,3 +66,22 @@ test "a row has just the symbols that were pasted for it" (
     expect layout == :bare or found.map(row => row.name) == names
   }
 }
+
+// These could follow a plant's name, or stand for it, and all are spelled in DNA's letters.
+const labels = ["A", "CA", "TN", "USA", "CAN", "ash", "nana", "annua", "acuta", "CANADA", "Ghana"]
+
+test "a name never lends its letters to a sequence" {
+  (plant, label, block_size) = (each("", "Oak "), labels[each(0..labels.size)], each(10, 24))
+  rows: List<Text> = ["ACGTTACG--ATTGCANNACGTAC", "--GTTACGCCATTGCAGGACGTAA"]
+  is_lower = each(false, true)
+  lines = rows.map(row => {
+    "{plant}{label} {cut_up(if is_lower { row.lower_ascii() } else { row }, block_size).join(" ")}"
+  })
+
+  found = reading.parse(lines.join("\n")) catch problem {
+    expect problem.message().starts_with("Line 1 has “{label}”, which could be")
+    return
+  }
+
+  expect found.rows.map(row => row.symbols.utf8_lossy()) == rows
+}

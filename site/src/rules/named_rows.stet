@@ -2,7 +2,7 @@
 import ./guessing
 import ./joining { is_joined, joined }
 import ./paste { Line }
-import ./pasted_row { Entry, symbols_in, symbols_of }
+import ./pasted_row { Entry, starts_evenly, symbols_in, symbols_of }
 import ./problem { Problem }
 
 pub spec fn is_reading_of(found: [Entry], lines: [Line]) -> Bool {
@@ -56,6 +56,7 @@ spec fn is_row_of(row: Entry, line: Line) -> Bool {
   words = line.text.bytes.parts(' ').filter(word => not word.is_empty())
   any count in 1..=words.size {
     (count < words.size or count == 1)
+      and starts_evenly(words[count..])
       and row.name == words[..count].join(" ")
       and row.symbols == symbols_of(words[count..].join(""))
   }
