@@ -41,7 +41,8 @@ These are proved for every input, of the functions in site/src/rules, whenever t
   reading.stet). Cutting the text into lines loses nothing but white space (paste.stet).
 - The proof stops at two guesses, outside FASTA: whether rows with spaces in them have names, and
   where the name ends on a line of three words or more. Whichever they choose, each word goes to
-  the name or to the sequence. That they choose well is only tested (guessing.stet).
+  the name or to the sequence, and a sequence never starts with a word of under ten letters that
+  doesn't fit the block after it. Beyond that, their choices are only tested (guessing.stet).
 
 **An unknown letter never counts as a difference.**
 
@@ -99,9 +100,9 @@ A biologist might choose some of these differently.
 - A window's letters are pooled from the marked rows. It has an N only where none of them is known,
   and no letter where none was read. Where a row's own letters aren't the same, the card gives them
   beside its positions. The CSV always has each row's own.
-- Some words could be a name or DNA. The A of `Species A ACGT` is taken for part of the name, but
-  the USA of `Oak USA ACGT` for DNA. The dialog shows the width and the first name before you open
-  it. FASTA needs no guess.
+- Some words could be a name or DNA. The A of `Species A ACGT` and the nana of `Betula nana ACGTAC`
+  are taken for part of the name. `Oak USA ACGT` is refused, since USA doesn't fit the block after
+  it. The dialog shows the width and the first name before you open it. FASTA needs no guess.
 - Each Clustal block has to have the first one's rows, in order. In plain rows, a block that repeats
   all the names so far continues them, and any other adds new rows.
 - Unknown letters have no vote in the consensus. Bases that tie are written as their IUPAC code,

@@ -4,7 +4,7 @@ import ./fasta
 import ./guessing
 import ./named_rows
 import ./paste { Line }
-import ./pasted_row { Entry, starts_evenly, symbols_in, symbols_of }
+import ./pasted_row { Entry, symbols_in, symbols_of }
 
 // These are the rows that the lines hold, in whichever format they are.
 pub spec fn is_reading_of(found: [Entry], lines: [Line]) -> Bool {
@@ -40,15 +40,25 @@ pub fn entries(text: Str) -> List<Entry> {
 }
 
 spec fn is_bare_of(found: [Entry], lines: [Line]) -> Bool {
-  found.size == lines.size and every index, entry in found {
-    entry.name == ""
-      and entry.symbols == symbols_of(lines[index].text)
-      and starts_evenly(lines[index].text.bytes.parts(' ').filter(word => not word.is_empty()))
-  }
+  found.size == lines.size and every index, entry in found { is_bare_row_of(entry, lines[index]) }
+}
+
+spec fn is_bare_row_of(entry: Entry, line: Line) -> Bool {
+  entry.name == ""
+    and entry.symbols == symbols_of(line.text)
+    and guessing.starts_evenly(line.words())
 }
 
 fn bare_rows(lines: [Line]) -> List<Entry> {
   claim if succeeds { is_bare_of(result, lines) }
 
-  lines.map(line => Entry { name: "", symbols: symbols_in(line.text, line.number) })
+  lines.map(bare_row)
+}
+
+fn bare_row(line: Line) -> Entry {
+  claim if succeeds { is_bare_row_of(result, line) }
+
+  symbols = symbols_in(line.text, line.number)
+  guessing.check_start(line.words(), line.number)
+  Entry { name: "", symbols }
 }

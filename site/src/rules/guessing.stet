@@ -1,5 +1,6 @@
 // Telling a name from DNA, where only a space stands between them. These are guesses, and a wrong
 // one puts all of a row's positions off.
+import ./problem { Problem }
 
 // These are the four bases, RNA's U, and the codes for a letter that isn't known for sure.
 pub const symbols_allowed = ascii_set("ACGTURYSWKMBDHVNX?-acgturyswkmbdhvnx")
@@ -41,11 +42,36 @@ pub fn name_size(words: [Str]) -> Size {
 // Reading the A of "Species A ACGT" as DNA would put every position off by one.
 fn continues_name(word: Str, next_word: Str) -> Bool {
   if is_plainly_dna(word) { return false }
-  if not word.bytes.all(byte => symbols_allowed.has(byte)) { return true }
-  if word.size < next_word.size { return word.size == 1 or not looks_like_dna(word) }
+  if word.size == next_word.size and looks_like_dna(with_plain_dashes(word)) { return false }
+  if not has_only_symbols(word) { return true }
+  if word.size < next_word.size and (word.size == 1 or not looks_like_dna(word)) { return true }
 
-  // In "Red ash ACG TAA", only the case gives it away.
-  not looks_like_dna(word) and word == word.lower_ascii() and next_word != next_word.lower_ascii()
+  // In "Red ash ACG TAA" or "Betula nana ACGTAC", only the case gives it away.
+  is_like_a_word(word) and (next_word != next_word.lower_ascii() or not has_only_symbols(next_word))
+}
+
+// The Latin names that look like DNA, such as "nana" and "annua", have "an" in them.
+fn is_like_a_word(word: Str) -> Bool {
+  word == word.lower_ascii() and (not looks_like_dna(word) or word.contains("an"))
+}
+
+// A sequence is one word, or it starts with a long block of bases, or with a block that's the size
+// of the next. Only a last block may be shorter. Any other first word may be the end of a name.
+pub spec fn starts_evenly(words: [[u8]]) -> Bool {
+  words.size < 2
+    or words[0].size >= 10
+    or words[0].size == words[1].size
+    or (words.size == 2 and words[0].size > words[1].size)
+}
+
+// A first word that doesn't fit the blocks after it may belong to the name, as in "Oak CA ACGT", or
+// to the sequence, as in "Oak ATG ACGT". So it's refused.
+pub fn check_start(words: [Str], line_number: Int) {
+  claim if succeeds { starts_evenly(words) }
+
+  [first, second, ..] = words else return
+  fits = first.size == second.size or (words.size == 2 and first.size > second.size)
+  if not fits and not is_plainly_dna(first) { fail Problem.name_or_dna(first, line_number) }
 }
 
 // "Cat" and "YAM" are spelled in DNA's letters, but DNA keeps to one case and is seldom unsure.
@@ -66,13 +92,15 @@ pub fn is_plainly_dna(word: Str) -> Bool {
 // DNA has T and RNA has U, so a word with both is Latin, such as "acuta".
 fn could_be_dna(word: Str) -> Bool {
   capitals = word.upper_ascii()
-  word.bytes.all(byte => symbols_allowed.has(byte))
-    and not (capitals.has('T') and capitals.has('U'))
+  has_only_symbols(word) and not (capitals.has('T') and capitals.has('U'))
 }
+
+fn has_only_symbols(word: Str) -> Bool { word.bytes.all(byte => symbols_allowed.has(byte)) }
 
 fn everyday_count(word: Str) -> Size { word.bytes.count(byte => everyday_symbols.has(byte)) }
 
-// Some programs write a gap as a dot, and a word processor joins two dashes into a long one.
+// Some programs write a gap as a dot or a tilde, and a word processor joins two dashes into a long
+// one.
 fn with_plain_dashes(word: Str) -> Text {
-  word.replace(".", "-").replace("–", "--").replace("—", "--")
+  word.replace(".", "-").replace("~", "-").replace("–", "--").replace("—", "--")
 }

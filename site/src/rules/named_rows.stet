@@ -2,7 +2,7 @@
 import ./guessing
 import ./joining { is_joined, joined }
 import ./paste { Line }
-import ./pasted_row { Entry, starts_evenly, symbols_in, symbols_of }
+import ./pasted_row { Entry, symbols_in, symbols_of }
 import ./problem { Problem }
 
 pub spec fn is_reading_of(found: [Entry], lines: [Line]) -> Bool {
@@ -53,23 +53,32 @@ fn blocks(lines: [Line]) -> List<List<Line>> {
 // The line's first words are the name, and all the rest are the symbols. Only where there are more
 // than two is there a choice.
 spec fn is_row_of(row: Entry, line: Line) -> Bool {
-  words = line.text.bytes.parts(' ').filter(word => not word.is_empty())
-  any count in 1..=words.size {
-    (count < words.size or count == 1)
-      and starts_evenly(words[count..])
-      and row.name == words[..count].join(" ")
-      and row.symbols == symbols_of(words[count..].join(""))
-  }
+  words = line.words()
+  any count in 1..=words.size { is_split_at(count, row, words) }
+}
+
+spec fn is_split_at(count: Int, row: Entry, words: [[u8]]) -> Bool {
+  require 1 <= count <= words.size
+
+  (count < words.size or count == 1)
+    and guessing.starts_evenly(words[count..])
+    and row.name == words[..count].join(" ")
+    and row.symbols == symbols_of(words[count..].join(""))
 }
 
 fn named_row(line: Line) -> Entry {
   claim if succeeds { is_row_of(result, line) }
 
-  words = line.text.split(' ').list().filter(word => not word.is_empty())
+  words = line.words()
   if guessing.is_plainly_dna(words[0]) { fail Problem.no_name(line.number) }
-  count = guessing.name_size(words)
-  Entry {
-    name: words[..count].join(" "),
-    symbols: symbols_in(words[count..].join(""), line.number),
-  }
+  split_at(guessing.name_size(words), words, line.number)
+}
+
+fn split_at(count: Size, words: [Str], line_number: Int) -> Entry {
+  require 1 <= count <= words.size and (count < words.size or count == 1)
+  claim if succeeds { is_split_at(count, result, words) }
+
+  symbols = symbols_in(words[count..].join(""), line_number)
+  guessing.check_start(words[count..], line_number)
+  Entry { name: words[..count].join(" "), symbols }
 }

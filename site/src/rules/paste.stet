@@ -2,6 +2,12 @@
 
 pub data Line { number: Int, text: Text }
 
+pub fn Line.words(self) -> List<Str> {
+  claim result == @text.bytes.parts(' ').filter(word => not word.is_empty())
+
+  @text.split(' ').list().filter(word => not word.is_empty())
+}
+
 spec fn is_ink(character: Int) -> Bool {
   character is not 0x20 | 0x09 | 0x0a | 0x0c | 0x0d | 0xa0 | 0xfeff
 }

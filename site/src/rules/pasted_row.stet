@@ -9,15 +9,6 @@ pub spec fn symbols_of(text: [u8]) -> [u8] {
   text.filter(byte => byte != ' ').map(byte => byte.upper_ascii())
 }
 
-// A sequence is one word, or it starts with a long block of bases, or with a block that's the size
-// of the next. Only a last block may be shorter. Any other first word may be the end of a name.
-pub spec fn starts_evenly(words: [[u8]]) -> Bool {
-  words.size < 2
-    or words[0].size >= 10
-    or words[0].size == words[1].size
-    or (words.size == 2 and words[0].size > words[1].size)
-}
-
 pub fn symbols_in(text: Str, line_number: Int) -> List<u8> {
   claim succeeds == every byte in text.bytes { byte == ' ' or symbols_allowed.has(byte) }
   claim if succeeds { result == symbols_of(text) }

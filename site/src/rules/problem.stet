@@ -5,6 +5,7 @@ pub type Problem =
   | no_letters(name: Text)
   | text_before_name(line_number: Int)
   | no_name(line_number: Int)
+  | name_or_dna(word: Text, line_number: Int)
   | odd_block(block_number: Int)
   | not_dna(character: Char, line_number: Int)
   | uneven(name: Text, width: Int, usual_width: Int)
@@ -17,6 +18,9 @@ pub fn Problem.message(self) -> Text {
     :text_before_name(line_number) =>
       "Line {line_number} comes before the first name. In FASTA, a name begins with “>”."
     :no_name(line_number) => "Line {line_number} starts with DNA, where a row's name should be."
+    :name_or_dna(word, line_number) =>
+      "Line {line_number} has “{word}”, which could be a name or DNA. "
+        + "Write “{word}_” for a name, or remove the space after it for DNA."
     :odd_block(block_number) =>
       "Block {block_number} doesn't have the first block's rows, in their order. Was it all copied?"
     :not_dna(character, line_number) =>

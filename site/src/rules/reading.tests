@@ -92,6 +92,7 @@ test "a word that could be a name or DNA is refused" {
   expect complaint("Oak USA ACGT\nElm USA ACGA").starts_with("Line 1 has “USA”, which could be")
   expect complaint("Oak\tCA\tA\tC\nElm\tGA\tA\tG").starts_with("Line 1 has “CA”, which could be")
   expect complaint("CAN ACGT\nUSA ACGA").starts_with("Line 1 has “CAN”, which could be")
+  expect rows_of("Oak CA_ ACGT\nElm GAAC") == ["Oak CA_=ACGT", "Elm=GAAC"]
 }
 
 test "a codon with a dot, or a block with a tilde, doesn't vanish into a name" {
