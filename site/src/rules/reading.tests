@@ -33,6 +33,12 @@ test "a Clustal block that's cut short or out of order is refused, and makes no 
   expect parse("MUSCLE (3.8)\n\nOak AC\nElm AG\n\nElm TT\nOak CC") fails :odd_block(2)
 }
 
+test "a wrapped block that's cut short or out of order is refused without Clustal's header too" {
+  expect complaint("Oak AC\nElm AG\nFir AT\n\nOak TT\nElm CC").starts_with("Block 2 repeats “Oak”")
+  expect complaint("Oak AC\nElm AG\n\nElm TT\nOak CC").starts_with("Block 2 repeats “Elm”")
+  expect rows_of("Oak AC\nOak AG\n\nElm TT") == ["Oak=AC", "Oak (2)=AG", "Elm=TT"]
+}
+
 test "a row may be one line, with or without a name" {
   expect rows_of("Ash\tAC GT\nYam  AC-T") == ["Ash=ACGT", "Yam=AC-T"]
   expect rows_of("Ash ACGT\n\nYam AC-T") == ["Ash=ACGT", "Yam=AC-T"]
