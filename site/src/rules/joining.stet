@@ -18,7 +18,7 @@ spec fn symbols_across(pieces: [List<Entry>], index: Int) -> [u8] {
   pieces.flat_map(block => if 0 <= index < block.size { block[index].symbols } else { [] })
 }
 
-// Each block in turn either continues all the rows so far, or adds its own after them.
+// Each block in turn either continues all the rows so far, or adds rows with new names.
 spec fn is_built_up(found: [Entry], pieces: [List<Entry>]) -> Bool {
   block = pieces.last() else return found.is_empty()
   any earlier: List<Entry> {
@@ -30,7 +30,9 @@ spec fn adds_block(found: [Entry], earlier: [Entry], block: [Entry]) -> Bool {
   if block.size == earlier.size and every index, row in block { row.name == earlier[index].name } {
     is_lengthened(found, earlier, block)
   } else {
-    found == earlier + block
+    found == earlier + block and every row in block {
+      every other in earlier { row.name != other.name }
+    }
   }
 }
 
@@ -41,13 +43,14 @@ spec fn is_lengthened(rows: [Entry], earlier: [Entry], block: [Entry]) -> Bool {
 }
 
 pub spec fn is_joined(found: [Entry], pieces: [List<Entry>]) -> Bool {
+  if not is_built_up(found, pieces) { return false }
   if is_sequential(pieces) { return found == pieces.flat_map(block => block) }
   if is_interleaved(pieces) {
     found.size == pieces[0].size and every index, row in found {
       row.name == pieces[0][index].name and row.symbols == symbols_across(pieces, index)
     }
   } else {
-    is_built_up(found, pieces)
+    true
   }
 }
 
