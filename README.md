@@ -104,7 +104,7 @@ A biologist might choose some of these differently.
   are taken for part of the name. `Oak USA ACGT` is refused, since USA doesn't fit the block after
   it. The dialog shows the width and the first name before you open it. FASTA needs no guess.
 - Each Clustal block has to have the first one's rows, in order. In plain rows, a block that repeats
-  all the names so far continues them, and any other adds new rows.
+  all the names so far continues them, one with only new names adds rows, and any other is refused.
 - Unknown letters have no vote in the consensus. Bases that tie are written as their IUPAC code,
   and a base wins a tie with a gap.
 

@@ -1,5 +1,6 @@
 // Joins blocks of named rows, where a long alignment has been wrapped.
 import ./pasted_row { Entry }
+import ./problem { Problem }
 
 // Every block has the first one's names.
 pub spec fn is_interleaved(pieces: [List<Entry>]) -> Bool {
@@ -30,9 +31,13 @@ spec fn adds_block(found: [Entry], earlier: [Entry], block: [Entry]) -> Bool {
   if block.size == earlier.size and every index, row in block { row.name == earlier[index].name } {
     is_lengthened(found, earlier, block)
   } else {
-    found == earlier + block and every row in block {
-      every other in earlier { row.name != other.name }
-    }
+    found == earlier + block and has_new_names(block, earlier)
+  }
+}
+
+spec fn has_new_names(block: [Entry], earlier: [Entry]) -> Bool {
+  every row in block {
+    every other in earlier { row.name != other.name }
   }
 }
 
@@ -45,18 +50,15 @@ spec fn is_lengthened(rows: [Entry], earlier: [Entry], block: [Entry]) -> Bool {
 pub spec fn is_joined(found: [Entry], pieces: [List<Entry>]) -> Bool {
   if not is_built_up(found, pieces) { return false }
   if is_sequential(pieces) { return found == pieces.flat_map(block => block) }
-  if is_interleaved(pieces) {
-    found.size == pieces[0].size and every index, row in found {
-      row.name == pieces[0][index].name and row.symbols == symbols_across(pieces, index)
-    }
-  } else {
-    true
+  if not is_interleaved(pieces) { return true }
+  found.size == pieces[0].size and every index, row in found {
+    row.name == pieces[0][index].name and row.symbols == symbols_across(pieces, index)
   }
 }
 
 // A block that repeats the names so far, after a blank line, continues those rows.
 pub fn joined(pieces: [List<Entry>]) -> List<Entry> {
-  claim is_joined(result, pieces)
+  claim if succeeds { is_joined(result, pieces) }
 
   var found = List<Entry>()
   for done, block in pieces {
@@ -72,10 +74,25 @@ pub fn joined(pieces: [List<Entry>]) -> List<Entry> {
       }
     }
 
-    if have_same_names(block, found) { lengthen(edit found, block) } else { found.extend(block) }
+    if have_same_names(block, found) {
+      lengthen(edit found, block)
+    } else {
+      check_names_are_new(block, found, done + 1)
+      found.extend(block)
+    }
   }
 
   found
+}
+
+fn check_names_are_new(block: [Entry], earlier: [Entry], block_number: Int) {
+  claim succeeds == has_new_names(block, earlier)
+
+  for row in block {
+    if earlier.any(other => other.name == row.name) {
+      fail Problem.repeated_name(row.name, block_number)
+    }
+  }
 }
 
 fn lengthen(edit rows: List<Entry>, block: [Entry]) {

@@ -7,6 +7,7 @@ pub type Problem =
   | no_name(line_number: Int)
   | name_or_dna(word: Text, line_number: Int)
   | odd_block(block_number: Int)
+  | repeated_name(name: Text, block_number: Int)
   | not_dna(character: Char, line_number: Int)
   | uneven(name: Text, width: Int, usual_width: Int)
 
@@ -23,6 +24,8 @@ pub fn Problem.message(self) -> Text {
         + "Write “{word}_” for a name, or remove the space after it for DNA."
     :odd_block(block_number) =>
       "Block {block_number} doesn't have the first block's rows, in their order. Was it all copied?"
+    :repeated_name(name, block_number) =>
+      "Block {block_number} repeats “{name}”, but not all the rows in their order. Was it all copied?"
     :not_dna(character, line_number) =>
       "Line {line_number} has “{character}”, which isn't a DNA letter or a dash.{hint(character)}"
     :uneven(name, width, usual_width) =>
