@@ -38,6 +38,13 @@ test "the widest margin comes first, and each window is centered on its differen
   expect offered("AAAAAAAAAAAAAAA AAACAAAAACCCAAA", 1, 5) == ["9–13:3", "2–6:1"]
 }
 
+test "a stretch beside or between better windows is offered, in the room that's left" {
+  expect offered("AAAAAAA CCCAAAC", 1, 4) == ["1–4:3", "5–7:1"]
+  expect offered("AAAAAAA CAAACCC", 1, 4) == ["4–7:3", "1–3:1"]
+  expect offered("AAAAAAAAAAAAAAAAAAAA CCCCCACCACCCCCAAAAAC", 1, 5)
+    == ["1–5:5", "10–14:5", "6–9:2", "16–20:1"]
+}
+
 test "the margin is that of the nearest outside row" {
   expect offered("AAAA CCCA ACCA CCCC", 1, 4) == ["1–4:2"]
 }
