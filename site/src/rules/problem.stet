@@ -24,8 +24,7 @@ pub fn Problem.message(self) -> Text {
         + "Write “{word}_” for a name, or remove the space after it for DNA."
     :odd_block(block_number) =>
       "Block {block_number} doesn't have the first block's rows, in their order. Was it all copied?"
-    :repeated_name(name, block_number) =>
-      "Block {block_number} repeats “{name}”, but not all the rows in their order. Was it all copied?"
+    :repeated_name(name, block_number) => "Block {block_number} repeats “{name}”, but not all the rows in their order. Was it all copied?"
     :not_dna(character, line_number) =>
       "Line {line_number} has “{character}”, which isn't a DNA letter or a dash.{hint(character)}"
     :uneven(name, width, usual_width) =>

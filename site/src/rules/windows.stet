@@ -107,6 +107,15 @@ pub fn find(alignment: Alignment, marked: [Bool], longest: Size) -> List<Find> {
     if columns.size() <= longest and distinguishes(alignment, marked, columns) { result.size > 0 }
   }
 
+  // Every stretch that would do has a window on it.
+  claim every columns: Span {
+    if columns.size() <= longest and distinguishes(alignment, marked, columns) {
+      any found in result {
+        found.columns.start < columns.end and columns.start < found.columns.end
+      }
+    }
+  }
+
   // The harm would be to take another plant for hers: some pair of rows whose pasted symbols are
   // the same there, or unequal only where one is unknown.
   claim every found in result { tells_each_pair_apart(alignment, marked, found.columns) }
