@@ -57,8 +57,9 @@ These are proved for every input, of the functions in site/src/rules, whenever t
   where their symbols are unequal and neither is an unknown letter (windows.stet).
 - Its count, as in "4+ differences", is exactly that of the nearest outside row. Any marked row and
   any outside row have at least that many such columns.
-- No window is longer than you asked, and if any that short exists, at least one is offered. They're
-  in order of their counts and don't overlap, and no window that short beats the first.
+- No window is longer than you asked, and every stretch that short that distinguishes shares a column
+  with one that's offered. They're in order of their counts and don't overlap, and no window that
+  short beats the first.
 - Each cell that it shows is one that a marked row has in that column, and it's the known one if any
   is known. It's picked out just where it sets outside rows apart (report.stet).
 - The letters to copy are exactly those of any marked row that's known throughout the window. Each
@@ -74,7 +75,7 @@ The rest is only tested:
 - where the text's lines break, that a well-formed text is split without complaint, and what's said
   of one that isn't;
 - the letters to copy, where every marked row is unknown or unread somewhere in the window;
-- which windows follow the first, the order of those that tie, the warning that a window's letters
+- just where each window after the first starts and ends, the order of those that tie, the warning that a window's letters
   occur elsewhere, and the reason that's given when there are none;
 - ties in the consensus, the conservation strip, percentages, and the split of a count into letters
   and gaps;

@@ -1,6 +1,7 @@
 // Finds short windows in which the marked rows match each other and differ from all the rest.
 import ./alignment { Alignment }
 import ./group { Stance }
+import ./layout { Layout, are_separate, without_overlaps }
 import ./row { Row }
 import ./span { Span }
 
@@ -75,15 +76,6 @@ spec fn is_ranked(found: [Find]) -> Bool {
   }
 }
 
-spec fn are_separate(found: [Find]) -> Bool {
-  every later in 0..found.size {
-    every earlier in 0..later {
-      (one, other) = (found[earlier].columns, found[later].columns)
-      every column in one.start..one.end { not (other.start <= column < other.end) }
-    }
-  }
-}
-
 // The windows to offer, best first.
 pub fn find(alignment: Alignment, marked: [Bool], longest: Size) -> List<Find> {
   require marked.size == alignment.rows.size
@@ -131,13 +123,27 @@ pub fn find(alignment: Alignment, marked: [Bool], longest: Size) -> List<Find> {
     }
   }
 
-  without_overlaps(best_first(candidates(alignment, marked, longest)), alignment.width)
+  stances = group.stances(alignment, marked)
+  ranked = best_first(candidates(alignment, marked, stances, longest))
+  var layout = without_overlaps(ranked, alignment.width)
+  fill_in(edit layout, alignment, marked, stances, longest)
+  by_margin(layout.found)
 }
 
-// The longest window from each column, if it distinguishes. A shorter one from there can't do
-// better.
-fn candidates(alignment: Alignment, marked: [Bool], longest: Size) -> List<Find> {
-  require marked.size == alignment.rows.size
+spec fn are_stances_of(stances: [Stance], alignment: Alignment, marked: [Bool]) -> Bool {
+  marked.size == alignment.rows.size
+    and stances.size == alignment.width
+    and every column, stance in stances { group.describes(stance, alignment, marked, column) }
+}
+
+// The best window from each column that has one.
+fn candidates(
+  alignment: Alignment,
+  marked: [Bool],
+  stances: [Stance],
+  longest: Size,
+) -> List<Find> {
+  proved require are_stances_of(stances, alignment, marked)
   claim every found in result {
     distinguishes(alignment, marked, found.columns) and found.columns.size() <= longest
   }
@@ -153,7 +159,6 @@ fn candidates(alignment: Alignment, marked: [Bool], longest: Size) -> List<Find>
     }
   }
 
-  stances = group.stances(alignment, marked)
   var found = List<Find>()
   for start in 0..alignment.width {
     invariant every earlier: Span {
@@ -170,25 +175,96 @@ fn candidates(alignment: Alignment, marked: [Bool], longest: Size) -> List<Find>
       }
     }
 
-    columns = agreeing_from(stances, start, longest)
-    margin = margin_in(alignment, marked, stances, columns)
-    proof stances_count_truly(alignment, marked, stances, columns)
-    prove if marked.has(true) and marked.has(false) {
-      has_true_margin(alignment, marked, Find { columns, margin })
-    }
-
-    prove every rival: Find {
-      if rival.columns.start == start and could_offer(alignment, marked, longest, rival) {
-        0 < margin and rival.margin <= margin
-      }
-    } by {
-      longer_is_no_worse(alignment, marked, rival, Find { columns, margin })
-    }
-
-    if margin > 0 { found.push(Find { columns, margin }) }
+    if best_from(start, alignment, marked, stances, longest) is some(best) { found.push(best) }
   }
 
   found
+}
+
+// The longest window from this column, if it distinguishes. A shorter one can't do better.
+fn best_from(
+  start: Size,
+  alignment: Alignment,
+  marked: [Bool],
+  stances: [Stance],
+  longest: Size,
+) -> Find? {
+  proved require are_stances_of(stances, alignment, marked) and start < alignment.width
+  claim if result is some(best) {
+    best.columns.start == start < best.columns.end and could_offer(alignment, marked, longest, best)
+  }
+
+  claim every other: Span {
+    if other.start == start
+        and other.size() <= longest
+        and distinguishes(alignment, marked, other) {
+      result is not none
+    }
+  }
+
+  claim every rival: Find {
+    if rival.columns.start == start and could_offer(alignment, marked, longest, rival) {
+      result is some(best) and rival.margin <= best.margin
+    }
+  }
+
+  columns = agreeing_from(stances, start, longest)
+  margin = margin_in(alignment, marked, stances, columns)
+  proof stances_count_truly(alignment, marked, stances, columns)
+  prove if marked.has(true) and marked.has(false) {
+    has_true_margin(alignment, marked, Find { columns, margin })
+  }
+
+  prove every rival: Find {
+    if rival.columns.start == start and could_offer(alignment, marked, longest, rival) {
+      0 < margin and rival.margin <= margin
+    }
+  } by {
+    longer_is_no_worse(alignment, marked, rival, Find { columns, margin })
+  }
+
+  if margin > 0 { Find { columns, margin } } else { none }
+}
+
+// Where there's no room for a full-length window, there may be for a shorter one.
+fn fill_in(
+  edit layout: Layout,
+  alignment: Alignment,
+  marked: [Bool],
+  stances: [Stance],
+  longest: Size,
+) {
+  proved require are_stances_of(stances, alignment, marked)
+  require layout.is_taken.size == alignment.width
+  claim every one in old layout.found { layout.found.has(one) }
+  claim every one in layout.found {
+    (old layout.found).has(one) or could_offer(alignment, marked, longest, one)
+  }
+
+  claim every columns: Span {
+    if columns.size() <= longest and distinguishes(alignment, marked, columns) {
+      layout.reaches(columns)
+    }
+  }
+
+  for start in 0..alignment.width {
+    invariant layout.is_taken.size == alignment.width
+    invariant every one in old layout.found { layout.found.has(one) }
+    invariant every one in layout.found {
+      (old layout.found).has(one) or could_offer(alignment, marked, longest, one)
+    }
+
+    invariant every earlier: Span {
+      if earlier.start < start
+          and earlier.size() <= longest
+          and distinguishes(alignment, marked, earlier) {
+        layout.reaches(earlier)
+      }
+    }
+
+    room = layout.room_from(start, longest)
+    if best_from(start, alignment, marked, stances, room) is some(best) { layout.add(best) }
+  }
 }
 
 proof fn stances_count_truly(
@@ -311,23 +387,10 @@ fn slack(found: [Find], index: Int) -> Int {
   steps
 }
 
-fn without_overlaps(ranked: [Find], width: Size) -> List<Find> {
-  claim result.is_empty() == ranked.is_empty() and every one in result { ranked.has(one) }
-  claim result.first() == ranked.first() and are_separate(result)
-  claim if is_ranked(ranked) { is_ranked(result) }
+// Those that tie keep their order.
+fn by_margin(found: [Find]) -> List<Find> {
+  claim is_ranked(result) and is_permutation(result, found)
+  claim if are_separate(found) { are_separate(result) }
 
-  var kept = List<Find>(), is_taken = List.filled(width, false)
-  for index, found in ranked {
-    invariant if kept.is_empty() { index == 0 and not is_taken.has(true) }
-    invariant every one in kept {
-      every column in one.columns.start..one.columns.end { is_taken.get(column) == true }
-    }
-
-    Span { start, end } = found.columns
-    if is_taken[start..end].has(true) { continue }
-    is_taken[start..end].fill(true)
-    kept.push(found)
-  }
-
-  kept
+  found.sorted_by(one => -one.margin)
 }
