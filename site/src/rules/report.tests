@@ -17,6 +17,17 @@ test "an outside row with the same DNA is noticed, wherever its dashes are" {
   expect outsiders_having("ACT", aligned("AC-T A-CU AGCT"), [true, false, false]) == ["Sequence 2"]
 }
 
+test "an unknown letter on either side doesn't hide a lookalike" {
+  expect outsiders_having("ACTG", aligned("AC-TG A-CNG A-GNG"), [true, false, false])
+    == ["Sequence 2"]
+  expect outsiders_having("ACNG", aligned("AC-NG A-CTG"), [true, false]) == ["Sequence 2"]
+}
+
+test "a stretch that's mostly unknown is no lookalike" {
+  expect outsiders_having("ACTG", aligned("AC-TG A-NNN A-NNG"), [true, false, false])
+    == ["Sequence 3"]
+}
+
 test "an empty search has a reason" {
   expect obstacle_for("A C", [false, false]) == :nothing_marked
   expect obstacle_for("A C", [true, true]) == :everything_marked
