@@ -60,3 +60,22 @@ test "the reason for an empty search is true" (columns: List<(Symbol, Symbol, Sy
 
   expect obstacle_for(rows.join(" "), marked, limit: 4) == expected
 }
+
+fn written(symbols: [Symbol]) -> Text { symbols.map(symbol => "ACGT-N"[symbol]).utf8_lossy() }
+
+test "making any one letter unknown never takes a warning away" (
+  before: List<Symbol>,
+  middle: List<Symbol>,
+  after: List<Symbol>,
+  place: Size,
+) {
+  shared = "GA{written(middle)}TC"
+  var dna = shared.replace("-", "").into_bytes()
+  var outside = concat([written(before), shared, written(after)])
+  edit blurred = if each(false, true) { dna } else { outside }
+  at = place % blurred.size
+  if blurred[at] != '-' { blurred[at] = 'N' }
+
+  alignment = aligned("{"A".repeat(outside.size)} {outside.utf8_lossy()}")
+  expect outsiders_having(dna.utf8_lossy(), alignment, [true, false]) == ["Sequence 2"]
+}
