@@ -97,7 +97,7 @@ A biologist might choose some of these differently.
   marked row doesn't break a window, but that column is no evidence for it.
 - Windows don't overlap. They're ranked by how many differences the nearest outside row has. The
   chosen one warns if its letters, without dashes, also occur on the same strand of an outside row.
-  That takes an exact match, so an unknown letter on one side can hide a lookalike.
+  An unknown letter matches anything there, but half of the window's known letters have to be found.
 - A window's letters are pooled from the marked rows. It has an N only where none of them is known,
   and no letter where none was read. Where a row's own letters aren't the same, the card gives them
   beside its positions. The CSV always has each row's own.

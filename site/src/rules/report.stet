@@ -106,9 +106,34 @@ pub fn outsiders_at(
 // same DNA somewhere else, or in the same place with its dashes moved.
 pub fn outsiders_having(dna: Str, alignment: Alignment, marked: [Bool]) -> List<Text> {
   if dna.is_empty() { return [] }
+  wanted = dna.bytes.map(cell.of_letter)
   rows_where(marked, false)
-    .filter(index => spelled(alignment.rows[index].cells).contains(dna))
+    .filter(index => occurs_in(alignment.rows[index], wanted))
     .map(index => alignment.rows[index].name)
+}
+
+// An unknown letter is no difference. But a long run of them would then pass for any DNA at all, so
+// at least half of the known letters have to be found.
+fn occurs_in(outside: Row, wanted: [Cell]) -> Bool {
+  own = outside.cells.filter(here => here is not :gap | :unread)
+  known = wanted.count(here => here.is_known())
+  for end in wanted.size..=own.size {
+    found = letters_in_common(wanted, own[end - wanted.size..end]) else continue
+    if found * 2 >= known { return true }
+  }
+
+  false
+}
+
+// This is none if they differ anywhere.
+fn letters_in_common(one: [Cell], other: [Cell]) -> Int? {
+  var count = 0
+  for at, here in one {
+    if here.differs_from(other[at]) { return none }
+    if here.is_known() and here == other[at] { count += 1 }
+  }
+
+  count
 }
 
 pub type Obstacle =

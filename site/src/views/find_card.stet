@@ -46,7 +46,7 @@ view Evidence(find: Find) {
     </p>
     if not @lookalikes.is_empty() {
       <p class="warning">
-        "Dashes aside, these letters also occur in {report.in_words(@lookalikes)}."
+        "Dashes and unknowns aside, these letters also occur in {report.in_words(@lookalikes)}."
       </p>
     }
     <ul class="own-positions muted">

@@ -40,7 +40,7 @@ test "each row's own positions skip its dashes, and a lookalike is pointed out" 
   tab.click(first_card)
   expect tab.texts(titles) == ["Columns 5–9"]
   expect tab.texts(css(".own-positions li")) == ["Position 3–6 of Oak", "Position 5–8 of Ash"]
-  expect tab.is_visible("Dashes aside, these letters also occur in Elm.")
+  expect tab.is_visible("Dashes and unknowns aside, these letters also occur in Elm.")
   tab.click("Download as CSV")
   expect tab.downloads()[0].text().lines()[1..] == ["1,5,9,2,ACTG,Oak,3,6", "1,5,9,2,ACTG,Ash,5,8"]
 }
