@@ -45,6 +45,8 @@ pub fn picks(names: [Text], typed: Str) -> List<Pick> {
 expect species_of("MN123456.1 Quercus robur voucher 12") == "Quercus robur"
 expect species_of("Quercus_robur_2") == "Quercus robur"
 expect species_of("Oak12") == "Oak"
+expect species_of("NC_046388.1 Quercus robur chloroplast") == "Quercus robur"
+expect species_of("Mentha x piperita voucher 3") == "Mentha x piperita"
 
 test "a species picks only its own rows, and typed text picks any that mention it" {
   names: List<Text> = ["Oak1", "Poison oak", "Oak2", "Elm"]
