@@ -54,3 +54,14 @@ test "a species picks only its own rows, and typed text picks any that mention i
     == [("Oak", 2), ("Poison oak", 1), ("Names with “oak”", 3)]
   expect picks(names, "elm").size == 1 and picks(names, "fir").is_empty()
 }
+
+test "a species has the same rows, wherever their names came from" {
+  source =
+    each("", "MN1234.1 ", "NC_0463.1 ", "NR_1234.1 ", "gi|12|gb|AB12.1| ", "GBVH12-11|", "_R_")
+  plants: List<Text> = [
+    "Mentha spicata", "Mentha x piperita", "Mentha × gracilis", "Mentha cf. spicata",
+  ]
+  space = each(" ", "_")
+  names = plants.flat_map(plant => [plant, "{source}{plant} isolate 7".replace(" ", space)])
+  expect picks(names, "").map(pick => (pick.label, pick.count())) == plants.map(plant => (plant, 2))
+}
