@@ -104,6 +104,8 @@ A biologist might choose some of these differently.
 - Some words could be a name or DNA. The A of `Species A ACGT` and the nana of `Betula nana ACGTAC`
   are taken for part of the name. `Oak USA ACGT` is refused, since USA doesn't fit the block after
   it. The dialog shows the width and the first name before you open it. FASTA needs no guess.
+- Choosing by name takes a species to be a name's first two words, apart from numbers and accession
+  codes. A hybrid, or a plant with cf. or aff., is a species of its own.
 - Each Clustal block has to have the first one's rows, in order. In plain rows, a block that repeats
   all the names so far continues them, one with only new names adds rows, and any other is refused.
 - Unknown letters have no vote in the consensus. Bases that tie are written as their IUPAC code,

@@ -6,13 +6,21 @@ pub data Pick { label: Text, marked: List<Bool> }
 
 pub fn Pick.count(self) -> Int { @marked.count(is_marked => is_marked) }
 
+// GenBank and RefSeq put these before an accession, and MAFFT puts _R_ before a row it reversed.
+const tags = ["gi", "gb", "emb", "dbj", "ref", "lcl", "NC", "NG", "NM", "NR", "NW", "XM", "XR"]
+
+// These stand between a genus and its epithet, for a hybrid or a plant that's in doubt.
+const qualifiers = ["x", "×", "cf.", "aff."]
+
 // A guess at the species, which is the first two words that aren't numbers or accession codes.
 fn species_of(name: Str) -> Text {
   var words = List<Text>()
-  for word in spaced(name).split(' ') {
+  for word in spaced(name.strip_prefix("_R_") else name).split(' ') {
     letters = word.first_bytes(word.bytes.find_where(byte => byte.is_digit()) else word.size)
     is_code = letters != word and letters == letters.upper_ascii()
-    if words.size < 2 and not letters.is_empty() and not is_code { words.push(letters) }
+    if letters.is_empty() or is_code or tags.has(word) { continue }
+    words.push(letters)
+    if words.size >= 2 and not qualifiers.has(word) { break }
   }
 
   words.join(" ")
