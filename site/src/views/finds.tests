@@ -132,3 +132,11 @@ test "a window that's all gap has no letters to copy, and no positions" {
   tab.click("Download as CSV")
   expect tab.downloads()[0].text().lines()[1..] == ["1,2,2,1,,Oak,,"]
 }
+
+test "the download says that it's UTF-8, so that Excel keeps a name's accents" {
+  tab = tab_with("Chêne A\nOrme C")
+  tab.click("Chêne")
+  tab.click("Download as CSV")
+  expect tab.downloads()[0].body.starts_with("\u{feff}Window,")
+  expect tab.downloads()[0].text().lines()[1..] == ["1,1,1,1,A,Chêne,1,1"]
+}
