@@ -55,7 +55,9 @@ pub view Finds() {
 
 fn download() {
   text = spreadsheet.of_windows(study.alignment, study.marked, finder.found)
-  Files.download(File([text], "windows.csv"))
+
+  // Without a byte order mark, Excel garbles accents.
+  Files.download(File(["\u{feff}{text}"], "windows.csv"))
 }
 
 view Obstacle() {
