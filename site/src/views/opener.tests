@@ -37,3 +37,12 @@ test "a dropped file gives its text and its name, unless it isn't text" {
   tab.click("View it")
   expect tab.texts(css(".subject > *")) == ["oaks.fasta", "2 sequences · 3 columns"]
 }
+
+test "a file that isn't text doesn't hold up what was pasted" {
+  tab = open_tab("/")
+  tab.add_file("trace.ab1", "application/octet-stream", [0xff, 0xfe, 0xfd])
+  tab.click("Paste an alignment")
+  tab.paste("Aligned sequences", trees)
+  tab.drop_files("Aligned sequences", ["trace.ab1"])
+  expect tab.is_visible("“trace.ab1” isn't a plain text file.") and not tab.is_disabled("View it")
+}
