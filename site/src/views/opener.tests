@@ -46,3 +46,20 @@ test "a file that isn't text doesn't hold up what was pasted" {
   tab.drop_files("Aligned sequences", ["trace.ab1"])
   expect tab.is_visible("“trace.ab1” isn't a plain text file.") and not tab.is_disabled("View it")
 }
+
+test "only the text in the box decides whether it can be viewed" {
+  set_time_limit(120s)
+  tab = open_tab("/")
+  tab.add_file("trace.ab1", "application/octet-stream", [0xff, 0xfe, 0xfd])
+  for text in [trees, "Oak A\nElm AC", ""] {
+    tab.click("Paste an alignment")
+    tab.type("Aligned sequences", text)
+    tab.drop_files("Aligned sequences", ["trace.ab1"])
+    expect tab.is_disabled("View it") == (text != trees)
+    tab.click("Cancel")
+    tab.click("Paste an alignment")
+    expect tab.is_disabled("View it") == (text != trees)
+    expect not tab.has_text(css(".verdict"), "trace.ab1")
+    tab.click("Cancel")
+  }
+}
