@@ -18,11 +18,7 @@ var draft = ""
 var title = ""
 var file_problem: Text? = none
 
-live verdict = if @file_problem is some(message) {
-  Verdict.unreadable(message)
-} else {
-  judge(@draft)
-}
+live verdict = judge(@draft)
 
 task offer_to_mend {
   restart on session.refused
@@ -59,7 +55,7 @@ action read_files(files: List<File>) {
 }
 
 pub view Opener() {
-  <button class="open" on.click={@is_open = true}>
+  <button class="open" on.click={(@is_open, @file_problem) = (true, none)}>
     <Icon name={icons.clipboard_paste}/><span>"Paste an alignment"</span>
   </button>
   if @is_open {
@@ -87,7 +83,7 @@ view DraftForm() {
       ></textarea>
     </label>
     <p role="status" class="verdict">
-      match @verdict {
+      match @file_problem.map(message => Verdict.unreadable(message)) else @verdict {
         :waiting => <span class="muted">
           "Paste or drop FASTA, Clustal, or a row on each line. It stays on this device."
         </span>
