@@ -19,3 +19,9 @@ test "a long name doesn't make the line grow under the pointer" {
   point_at_cell(tab, 1, 2)
   expect tab.bounding_box(css(".status-line")).height == height
 }
+
+test "the arrow keys give a column's votes" {
+  tab = tab_with(trees)
+  tab.press_in(css("#over-rows"), "right")
+  expect tab.texts(css(".pointed")) == ["Column 2 · consensus C · 4 C, 1 unknown"]
+}
