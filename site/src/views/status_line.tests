@@ -25,3 +25,16 @@ test "the arrow keys give a column's votes" {
   tab.press_in(css("#over-rows"), "right")
   expect tab.texts(css(".pointed")) == ["Column 2 · consensus C · 4 C, 1 unknown"]
 }
+
+test "either cursor's keys say the same of each column as the mouse does" {
+  set_time_limit(120s)
+  tab = tab_with(trees)
+  for steps in 1..12 {
+    for (key, column) in [("right", steps), ("shift+left", 11 - steps)] {
+      tab.press_in(css("#over-rows"), key)
+      by_keys = tab.texts(css(".pointed"))
+      tab.point_at(css("#over-tracks"), F64(column * 32 + 16), 60.0)
+      expect by_keys == tab.texts(css(".pointed"))
+    }
+  }
+}
