@@ -1,12 +1,21 @@
-// What the mouse is over.
+// What's being pointed at, with the mouse or the arrow keys.
 import ./camera
+import ./cursors { Which }
 
-// The pixel is kept, and not the column, since a zoom can bring another column under it.
-var x: F64? = none
+// The mouse's pixel is kept, and not its column, since a zoom can bring another column under it.
+type Target = nothing | mouse(x: F64) | cursor(Which)
+
+var target = Target.nothing
 pub var row: Size? = none
 
-pub live column = if @x is some(pixel) { camera.frame.column_at(pixel) } else { none }
+pub live column = match @target {
+  :nothing => none
+  :mouse(x) => camera.frame.column_at(x)
+  :cursor(which) => some(cursors.spot(which).column)
+}
 
-pub fn move_to(pixel: F64, over_row: Size?) { (@x, @row) = (pixel, over_row) }
+pub fn move_to(pixel: F64, over_row: Size?) { (@target, @row) = (:mouse(pixel), over_row) }
 
-pub fn leave() { (@x, @row) = (none, none) }
+pub fn follow(which: Which) { (@target, @row) = (:cursor(which), none) }
+
+pub fn leave() { (@target, @row) = (:nothing, none) }

@@ -104,5 +104,6 @@ fn step_cursor(event: KeyEvent) {
     else => return
   }
 
+  hover.follow(which)
   event.prevent_default()
 }

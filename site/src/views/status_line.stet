@@ -1,4 +1,4 @@
-// The line under the alignment, which says what the mouse is over and what the colors mean.
+// The line under the alignment, which says what's being pointed at and what the colors mean.
 import ../rules/wording
 import ../state/hover
 import ../state/study
