@@ -48,6 +48,7 @@ These are proved for every input, of the functions in site/src/rules, whenever t
 
 - That holds between two cells (cell.stet), in the count between two rows (comparison.stet), in
   which cells are picked out in color (coloring.stet), and in the windows and their counts.
+- A pair's counts of letters, of gaps and of columns compared are exact (comparison.stet).
 - Next difference and Previous difference find the nearest difference that way, if there is one,
   and never an unknown letter (comparison.stet).
 
@@ -77,8 +78,7 @@ The rest is only tested:
 - the letters to copy, where every marked row is unknown or unread somewhere in the window;
 - just where each window after the first starts and ends, the order of those that tie, the warning that a window's letters
   occur elsewhere, and the reason that's given when there are none;
-- ties in the consensus, the conservation strip, percentages, and the split of a count into letters
-  and gaps;
+- ties in the consensus, the conservation strip, and percentages;
 - that the page gives the rules the right rows and columns, and all that it does with their answers:
   drawing, moving a cursor, copying, downloading and saving. The tests read the canvases' colors
   back, but only spot-check the letters' shapes.

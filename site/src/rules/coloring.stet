@@ -10,6 +10,13 @@ pub type Expected = nothing | anything | only(Cell)
 
 // Where bases tie, no row has the consensus.
 pub fn by_consensus(votes: Tally) -> Expected {
+  // A row is picked out only if another is known to have something else.
+  claim every here: Cell {
+    if votes.votes(here) > 0 and stands_out(here, result) {
+      any other: Cell { here.differs_from(other) and votes.votes(other) > 0 }
+    }
+  }
+
   symbol = votes.consensus()
   if symbol == row.dash { return :only(:gap) }
   base = cell.of_letter(symbol)
@@ -17,6 +24,8 @@ pub fn by_consensus(votes: Tally) -> Expected {
 }
 
 pub fn by_group(stance: Stance) -> Expected {
+  claim every here: Cell { stands_out(here, result) == stance.sets_apart(here) }
+
   if stance is :shared(common) { :only(common) } else { :anything }
 }
 

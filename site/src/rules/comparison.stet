@@ -25,10 +25,19 @@ pub fn Comparison.differences(self) -> Int { @swapped + @gapped }
 
 pub fn Comparison.compared(self) -> Int { @matching + @differences() }
 
+spec fn count_of(kind: Outcome, one: Row, other: Row, columns: Span) -> Int {
+  require columns.end <= one.cells.size == other.cells.size
+
+  range_list(columns.start, columns.end)
+    .count(column => outcome(one.cells[column], other.cells[column]) == kind)
+}
+
 pub fn compare(one: Row, other: Row, columns: Span) -> Comparison {
   require columns.end <= one.cells.size == other.cells.size
   claim result.differences() == range_list(columns.start, columns.end)
     .count(column => one.cells[column].differs_from(other.cells[column]))
+  claim result.gapped == count_of(:gapped, one, other, columns)
+  claim result.matching == count_of(:matching, one, other, columns)
   claim result.compared() + result.skipped == columns.size()
   claim result.differences() <= row.count_surely_unequal(one, other, columns)
 
