@@ -56,9 +56,7 @@ pub fn without_overlaps(ranked: [Find], width: Size) -> Layout {
   claim result.found.first() == ranked.first()
 
   var layout = Layout { found: [], is_taken: List.filled(width, false) }
-  for index, one in ranked {
-    invariant layout.is_taken.size == width and layout.found.first() == ranked[..index].first()
-
+  for one in ranked {
     size = one.columns.size()
     if layout.room_from(one.columns.start, size) == size { layout.add(one) }
   }

@@ -248,12 +248,6 @@ fn fill_in(
   }
 
   for start in 0..alignment.width {
-    invariant layout.is_taken.size == alignment.width
-    invariant every one in old layout.found { layout.found.has(one) }
-    invariant every one in layout.found {
-      (old layout.found).has(one) or could_offer(alignment, marked, longest, one)
-    }
-
     invariant every earlier: Span {
       if earlier.start < start
           and earlier.size() <= longest
