@@ -9,6 +9,20 @@ It's written in Stet, whose pages are experimental, and it has only been tried i
     stet test           # runs the tests, of which the page's need Chromium
     stet release        # writes the site to site/dist
 
+## Questions for the owner
+
+1. **Should plain rows be read more strictly?** FASTA needs no guess, but these are accepted and may
+   be misread. Refusing them would also refuse good pastes that look the same.
+   - `Oak CAN ACG TAA` has CAN as DNA, since it fits the blocks. `RYG TAA` and `Oak can TAA` have
+     their first codon in the name. A wrong guess puts all of a row's positions off.
+   - Wrapped rows become extra rows if their blocks are all one width and have no names, no blank
+     lines between them, or a running number after each name.
+2. **Is `?` a letter?** It has a position, as N does. Where it pads a row's start, as some programs
+   do, the positions are too high. It could count as a dash there instead.
+3. **Should the lookalike warning search the other strand too?** A primer would bind there.
+4. **Is one saved alignment enough?** Closing a tab loses its work if another tab has changed since.
+   The alternative is a list of recent alignments.
+
 ## Using it
 
 It opens on a sample of made-up sundews, whose DNA is simulated.
@@ -73,6 +87,7 @@ Also, where a base or a gap outnumbers each of the others in its column, it's th
 
 The rest is only tested:
 
+- which rows a species' name picks;
 - where the text's lines break, that a well-formed text is split without complaint, and what's said
   of one that isn't;
 - the letters to copy, where every marked row is unknown or unread somewhere in the window;
@@ -109,7 +124,7 @@ A biologist might choose some of these differently.
 - Each Clustal block has to have the first one's rows, in order. In plain rows, a block that repeats
   all the names so far continues them, one with only new names adds rows, and any other is refused.
 - Unknown letters have no vote in the consensus. Bases that tie are written as their IUPAC code,
-  and a base wins a tie with a gap.
+  and a base wins a tie with a gap. A column with no votes, even one that no row reaches, gets N.
 
 It's made for genes and barcodes of up to some thousands of columns. Sixty rows of 100,000 columns
 work, but took about ten seconds to open and were too large to save, which the page says.
