@@ -13,8 +13,8 @@ It's written in Stet, whose pages are experimental, and it has only been tried i
 
 1. **Should plain rows be read more strictly?** FASTA needs no guess, but these are accepted and may
    be misread. Refusing them would also refuse good pastes that look the same.
-   - `Oak CAN ACG TAA` has CAN as DNA, since it fits the blocks. `RYG TAA` and `Oak can TAA` have
-     their first codon in the name. A wrong guess puts all of a row's positions off.
+   - `Oak CAN ACG TAA` has CAN as DNA, since it fits the blocks. `RYG TAA` has its first codon as a
+     name. A wrong guess puts all of a row's positions off.
    - Wrapped rows become extra rows if their blocks are all one width and have no names, no blank
      lines between them, or a running number after each name.
 2. **Is `?` a letter?** It has a position, as N does. Where it pads a row's start, as some programs
