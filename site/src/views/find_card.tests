@@ -1,0 +1,45 @@
+import test_tabs { BrowserTab, css }
+import ../helpers { tab_with }
+
+with test_tabs
+
+const headings = css(".find-title strong, .find-title .margin")
+const warnings = css(".evidence .warning")
+
+fn with_oaks_window_chosen(fasta: Str) -> BrowserTab {
+  tab = tab_with(fasta)
+  tab.click("Oak")
+  tab.click(css("#find-0 > button"))
+  tab
+}
+
+test "the other strand is read backward and complemented, and not just one of those" {
+  tab = with_oaks_window_chosen(">Oak\nAACCGTAG\n>Elm\nCTACGGTT\n>Ash\nGATGCCAA\n>Fir\nTTGGCATC")
+  expect tab.texts(headings) == ["Columns 1–8", "6+ differences"]
+  expect tab.texts(warnings) == ["On the other strand, these letters also occur in Elm."]
+}
+
+test "on the other strand too, dashes are skipped, U is T, and half the letters are enough" {
+  tab = with_oaks_window_chosen(">Oak\nAACCGTAG-\n>Elm\nCU-ACNNNN\n>Ash\nCT-ANNNNN")
+  expect tab.texts(headings) == ["Columns 1–9", "4+ differences"]
+  expect tab.texts(warnings) == ["On the other strand, these letters also occur in Elm."]
+}
+
+test "each strand has its own warning, and the other strand's comes second" {
+  tab = with_oaks_window_chosen(">Oak\nAACCGTAG--\n>Elm\nTTAACCGTAG\n>Ash\nCTACGGTTAA")
+  expect tab.texts(warnings) == [
+    "Dashes and unknowns aside, these letters also occur in Elm.",
+    "On the other strand, these letters also occur in Ash.",
+  ]
+}
+
+test "a row with the letters on both strands is named only in the first warning" {
+  tab = with_oaks_window_chosen(">Oak\nGAATTC--\n>Elm\nCCGAATTC")
+  expect tab.texts(warnings) == ["Dashes and unknowns aside, these letters also occur in Elm."]
+}
+
+test "the other strand's warning shortens a long list of names" {
+  tab = with_oaks_window_chosen(">Oak\nAACC\n>Elm\nGGTT\n>Ash\nGGTT\n>Fir\nGGTT")
+  expect tab.texts(warnings)
+    == ["On the other strand, these letters also occur in Elm and 2 others."]
+}
