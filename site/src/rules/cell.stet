@@ -32,6 +32,17 @@ pub fn Cell.symbol(self) -> u8 {
   }
 }
 
+// What faces this on the other strand.
+pub fn Cell.complement(self) -> Cell {
+  match self {
+    :a => :t
+    :c => :g
+    :g => :c
+    :t => :a
+    :gap | :unknown | :unread => self
+  }
+}
+
 pub fn Cell.is_known(self) -> Bool { self != :unknown and self != :unread }
 
 // This is the page's only definition of a difference.
@@ -46,6 +57,13 @@ pub fn Cell.differs_from(self, other: Cell) -> Bool {
 
 claim every letter: u8 {
   (of_letter(letter) == :unknown) == (letter is not 'A' | 'C' | 'G' | 'T' | 'U')
+}
+
+claim of_letter('A').complement() == of_letter('T')
+  and of_letter('C').complement() == of_letter('G')
+
+claim every here: Cell {
+  here.complement().complement() == here and (here.is_known() or here.complement() == here)
 }
 
 expect of_letter('A').differs_from(of_letter('G'))

@@ -14,18 +14,20 @@ test "a window's letters say how many rows each sets apart" {
 }
 
 test "an outside row with the same DNA is noticed, wherever its dashes are" {
-  expect outsiders_having("ACT", aligned("AC-T A-CU AGCT"), [true, false, false]) == ["Sequence 2"]
+  expect outsiders_having("ACT", aligned("AC-T A-CU AGCT"), [true, false, false])
+    == Lookalikes { same_strand: ["Sequence 2"] }
 }
 
 test "an unknown letter on either side doesn't hide a lookalike" {
   expect outsiders_having("ACTG", aligned("AC-TG A-CNG A-GNG"), [true, false, false])
-    == ["Sequence 2"]
-  expect outsiders_having("ACNG", aligned("AC-NG A-CTG"), [true, false]) == ["Sequence 2"]
+    == Lookalikes { same_strand: ["Sequence 2"] }
+  expect outsiders_having("ACNG", aligned("AC-NG A-CTG"), [true, false])
+    == Lookalikes { same_strand: ["Sequence 2"] }
 }
 
 test "a stretch that's mostly unknown is no lookalike" {
   expect outsiders_having("ACTG", aligned("AC-TG A-NNN A-NNG"), [true, false, false])
-    == ["Sequence 3"]
+    == Lookalikes { same_strand: ["Sequence 3"] }
 }
 
 test "an empty search has a reason" {
@@ -77,5 +79,78 @@ test "making any one letter unknown never takes a warning away" (
   if blurred[at] != '-' { blurred[at] = 'N' }
 
   alignment = aligned("{"A".repeat(outside.size)} {outside.utf8_lossy()}")
-  expect outsiders_having(dna.utf8_lossy(), alignment, [true, false]) == ["Sequence 2"]
+  expect outsiders_having(dna.utf8_lossy(), alignment, [true, false])
+    == Lookalikes { same_strand: ["Sequence 2"] }
+}
+
+// This model works on the text, and turns the row round where the page turns the window.
+fn turned_round(symbols: Str) -> Text {
+  symbols.bytes.reversed()
+    .map(symbol => "TGCAA"[("ACGTU".find(symbol) else return symbol)])
+    .utf8_lossy()
+}
+
+fn plainly_has(symbols: Str, dna: Str) -> Bool {
+  own = symbols.replace("-", "").replace("U", "T").replace("R", "N")
+  for start in 0..own.size {
+    if start + dna.size > own.size { break }
+    pairs = List.filled_by(dna.size, at => (dna[at], own[start + at]))
+    known = pairs.filter(((hers, theirs)) => hers != 'N' and theirs != 'N')
+    is_enough = known.size * 2 >= dna.replace("N", "").size
+    if is_enough and known.all(((hers, theirs)) => hers == theirs) { return true }
+  }
+
+  false
+}
+
+type Base = u8 where it < 5
+type Damage = dash_added | dashed_out | made_unknown | made_ambiguous | made_rna | swapped(Base)
+
+// A row with a copy of the window's letters in it, which may be too damaged to count.
+data Planted {
+  before: List<Symbol>,
+  after: List<Symbol>,
+  damage: List<(Size, Damage)>,
+  is_turned: Bool,
+  is_marked: Bool,
+}
+
+fn Planted.symbols(self, dna: Str) -> Text {
+  var middle = dna.bytes.list()
+  for (place, kind) in @damage {
+    at = place % middle.size
+    match kind {
+      :dash_added => middle.insert(at, '-')
+      :dashed_out => middle[at] = '-'
+      :made_unknown => middle[at] = 'N'
+      :made_ambiguous => middle[at] = 'R'
+      :made_rna => middle = middle.replace("T", "U")
+      :swapped(base) => middle[at] = "ACGTN"[base]
+    }
+  }
+
+  whole = "{written(@before)}{middle.utf8_lossy()}{written(@after)}"
+  if @is_turned { turned_round(whole) } else { whole }
+}
+
+test "just the outside rows that have the letters are named, whichever strand they're on" (
+  first: Base,
+  rest: List<Base>,
+  plants: [Planted; 3],
+) {
+  dna = ([first] + rest).map(base => "ACGTN"[base]).utf8_lossy()
+  reads = plants.map(plant => plant.symbols(dna))
+  width = reads.sum(symbols => symbols.size)
+  var expected = Lookalikes {}
+  for index, symbols in reads {
+    if plants[index].is_marked { continue }
+    if plainly_has(symbols, dna) {
+      expected.same_strand.push("Sequence {index + 1}")
+    } else if plainly_has(turned_round(symbols), dna) {
+      expected.other_strand.push("Sequence {index + 1}")
+    }
+  }
+
+  alignment = aligned(reads.map(symbols => symbols.pad_end(width, fill: '-')).join(" "))
+  expect outsiders_having(dna, alignment, plants.map(plant => plant.is_marked)) == expected
 }

@@ -44,9 +44,9 @@ view Evidence(find: Find) {
     <p class="nearest">
       "Nearest, with {find.margin.with_noun("difference", "differences")}: {report.in_words(@nearest)}."
     </p>
-    if not @lookalikes.is_empty() {
+    if not @lookalikes.same_strand.is_empty() {
       <p class="warning">
-        "Dashes and unknowns aside, these letters also occur in {report.in_words(@lookalikes)}."
+        "Dashes and unknowns aside, these letters also occur in {report.in_words(@lookalikes.same_strand)}."
       </p>
     }
     <ul class="own-positions muted">
