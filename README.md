@@ -19,8 +19,7 @@ It's written in Stet, whose pages are experimental, and it has only been tried i
      lines between them, or a running number after each name.
 2. **Is `?` a letter?** It has a position, as N does. Where it pads a row's start, as some programs
    do, the positions are too high. It could count as a dash there instead.
-3. **Should the lookalike warning search the other strand too?** A primer would bind there.
-4. **Is one saved alignment enough?** Closing a tab loses its work if another tab has changed since.
+3. **Is one saved alignment enough?** Closing a tab loses its work if another tab has changed since.
    The alternative is a list of recent alignments.
 
 ## Using it
@@ -82,6 +81,14 @@ These are proved for every input, of the functions in site/src/rules, whenever t
 - The CSV has a line for each window and marked row, with the window's columns and count, and that
   row's own letters and positions (spreadsheet.stet).
 
+**An outside row that has a window's letters is warned of, on either strand. No other row is.**
+
+- Given the letters to copy, the first warning's rows are exactly the outside rows that have them,
+  in any columns. The second's are exactly the rest of those that have their reverse complement:
+  read backward, with A and T swapped, and C and G swapped (report.stet, cell.stet).
+- On both strands, dashes are skipped, U is T, and an unknown letter matches anything, but half of
+  the window's known letters have to be found. A window with no letters has no warning.
+
 Also, where a base or a gap outnumbers each of the others in its column, it's the consensus
 (tally.stet).
 
@@ -91,8 +98,9 @@ The rest is only tested:
 - where the text's lines break, that a well-formed text is split without complaint, and what's said
   of one that isn't;
 - the letters to copy, where every marked row is unknown or unread somewhere in the window;
-- just where each window after the first starts and ends, the order of those that tie, the warning that a window's letters
-  occur elsewhere, and the reason that's given when there are none;
+- just where each window after the first starts and ends, the order of those that tie, and the
+  reason that's given when there are none;
+- how a warning words its rows, as in "Elm and 2 others";
 - ties in the consensus, the conservation strip, and percentages;
 - that the page gives the rules the right rows and columns, and all that it does with their answers:
   drawing, moving a cursor, copying, downloading and saving. The tests read the canvases' colors
@@ -110,9 +118,8 @@ A biologist might choose some of these differently.
 - N, X, ? and the IUPAC codes such as R are all unknown, and each has a position. U is read as T.
 - To differ from the group in a column, a row has to differ from every marked row. So an N in a
   marked row doesn't break a window, but that column is no evidence for it.
-- Windows don't overlap. They're ranked by how many differences the nearest outside row has. The
-  chosen one warns if its letters, without dashes, also occur on the same strand of an outside row.
-  An unknown letter matches anything there, but half of the window's known letters have to be found.
+- Windows don't overlap. They're ranked by how many differences the nearest outside row has. Only
+  the chosen one shows its warnings, which never change the windows, their order or their counts.
 - A window's letters are pooled from the marked rows. It has an N only where none of them is known,
   and no letter where none was read. Where a row's own letters aren't the same, the card gives them
   beside its positions. The CSV always has each row's own.

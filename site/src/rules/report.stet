@@ -147,11 +147,17 @@ pub fn outsiders_having(dna: Str, alignment: Alignment, marked: [Bool]) -> Looka
 
   if dna.is_empty() { return Lookalikes {} }
   wanted = dna.bytes.map(cell.of_letter)
+  turned = wanted.reversed().map(here => here.complement())
+  prove turned == other_strand_of(forward)
   outsiders = rows_where(marked, false)
-  same_strand = outsiders
-    .filter(index => occurs_in(alignment.rows[index], wanted))
-    .map(index => alignment.rows[index].name)
-  Lookalikes { same_strand }
+  on_same = outsiders.filter(index => occurs_in(alignment.rows[index], wanted))
+  rest = outsiders.filter(index => not on_same.has(index))
+  prove rest == outside.filter(index => not has_letters(alignment.rows[index], forward))
+  on_other = rest.filter(index => occurs_in(alignment.rows[index], turned))
+  Lookalikes {
+    same_strand: on_same.map(index => alignment.rows[index].name),
+    other_strand: on_other.map(index => alignment.rows[index].name),
+  }
 }
 
 // An unknown letter is no difference. But a long run of them would then pass for any DNA at all, so

@@ -49,6 +49,11 @@ view Evidence(find: Find) {
         "Dashes and unknowns aside, these letters also occur in {report.in_words(@lookalikes.same_strand)}."
       </p>
     }
+    if not @lookalikes.other_strand.is_empty() {
+      <p class="warning">
+        "On the other strand, these letters also occur in {report.in_words(@lookalikes.other_strand)}."
+      </p>
+    }
     <ul class="own-positions muted">
       for place, own in excerpt.of_members(study.alignment, study.marked, find.columns) key place {
         <li>
