@@ -30,6 +30,13 @@ test "a stretch that's mostly unknown is no lookalike" {
     == Lookalikes { same_strand: ["Sequence 3"] }
 }
 
+test "unknown letters can complete a lookalike on either strand, but an unread end can't" {
+  rows = each("AACCGTAG AACC---- CTAC----", "AACCGTAG ----GTAG ----GGTT")
+  expect outsiders_having("AACCGTAG", aligned(rows), [true, false, false]) == Lookalikes {}
+  expect outsiders_having("AACCGTAG", aligned(rows.replace("-", "N")), [true, false, false])
+    == Lookalikes { same_strand: ["Sequence 2"], other_strand: ["Sequence 3"] }
+}
+
 test "an empty search has a reason" {
   expect obstacle_for("A C", [false, false]) == :nothing_marked
   expect obstacle_for("A C", [true, true]) == :everything_marked

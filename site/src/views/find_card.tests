@@ -43,3 +43,9 @@ test "the other strand's warning shortens a long list of names" {
   expect tab.texts(warnings)
     == ["On the other strand, these letters also occur in Elm and 2 others."]
 }
+
+test "a stretch that was never read earns no warning" {
+  tab = with_oaks_window_chosen(">Oak\nAACCGTAG--\n>Elm\nGGAACC----\n>Ash\nGGCTAC----")
+  expect tab.texts(headings) == ["Columns 1–10", "5+ differences"]
+  expect tab.texts(css(".evidence p")) == ["Nearest, with 5 differences: Ash."]
+}
