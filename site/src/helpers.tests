@@ -10,6 +10,12 @@ pub const trees = """
   Yew  ACTTCCGNACGT
   """
 
+// In each of these, Oak is padded with question marks. In the last two, it also has one that isn't
+// padding: at the start of its second line, and after an N.
+pub const padded = ">Oak\n???ACGTAC??\n>Elm\nTTGACGAACGG"
+pub const padded_and_wrapped = ">Oak\n?-?AC\n?-GT-?\n>Elm\nTTTACGAGTCC"
+pub const padded_up_to_n = ">Oak\n?N?-ACGT\n>Elm\nTTTTACGT"
+
 pub fn paste_alignment(tab: BrowserTab, text: Str) {
   tab.click("Paste an alignment")
   tab.paste("Aligned sequences", text)

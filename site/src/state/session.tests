@@ -55,6 +55,15 @@ test "switching to the sample can be undone" {
   expect tab.texts(css(".marked .name")) == ["Fir"]
 }
 
+test "saved work that's padded with question marks opens without them, and keeps its marks" {
+  tab = open_blank_tab()
+  tab.store(:local, "work", json.encode(Work { text: helpers.padded, marked: [true, false] }))
+  tab.visit("/")
+  expect tab.texts(css(".marked .name")) == ["Oak"]
+  tab.click(css("#find-0 > button"))
+  expect tab.texts(css(".own-positions li")) == ["Position 1–6 of Oak"]
+}
+
 // An earlier version of the page accepted this text.
 const refused_text = "ACGT.CGTAC GG\nACGTACGTAC GT"
 

@@ -58,3 +58,24 @@ test "the view follows a cursor" {
   tab.type("Row of A", "Bog sundew 2")
   expect not tab.bounding_box(css("#ring-a")).overlaps(tab.bounding_box(css(".sheet-head")))
 }
+
+fn reading_at(tab: BrowserTab, column: Int) -> Text {
+  tab.type("Column of A", "{column}")
+  tab.press("enter")
+  reading(tab, "A")
+}
+
+test "question marks that pad a row read as dashes, with no position" {
+  tab = tab_with(helpers.padded)
+  expect [4, 3, 10].map(column => reading_at(tab, column))
+    == ["A|4|1|of 6", "-|3||before its start", "-|10||past its end"]
+}
+
+test "a question mark that only starts a line has a position" {
+  tab = tab_with(helpers.padded_and_wrapped)
+  expect [6, 8].map(column => reading_at(tab, column)) == ["?|6|3|of 5", "G|8|4|of 5"]
+}
+
+test "an N ends the padding" {
+  expect reading_at(tab_with(helpers.padded_up_to_n), 5) == "A|5|3|of 6"
+}

@@ -45,7 +45,24 @@ test "the other strand's warning shortens a long list of names" {
 }
 
 test "a stretch that was never read earns no warning" {
-  tab = with_oaks_window_chosen(">Oak\nAACCGTAG--\n>Elm\nGGAACC----\n>Ash\nGGCTAC----")
+  padding = each("----", "????")
+  tab = with_oaks_window_chosen(">Oak\nAACCGTAG--\n>Elm\nGGAACC{padding}\n>Ash\nGGCTAC{padding}")
   expect tab.texts(headings) == ["Columns 1–10", "5+ differences"]
   expect tab.texts(css(".evidence p")) == ["Nearest, with 5 differences: Ash."]
+}
+
+test "question marks that pad a row aren't copied or downloaded" {
+  tab = with_oaks_window_chosen(helpers.padded)
+  expect tab.texts(headings) == ["Columns 1–11", "1+ differences"]
+  tab.click("Copy the letters")
+  expect tab.copied() == "ACGTAC"
+  tab.click("Download as CSV")
+  expect tab.downloads()[0].text().lines()[1..] == ["1,1,11,1,ACGTAC,Oak,1,6"]
+}
+
+test "any other question mark is copied as N" {
+  (fasta, dna) = each((helpers.padded_and_wrapped, "ACNGT"), (helpers.padded_up_to_n, "NNACGT"))
+  tab = with_oaks_window_chosen(fasta)
+  tab.click("Copy the letters")
+  expect tab.copied() == dna
 }

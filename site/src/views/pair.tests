@@ -62,3 +62,15 @@ test "the cursor in hand steps over unknown letters and unread ends, and stops a
 
   expect tab.is_disabled("Next difference") and tab.value("Column of A") == "1"
 }
+
+test "a dash among a row's padding is no difference, and earns no window" {
+  tab = tab_with(">Oak\nTTGACGTA\n>Elm\n??--CGTA")
+  tab.click("Oak")
+  expect tab.texts(css(".figure"))[1] == "0 differ in all 0 letters, 0 gaps of 4 compared"
+  expect tab.count(css(".find")) == 0 and tab.has_text(css(".outcome"), "no column sets Elm apart")
+}
+
+test "a dash that's past the padding is a gap, even beside a question mark" {
+  tab = tab_with(each(helpers.padded_and_wrapped, helpers.padded_up_to_n))
+  expect tab.texts(css(".figure"))[1] == "1 differs in all 0 letters, 1 gap of 5 compared"
+}
