@@ -67,6 +67,27 @@ test "a row has just the symbols that were pasted for it" (
   }
 }
 
+fn padding_of(are_dashes: [Bool]) -> Text {
+  are_dashes.map(is_dash => if is_dash { u8('-') } else { '?' }).utf8_lossy()
+}
+
+test "any mix of question marks and dashes pads a row as dashes do, in every format" (
+  before: List<Bool>,
+  after: List<Bool>,
+  style: Style,
+) {
+  middle = each("", "A", "N?-?X", "R-?ACGTACGTAC??-Y")
+  mixed = "{padding_of(before)}{middle}{padding_of(after)}"
+  dashed = "{"-".repeat(before.size)}{middle}{"-".repeat(after.size)}"
+  if mixed.is_empty() { return }
+  for layout in Layout.all {
+    found =
+      reading.parse(lines_for(layout, [mixed, dashed, mixed], style).join(style.line_end.text))
+    expect found.rows.all(row => row.symbols == dashed.bytes)
+    expect found == reading.parse(lines_for(layout, [dashed, mixed, dashed], style).join("\n"))
+  }
+}
+
 // These could follow a plant's name, or stand for it, and all are spelled in DNA's letters.
 const labels = ["A", "CA", "TN", "USA", "CAN", "ash", "nana", "annua", "acuta", "CANADA", "Ghana"]
 

@@ -4,13 +4,13 @@ import ./alignment { Alignment }
 import ./formats
 import ./pasted_row { Entry }
 import ./problem { Problem }
-import ./row { Row }
+import ./row { Row, are_read_from }
 
 pub fn parse(text: Str) -> Alignment {
   claim if succeeds {
     pasted = formats.entries(text)
     result.rows.size == pasted.size and every index, row in result.rows {
-      row.symbols == pasted[index].symbols and row.name.starts_with(pasted[index].name)
+      are_read_from(row.symbols, pasted[index].symbols) and row.name.starts_with(pasted[index].name)
     }
   }
 

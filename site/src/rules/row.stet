@@ -6,6 +6,19 @@ pub const dash: u8 = '-'
 
 spec fn letters_in(symbols: [u8]) -> Int { symbols.count(symbol => symbol != '-') }
 
+// A row's padding is the unbroken run of question marks and dashes at each of its ends.
+spec fn is_padding(symbols: [u8], column: Int) -> Bool {
+  (every before in 0..=column { symbols[before] is '?' | '-' })
+    or (every after in column..symbols.size { symbols[after] is '?' | '-' })
+}
+
+// The symbols are the pasted ones, with all of the padding written as dashes.
+pub spec fn are_read_from(symbols: [u8], pasted: [u8]) -> Bool {
+  symbols.size == pasted.size and every column, symbol in symbols {
+    symbol == if is_padding(pasted, column) { '-' } else { pasted[column] }
+  }
+}
+
 // Whether there's a letter on each side of this column.
 spec fn is_inside(symbols: [u8], column: Int) -> Bool {
   (any before in 0..column { symbols[before] != '-' })
@@ -40,12 +53,13 @@ pub type Row {
 }
   claim @cells.size == @symbols.size and @letters_before.size == @symbols.size + 1
   claim every column in 0..@symbols.size { @cells[column] == meaning(@symbols, column) }
+  claim every column, here in @cells { (here == :unread) == is_padding(@symbols, column) }
   claim every column in 0..=@symbols.size {
     @letters_before[column] == letters_in(@symbols[..column])
   }
 
 pub fn Row.new(name: Str, symbols: [u8]) -> Row {
-  claim result.name == name and result.symbols == symbols
+  claim result.name == name and are_read_from(result.symbols, symbols)
 
   var letters_before: List<Size> = [0]
   for column, symbol in symbols {
@@ -53,6 +67,16 @@ pub fn Row.new(name: Str, symbols: [u8]) -> Row {
   }
 
   Row { name, symbols, cells: cells_of(symbols), letters_before }
+}
+
+// The page knows a sequence only as a Row, so nothing that it reports can depend on such a swap.
+pub proof fn swapping_padding_changes_nothing(name: Str, pasted: [u8], swapped: [u8]) {
+  require swapped.size == pasted.size
+  require every column, symbol in swapped {
+    if is_padding(pasted, column) { symbol is '?' | '-' } else { symbol == pasted[column] }
+  }
+
+  claim Row(name, swapped) == Row(name, pasted)
 }
 
 fn cells_of(symbols: [u8]) -> List<Cell> {
