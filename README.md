@@ -17,9 +17,7 @@ It's written in Stet, whose pages are experimental, and it has only been tried i
      name. A wrong guess puts all of a row's positions off.
    - Wrapped rows become extra rows if their blocks are all one width and have no names, no blank
      lines between them, or a running number after each name.
-2. **Is `?` a letter?** It has a position, as N does. Where it pads a row's start, as some programs
-   do, the positions are too high. It could count as a dash there instead.
-3. **Is one saved alignment enough?** Closing a tab loses its work if another tab has changed since.
+2. **Is one saved alignment enough?** Closing a tab loses its work if another tab has changed since.
    The alternative is a list of recent alignments.
 
 ## Using it
@@ -49,9 +47,13 @@ These are proved for every input, of the functions in site/src/rules, whenever t
 **A sequence's own positions count its letters and skip its dashes, exactly.**
 
 - A dash has no position, and each position leads back to its own column (row.stet).
-- If a paste is accepted, each row has just the symbols on its own lines, in order, in capitals and
-  without spaces. That holds for FASTA, Clustal, and rows with or without names (formats.stet,
-  reading.stet). Cutting the text into lines loses nothing but white space (paste.stet).
+- The unbroken run of `?` and dashes at each end of a whole row is padding. It's all read as dashes,
+  and it's just the part that counts as not read. Swapping `?` and dashes there gives the very same
+  row (row.stet).
+- If a paste is accepted, each row has just the symbols on its own lines, in order, in capitals,
+  without spaces and with dashes for its padding. That holds for FASTA, Clustal, and rows with or
+  without names (formats.stet, reading.stet). Cutting the text into lines loses nothing but white
+  space (paste.stet).
 - The proof stops at two guesses, outside FASTA: whether rows with spaces in them have names, and
   where the name ends on a line of three words or more. Whichever they choose, each word goes to
   the name or to the sequence, and a sequence never starts with a word of under ten letters that
@@ -86,8 +88,8 @@ These are proved for every input, of the functions in site/src/rules, whenever t
 - Given the letters to copy, the first warning's rows are exactly the outside rows that have them,
   in any columns. The second's are exactly the rest of those that have their reverse complement:
   read backward, with A and T swapped, and C and G swapped (report.stet, cell.stet).
-- On both strands, dashes are skipped, U is T, and an unknown letter matches anything, but half of
-  the window's known letters have to be found. A window with no letters has no warning.
+- On both strands, gaps and padding are skipped, U is T, and an unknown letter matches anything, but
+  half of the window's known letters have to be found. A window with no letters has no warning.
 
 Also, where a base or a gap outnumbers each of the others in its column, it's the consensus
 (tally.stet).
@@ -114,8 +116,9 @@ A biologist might choose some of these differently.
 
 - A letter that faces a gap is a difference, once for each column. A deletion of four letters
   counts as four.
-- Dashes before a row's first letter or after its last mean "not read", and never differ.
-- N, X, ? and the IUPAC codes such as R are all unknown, and each has a position. U is read as T.
+- Padding means "not read", and never differs. A `?` in it is shown as a dash.
+- N, X, the IUPAC codes such as R, and a `?` that isn't padding are all unknown. Each has a position,
+  even an N at a row's end. U is read as T.
 - To differ from the group in a column, a row has to differ from every marked row. So an N in a
   marked row doesn't break a window, but that column is no evidence for it.
 - Windows don't overlap. They're ranked by how many differences the nearest outside row has. Only

@@ -48,7 +48,21 @@ fn lines_for(layout: Layout, rows: [Text], style: Style) -> List<Text> {
   lines
 }
 
-test "a row has just the symbols that were pasted for it" (
+fn with_ends_dashed(pasted: Str) -> Text {
+  var symbols = pasted.bytes.list()
+  for _ in 0..2 {
+    for edit symbol in symbols {
+      if symbol is not '?' | '-' { break }
+      symbol = '-'
+    }
+
+    symbols.reverse()
+  }
+
+  symbols.utf8_lossy()
+}
+
+test "a row has just the symbols that were pasted for it, with dashes for its padding" (
   first: Column,
   rest: List<Column>,
   style: Style,
@@ -62,7 +76,7 @@ test "a row has just the symbols that were pasted for it" (
   typed = rows.map(row => if style.is_lower { row.lower_ascii() } else { row })
   for layout in Layout.all {
     found = reading.parse(lines_for(layout, typed, style).join(style.line_end.text)).rows
-    expect found.map(row => row.symbols.utf8_lossy()) == rows
+    expect found.map(row => row.symbols.utf8_lossy()) == rows.map(row => with_ends_dashed(row))
     expect layout == :bare or found.map(row => row.name) == names
   }
 }

@@ -9,7 +9,7 @@ fn complaint(text: Str) -> Text {
 
 test "FASTA may be wrapped, in lower case and from another system" {
   text = "\u{feff}; a note\r\n>Red oak\r\nac-\r\n\r\ngN\r\n> Elm \rACTG?\r"
-  expect rows_of(text) == ["Red oak=AC-GN", "Elm=ACTG?"]
+  expect rows_of(text) == ["Red oak=AC-GN", "Elm=ACTG-"]
 }
 
 test "Clustal's blocks are joined, without their stars and counts" {

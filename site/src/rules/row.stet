@@ -58,9 +58,10 @@ pub type Row {
     @letters_before[column] == letters_in(@symbols[..column])
   }
 
-pub fn Row.new(name: Str, symbols: [u8]) -> Row {
-  claim result.name == name and are_read_from(result.symbols, symbols)
+pub fn Row.new(name: Str, pasted: [u8]) -> Row {
+  claim result.name == name and are_read_from(result.symbols, pasted)
 
+  symbols = padded_with_dashes(pasted)
   var letters_before: List<Size> = [0]
   for column, symbol in symbols {
     letters_before.push(letters_before[column] + (if symbol == dash { 0 } else { 1 }))
@@ -77,6 +78,13 @@ pub proof fn swapping_padding_changes_nothing(name: Str, pasted: [u8], swapped: 
   }
 
   claim Row(name, swapped) == Row(name, pasted)
+}
+
+// Some programs fill a short read's ends with question marks.
+fn padded_with_dashes(pasted: [u8]) -> List<u8> {
+  first = pasted.find_where(symbol => symbol is not '?' | '-') else pasted.size
+  last = pasted.find_last_where(symbol => symbol is not '?' | '-') else 0
+  List.filled_by(pasted.size, column => if first <= column <= last { pasted[column] } else { dash })
 }
 
 fn cells_of(symbols: [u8]) -> List<Cell> {

@@ -50,8 +50,8 @@ view Explanations() {
     <h3>"What counts as a difference"</h3>
     <p>
       "Two unlike letters do, and so does a letter facing a gap, once for each column. An unknown "
-      "letter never does, whether it's N, ? or a code such as R. Nor do the dashes before a row's "
-      "first letter or after its last, where it simply wasn't read."
+      "letter never does, whether it's N, ? or a code such as R. Nor does the run of dashes and ? "
+      "at each end of a row, where it simply wasn't read. A ? there shows as a dash."
     </p>
   </section>
 }
