@@ -70,7 +70,7 @@ These are proved for every input, of the functions in site/src/rules, whenever t
 **A window is offered only if every outside row differs from the group somewhere inside it.**
 
 - No two marked rows differ anywhere in it. Any marked row and any outside row have a column there
-  where their symbols are unequal and neither is an unknown letter (windows.stet).
+  where their symbols are unequal and neither is an unknown letter or padding (windows.stet).
 - Its count, as in "4+ differences", is exactly that of the nearest outside row. Any marked row and
   any outside row have at least that many such columns.
 - No window is longer than you asked, and every stretch that short that distinguishes shares a column

@@ -86,10 +86,8 @@ pub fn next_difference(one: Row, other: Row, from: Size, direction: Direction) -
     }
   }
 
-  // The harm would be to stop at an unknown letter.
-  claim if result is some(stop) {
-    row.are_surely_unequal(one.symbols[stop], other.symbols[stop])
-  }
+  // The harm would be to stop at an unknown letter, or in padding.
+  claim if result is some(stop) { row.are_surely_unequal(one, other, stop) }
 
   step = if direction == :forward { 1 } else { -1 }
   var column: Int = from + step

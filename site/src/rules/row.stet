@@ -30,19 +30,22 @@ spec fn meaning(symbols: [u8], column: Int) -> Cell {
   if is_inside(symbols, column) { :gap } else { :unread }
 }
 
-// The least that any difference has to be, going by the pasted symbols alone: they're unequal, and
-// neither is an unknown letter. Claims of harm use this, so that they don't rest on `differs_from`.
-pub spec fn are_surely_unequal(one: u8, other: u8) -> Bool {
-  one != other
-    and one is 'A' | 'C' | 'G' | 'T' | 'U' | '-'
-    and other is 'A' | 'C' | 'G' | 'T' | 'U' | '-'
+spec fn is_sure(symbols: [u8], column: Int) -> Bool {
+  symbols[column] is 'A' | 'C' | 'G' | 'T' | 'U' | '-' and not is_padding(symbols, column)
+}
+
+// The least that any difference has to be, going by the symbols alone: they're unequal, and neither
+// is unknown or padding. Claims of harm use this, so that they don't rest on `differs_from`.
+pub spec fn are_surely_unequal(one: Row, other: Row, column: Int) -> Bool {
+  one.symbols[column] != other.symbols[column]
+    and is_sure(one.symbols, column)
+    and is_sure(other.symbols, column)
 }
 
 pub spec fn count_surely_unequal(one: Row, other: Row, columns: Span) -> Int {
   require columns.end <= one.symbols.size == other.symbols.size
 
-  range_list(columns.start, columns.end)
-    .count(column => are_surely_unequal(one.symbols[column], other.symbols[column]))
+  range_list(columns.start, columns.end).count(column => are_surely_unequal(one, other, column))
 }
 
 pub type Row {

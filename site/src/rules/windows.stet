@@ -14,9 +14,7 @@ spec fn tells_each_pair_apart(alignment: Alignment, marked: [Bool], columns: Spa
   every i, hers in alignment.rows {
     every j, other in alignment.rows {
       if marked[i] and not marked[j] {
-        any column in columns.start..columns.end {
-          row.are_surely_unequal(hers.symbols[column], other.symbols[column])
-        }
+        any column in columns.start..columns.end { row.are_surely_unequal(hers, other, column) }
       }
     }
   }
@@ -109,10 +107,10 @@ pub fn find(alignment: Alignment, marked: [Bool], longest: Size) -> List<Find> {
   }
 
   // The harm would be to take another plant for hers: some pair of rows whose pasted symbols are
-  // the same there, or unequal only where one is unknown.
+  // the same there, or unequal only where one is unknown or padding.
   claim every found in result { tells_each_pair_apart(alignment, marked, found.columns) }
 
-  // Another would be to trust a window for a count that unknown letters had raised.
+  // Another would be to trust a window for a count that unknown letters or padding had raised.
   claim every found in result {
     every i, hers in alignment.rows {
       every j, other in alignment.rows {
