@@ -9,17 +9,6 @@ It's written in Stet, whose pages are experimental, and it has only been tried i
     stet test           # runs the tests, of which the page's need Chromium
     stet release        # writes the site to site/dist
 
-## Questions for the owner
-
-1. **Should plain rows be read more strictly?** FASTA needs no guess, but these are accepted and may
-   be misread. Refusing them would also refuse good pastes that look the same.
-   - `Oak CAN ACG TAA` has CAN as DNA, since it fits the blocks. `RYG TAA` has its first codon as a
-     name. A wrong guess puts all of a row's positions off.
-   - Wrapped rows become extra rows if their blocks are all one width and have no names, no blank
-     lines between them, or a running number after each name.
-2. **Is one saved alignment enough?** Closing a tab loses its work if another tab has changed since.
-   The alternative is a list of recent alignments.
-
 ## Using it
 
 It opens on a sample of made-up sundews, whose DNA is simulated.
@@ -31,7 +20,8 @@ It opens on a sample of made-up sundews, whose DNA is simulated.
    shows each letter's share of its column.
 3. **Tick the rows of your species,** or choose it by name. The panel lists the windows that
    distinguish it, or says why there are none. Choose one to see its evidence and copy its letters,
-   or download them all as CSV.
+   or download them all as CSV. The chosen one warns if another plant has its letters, on either
+   strand.
 4. **Click, and Shift-click,** to place two cursors. They report columns, each row's own positions,
    and the differences between their rows. The Distances tab compares one row with all the others.
 
@@ -39,6 +29,22 @@ Press `?` for help and the keys. The alignment and the marks are kept for your n
 replacing them can be undone for ten seconds. With several tabs open, each keeps its own work through
 a reload, and a new tab gets the work that changed last. Saved work that the page no longer accepts
 is put in the dialog to be corrected, and stays saved until you open something else.
+
+## Limits
+
+**Plain rows can be misread without a message,** since the page has to guess where a name ends.
+FASTA needs no guess, so use it if you can.
+
+- `Oak CAN ACG TAA` has CAN as DNA, since it fits the blocks. `RYG TAA` has its first codon as a
+  name. A wrong guess puts all of a row's positions off.
+- Wrapped rows become extra rows if their blocks are all one width and have no names, no blank
+  lines between them, or a running number after each name.
+
+**Only one alignment is kept for your next visit,** the one that changed last. Closing a tab loses
+its work if another tab has changed since.
+
+It's made for genes and barcodes of up to some thousands of columns. Sixty rows of 100,000 columns
+work, but took about ten seconds to open and were too large to save, which the page says.
 
 ## The rules, and what's proved
 
@@ -135,9 +141,6 @@ A biologist might choose some of these differently.
   all the names so far continues them, one with only new names adds rows, and any other is refused.
 - Unknown letters have no vote in the consensus. Bases that tie are written as their IUPAC code,
   and a base wins a tie with a gap. A column with no votes, even one that no row reaches, gets N.
-
-It's made for genes and barcodes of up to some thousands of columns. Sixty rows of 100,000 columns
-work, but took about ten seconds to open and were too large to save, which the page says.
 
 ## The code
 
