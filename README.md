@@ -105,6 +105,7 @@ The rest is only tested:
 - which rows a species' name picks;
 - where the text's lines break, that a well-formed text is split without complaint, and what's said
   of one that isn't;
+- that a text is split into the same rows whether it's padded with `?` or with dashes;
 - the letters to copy, where every marked row is unknown or unread somewhere in the window;
 - just where each window after the first starts and ends, the order of those that tie, and the
   reason that's given when there are none;
