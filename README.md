@@ -22,13 +22,42 @@ It opens on a sample of made-up sundews, whose DNA is simulated.
    distinguish it, or says why there are none. Choose one to see its evidence and copy its letters,
    or download them all as CSV. The chosen one warns if another plant has its letters, on either
    strand.
-4. **Click, and Shift-click,** to place two cursors. They report columns, each row's own positions,
+4. **Set a row aside** with the button beside its name, if it's in the way, as a short read often
+   is. When there's no window, the panel lists near misses, which say which rows those are.
+5. **Click, and Shift-click,** to place two cursors. They report columns, each row's own positions,
    and the differences between their rows. The Distances tab compares one row with all the others.
 
-Press `?` for help and the keys. The alignment and the marks are kept for your next visit, and
-replacing them can be undone for ten seconds. With several tabs open, each keeps its own work through
-a reload, and a new tab gets the work that changed last. Saved work that the page no longer accepts
-is put in the dialog to be corrected, and stays saved until you open something else.
+Press `?` for help and the keys. The alignment, the marks and the rows set aside are kept for your
+next visit, and replacing them can be undone for ten seconds. With several tabs open, each keeps its
+own work through a reload, and a new tab gets the work that changed last. Saved work that the page no
+longer accepts is put in the dialog to be corrected, and stays saved until you open something else.
+
+## Rows set aside, and near misses
+
+A row is marked, outside, or set aside.
+
+- Setting a row aside unmarks it. Its button brings it back as an outside row, and so does "Bring all
+  back". Ticking it brings it back marked. Choosing by name, Clear, and a Shift-tick that passes over
+  it leave it aside. A newly opened alignment has none aside, and nor does older saved work.
+- The search, and its reason for finding nothing, go as though those rows had never been pasted. The
+  consensus, the conservation strip, the cursors, the distances and both lookalike warnings still
+  include them.
+- The line above the windows says how many are aside, and every line of the CSV ends with their
+  names. The chosen window gives each a verdict: its number of differences there, if it has any.
+  Otherwise it's "not read here" if all of its columns there are padding or unknown letters, "partly
+  read here" if some are, and "can't be told from yours" if none is.
+
+A near miss is a set of outside rows, at most half of them. Setting them all aside would give a
+window at the present length, and setting only some of them aside wouldn't.
+
+- Five at most are listed. Fewest rows come first, then the higher count in the first window that
+  you'd get, and then the set with the higher topmost row, or next row.
+- Each gives that window's columns and count, and a verdict for each of its rows. One button goes to
+  the columns and changes nothing. The other sets the rows aside and chooses the window.
+- It isn't a window, so it has no number, band, letters to copy or CSV.
+
+A row's species shows beside it on a laptop, even after a GenBank accession, and these lists give
+each name whole.
 
 ## Limits
 
