@@ -3,6 +3,7 @@ import ./alignment { Alignment }
 import ./cell { Cell }
 import ./group
 import ./report
+import ./role { Role }
 import ./row { Row }
 import ./span { Span }
 
@@ -48,42 +49,42 @@ fn of_row(source: Row, columns: Span) -> Excerpt {
   }
 }
 
-pub spec fn members(marked: [Bool]) -> [Int] {
-  range_list(0, marked.size).filter(index => marked[index])
+pub spec fn members(roles: [Role]) -> [Int] {
+  range_list(0, roles.size).filter(index => roles[index] == :marked)
 }
 
-pub fn of_members(alignment: Alignment, marked: [Bool], columns: Span) -> List<Excerpt> {
-  require marked.size == alignment.rows.size and columns.end <= alignment.width
-  claim result.size == members(marked).size
-  claim every place, index in members(marked) {
+pub fn of_members(alignment: Alignment, roles: [Role], columns: Span) -> List<Excerpt> {
+  require roles.size == alignment.rows.size and columns.end <= alignment.width
+  claim result.size == members(roles).size
+  claim every place, index in members(roles) {
     result[place].is_from(alignment.rows[index], columns)
   }
 
-  report.rows_where(marked, true).map(index => of_row(alignment.rows[index], columns))
+  role.rows_with(roles, :marked).map(index => of_row(alignment.rows[index], columns))
 }
 
 // The row is known in all of these columns, and the group agrees there, as it does in any window.
-spec fn is_complete(member: Row, alignment: Alignment, marked: [Bool], columns: Span) -> Bool {
+spec fn is_complete(member: Row, alignment: Alignment, roles: [Role], columns: Span) -> Bool {
   every column in columns.start..columns.end {
-    member.cells[column].is_known() and group.agrees(alignment, marked, column)
+    member.cells[column].is_known() and group.agrees(alignment, roles, column)
   }
 }
 
 // The letters that are copied. A row that's unknown or unread somewhere may have others of its own.
-pub fn of_group(alignment: Alignment, marked: [Bool], columns: Span) -> Text {
-  require marked.size == alignment.rows.size and columns.end <= alignment.width
+pub fn of_group(alignment: Alignment, roles: [Role], columns: Span) -> Text {
+  require roles.size == alignment.rows.size and columns.end <= alignment.width
   claim every index, member in alignment.rows {
-    if marked[index] and is_complete(member, alignment, marked, columns) {
+    if roles[index] == :marked and is_complete(member, alignment, roles, columns) {
       result == sequence(member.symbols[columns.start..columns.end])
     }
   }
 
   cells = List.filled_by(
     columns.size(),
-    offset => group.cell_in(alignment, marked, columns.start + offset),
+    offset => group.cell_in(alignment, roles, columns.start + offset),
   )
   prove every index, member in alignment.rows {
-    if marked[index] and is_complete(member, alignment, marked, columns) {
+    if roles[index] == :marked and is_complete(member, alignment, roles, columns) {
       report.spelling(cells) == sequence(member.symbols[columns.start..columns.end])
     }
   } by {

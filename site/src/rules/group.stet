@@ -1,6 +1,7 @@
 // What the marked rows have in common in one column.
 import ./alignment { Alignment }
 import ./cell { Cell }
+import ./role { Role }
 
 pub type Stance =
   | split         // Two of the marked rows differ.
@@ -8,20 +9,22 @@ pub type Stance =
   | shared(Cell)  // They're all known to have this.
 
 // No two marked rows differ in this column.
-pub spec fn agrees(alignment: Alignment, marked: [Bool], column: Int) -> Bool {
+pub spec fn agrees(alignment: Alignment, roles: [Role], column: Int) -> Bool {
   every i, one in alignment.rows {
     every j, other in alignment.rows {
-      if marked[i] and marked[j] { not one.cells[column].differs_from(other.cells[column]) }
+      if roles[i] == :marked and roles[j] == :marked {
+        not one.cells[column].differs_from(other.cells[column])
+      }
     }
   }
 }
 
 // This cell differs from every marked row's in this column.
-pub spec fn is_apart(alignment: Alignment, marked: [Bool], column: Int, outside: Cell) -> Bool {
-  require marked.size == alignment.rows.size and 0 <= column < alignment.width
+pub spec fn is_apart(alignment: Alignment, roles: [Role], column: Int, outside: Cell) -> Bool {
+  require roles.size == alignment.rows.size and 0 <= column < alignment.width
 
   every i, member in alignment.rows {
-    if marked[i] { outside.differs_from(member.cells[column]) }
+    if roles[i] == :marked { outside.differs_from(member.cells[column]) }
   }
 }
 
@@ -30,34 +33,36 @@ pub fn Stance.sets_apart(self, outside: Cell) -> Bool {
 }
 
 // The stance says just what the rows do.
-pub spec fn describes(stance: Stance, alignment: Alignment, marked: [Bool], column: Int) -> Bool {
-  (stance != :split) == agrees(alignment, marked, column)
+pub spec fn describes(stance: Stance, alignment: Alignment, roles: [Role], column: Int) -> Bool {
+  (stance != :split) == agrees(alignment, roles, column)
     and (stance == :split or every outside: Cell {
       stance.sets_apart(outside)
-        == (marked.has(true) and is_apart(alignment, marked, column, outside))
+        == (roles.has(:marked) and is_apart(alignment, roles, column, outside))
     })
 }
 
-fn stance_in(alignment: Alignment, marked: [Bool], column: Size) -> Stance {
-  require marked.size == alignment.rows.size and column < alignment.width
-  claim describes(result, alignment, marked, column)
+fn stance_in(alignment: Alignment, roles: [Role], column: Size) -> Stance {
+  require roles.size == alignment.rows.size and column < alignment.width
+  claim describes(result, alignment, roles, column)
 
   var common = Cell.unknown, is_sure = true
   for index, row in alignment.rows {
     invariant every i in 0..index {
       seen = alignment.rows[i].cells[column]
-      if marked[i] and seen.is_known() { seen == common }
+      if roles[i] == :marked and seen.is_known() { seen == common }
     }
 
     invariant is_sure == every i in 0..index {
-      if marked[i] { alignment.rows[i].cells[column].is_known() }
+      if roles[i] == :marked { alignment.rows[i].cells[column].is_known() }
     }
 
     invariant if common.is_known() {
-      any i in 0..index { marked[i] and alignment.rows[i].cells[column] == common }
+      any i in 0..index {
+        roles[i] == :marked and alignment.rows[i].cells[column] == common
+      }
     }
 
-    if not marked[index] { continue }
+    if roles[index] != :marked { continue }
     here = row.cells[column]
     if here.differs_from(common) { return :split }
     if here.is_known() { common = here } else { is_sure = false }
@@ -66,40 +71,40 @@ fn stance_in(alignment: Alignment, marked: [Bool], column: Size) -> Stance {
   if is_sure and common.is_known() { :shared(common) } else { :unsure }
 }
 
-pub fn stances(alignment: Alignment, marked: [Bool]) -> List<Stance> {
-  require marked.size == alignment.rows.size
+pub fn stances(alignment: Alignment, roles: [Role]) -> List<Stance> {
+  require roles.size == alignment.rows.size
   claim result.size == alignment.width
-  claim every column, stance in result { describes(stance, alignment, marked, column) }
+  claim every column, stance in result { describes(stance, alignment, roles, column) }
 
-  List.filled_by(alignment.width, column => stance_in(alignment, marked, column))
+  List.filled_by(alignment.width, column => stance_in(alignment, roles, column))
 }
 
 // This cell is one that a marked row really has there, and it hides nothing that another knows.
-pub spec fn speaks_for(shown: Cell, alignment: Alignment, marked: [Bool], column: Int) -> Bool {
-  require marked.size == alignment.rows.size and 0 <= column < alignment.width
+pub spec fn speaks_for(shown: Cell, alignment: Alignment, roles: [Role], column: Int) -> Bool {
+  require roles.size == alignment.rows.size and 0 <= column < alignment.width
 
-  (not marked.has(true)
-      or any i, member in alignment.rows { marked[i] and member.cells[column] == shown })
+  (not roles.has(:marked)
+      or any i, member in alignment.rows { roles[i] == :marked and member.cells[column] == shown })
     and every i, member in alignment.rows {
       own = member.cells[column]
-      if marked[i] and own != :unread {
-        shown != :unread
-          and if own.is_known() and agrees(alignment, marked, column) { shown == own }
+      if roles[i] == :marked and own != :unread {
+        shown != :unread and if own.is_known() and agrees(alignment, roles, column) { shown == own }
       }
     }
 }
 
 // One known letter speaks for any unknown ones.
-pub fn cell_in(alignment: Alignment, marked: [Bool], column: Size) -> Cell {
-  require marked.size == alignment.rows.size and column < alignment.width
-  claim speaks_for(result, alignment, marked, column)
+pub fn cell_in(alignment: Alignment, roles: [Role], column: Size) -> Cell {
+  require roles.size == alignment.rows.size and column < alignment.width
+  claim speaks_for(result, alignment, roles, column)
 
   var shown = Cell.unread
   for index, row in alignment.rows {
-    invariant shown == :unread
-      or any i in 0..index { marked[i] and alignment.rows[i].cells[column] == shown }
+    invariant shown == :unread or any i in 0..index {
+      roles[i] == :marked and alignment.rows[i].cells[column] == shown
+    }
 
-    if not marked[index] { continue }
+    if roles[index] != :marked { continue }
     here = row.cells[column]
     if here.is_known() { return here }
     if here == :unknown { shown = here }

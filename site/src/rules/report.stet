@@ -2,6 +2,7 @@
 import ./alignment { Alignment }
 import ./cell { Cell }
 import ./group { Stance }
+import ./role { Role }
 import ./row { Row }
 import ./span { Span }
 import ./windows
@@ -11,26 +12,23 @@ pub type Weight = no_rows | some_rows | all_rows
 
 pub data Letter { cell: Cell, weight: Weight }
 
-// The numbers of the rows that are marked, or of those that aren't.
-pub fn rows_where(marked: [Bool], is_marked: Bool) -> List<Int> {
-  claim result == range_list(0, marked.size).filter(index => marked[index] == is_marked)
-  claim every index in result { 0 <= index < marked.size and marked[index] == is_marked }
-  claim every index, mark in marked { mark != is_marked or result.has(index) }
-
-  List.filled_by(marked.size, index => Int(index)).filter(index => marked[index] == is_marked)
-}
-
 spec fn is_weight_of(
   weight: Weight,
   stance: Stance,
   alignment: Alignment,
-  marked: [Bool],
+  roles: [Role],
   column: Int,
 ) -> Bool {
-  require marked.size == alignment.rows.size and 0 <= column < alignment.width
+  require roles.size == alignment.rows.size and 0 <= column < alignment.width
 
-  has_any = any i, row in alignment.rows { not marked[i] and stance.sets_apart(row.cells[column]) }
-  has_all = every i, row in alignment.rows { marked[i] or stance.sets_apart(row.cells[column]) }
+  has_any = any i, row in alignment.rows {
+    roles[i] == :outside and stance.sets_apart(row.cells[column])
+  }
+
+  has_all = every i, row in alignment.rows {
+    roles[i] != :outside or stance.sets_apart(row.cells[column])
+  }
+
   match weight {
     :no_rows => not has_any
     :some_rows => has_any and not has_all
@@ -41,29 +39,29 @@ spec fn is_weight_of(
 // What the group has in each column of a window.
 pub fn letters(
   alignment: Alignment,
-  marked: [Bool],
+  roles: [Role],
   stances: [Stance],
   columns: Span,
 ) -> List<Letter> {
-  require marked.size == alignment.rows.size and columns.end <= stances.size == alignment.width
+  require roles.size == alignment.rows.size and columns.end <= stances.size == alignment.width
   claim result.size == columns.size()
   claim every offset, letter in result {
-    group.speaks_for(letter.cell, alignment, marked, columns.start + offset)
+    group.speaks_for(letter.cell, alignment, roles, columns.start + offset)
   }
 
   // A letter is picked out only where its column sets rows apart, and in full if that's all of
   // them.
   claim every offset, letter in result {
     column = columns.start + offset
-    is_weight_of(letter.weight, stances[column], alignment, marked, column)
+    is_weight_of(letter.weight, stances[column], alignment, roles, column)
   }
 
-  outsiders = rows_where(marked, false)
+  outsiders = role.rows_with(roles, :outside)
   List.filled_by(columns.size(), offset => {
     column = columns.start + offset
     apart =
       outsiders.count(index => stances[column].sets_apart(alignment.rows[index].cells[column]))
-    Letter { cell: group.cell_in(alignment, marked, column), weight: weigh(apart, outsiders.size) }
+    Letter { cell: group.cell_in(alignment, roles, column), weight: weigh(apart, outsiders.size) }
   })
 }
 
@@ -86,18 +84,18 @@ pub fn spelled(cells: [Cell]) -> Text {
 pub fn outsiders_at(
   count: Size,
   alignment: Alignment,
-  marked: [Bool],
+  roles: [Role],
   stances: [Stance],
   columns: Span,
 ) -> List<Text> {
-  require marked.size == alignment.rows.size and columns.end <= stances.size == alignment.width
+  require roles.size == alignment.rows.size and columns.end <= stances.size == alignment.width
   claim result
-    == range_list(0, marked.size)
-      .filter(index => marked[index] == false)
+    == range_list(0, roles.size)
+      .filter(index => roles[index] == :outside)
       .filter(index => windows.count_set_apart(alignment.rows[index], stances, columns) == count)
       .map(index => alignment.rows[index].name)
 
-  rows_where(marked, false)
+  role.rows_with(roles, :outside)
     .filter(index => windows.differences(alignment.rows[index], stances, columns) == count)
     .map(index => alignment.rows[index].name)
 }
@@ -125,22 +123,22 @@ spec fn has_letters(outside: Row, wanted: [Cell]) -> Bool {
     and any end in wanted.size..=own.size { passes_for(own[end - wanted.size..end], wanted) }
 }
 
-// The names of the outside rows to warn of. One that has the DNA on both strands is only in the
-// first list.
+// The names of the rows to warn of. One that has the DNA on both strands is only in the first list.
 pub data Lookalikes { same_strand: List<Text> = [], other_strand: List<Text> = [] }
 
-// A test in the lab knows nothing of columns or strands. It would be fooled by an outside row that
-// has the same DNA somewhere else, or turned round, or in the same place with its dashes moved.
-pub fn outsiders_having(dna: Str, alignment: Alignment, marked: [Bool]) -> Lookalikes {
-  require marked.size == alignment.rows.size
+// A test in the lab knows nothing of columns or strands. It would be fooled by another row that has
+// the same DNA somewhere else, or turned round, or in the same place with its dashes moved. Setting
+// that row aside wouldn't stop a primer from binding to it.
+pub fn others_having(dna: Str, alignment: Alignment, roles: [Role]) -> Lookalikes {
+  require roles.size == alignment.rows.size
   spec forward = dna.bytes.map(symbol => cell.of_letter(symbol))
-  spec outside = range_list(0, marked.size).filter(index => marked[index] == false)
+  spec others = range_list(0, roles.size).filter(index => roles[index] != :marked)
   claim result.same_strand
-    == outside
+    == others
       .filter(index => has_letters(alignment.rows[index], forward))
       .map(index => alignment.rows[index].name)
   claim result.other_strand
-    == outside
+    == others
       .filter(index => not has_letters(alignment.rows[index], forward))
       .filter(index => has_letters(alignment.rows[index], other_strand_of(forward)))
       .map(index => alignment.rows[index].name)
@@ -149,10 +147,11 @@ pub fn outsiders_having(dna: Str, alignment: Alignment, marked: [Bool]) -> Looka
   wanted = dna.bytes.map(cell.of_letter)
   turned = wanted.reversed().map(here => here.complement())
   prove turned == other_strand_of(forward)
-  outsiders = rows_where(marked, false)
-  on_same = outsiders.filter(index => occurs_in(alignment.rows[index], wanted))
-  rest = outsiders.filter(index => not on_same.has(index))
-  prove rest == outside.filter(index => not has_letters(alignment.rows[index], forward))
+  unmarked =
+    List.filled_by(roles.size, index => Int(index)).filter(index => roles[index] != :marked)
+  on_same = unmarked.filter(index => occurs_in(alignment.rows[index], wanted))
+  rest = unmarked.filter(index => not on_same.has(index))
+  prove rest == others.filter(index => not has_letters(alignment.rows[index], forward))
   on_other = rest.filter(index => occurs_in(alignment.rows[index], turned))
   Lookalikes {
     same_strand: on_same.map(index => alignment.rows[index].name),
@@ -201,19 +200,23 @@ fn letters_in_common(one: [Cell], other: [Cell]) -> Int? {
 pub type Obstacle =
   | nothing_marked
   | everything_marked
+  | rest_set_aside
   | twins(names: List<Text>)
   | needs_length(Size)
   | no_stretch
 
 // Why a search came up empty. `limit` is the longest window that could be asked for.
-pub fn obstacle(alignment: Alignment, marked: [Bool], stances: [Stance], limit: Size) -> Obstacle {
-  if not marked.has(true) { return :nothing_marked }
-  if not marked.has(false) { return :everything_marked }
-  twins = outsiders_at(0, alignment, marked, stances, alignment.all_columns())
+pub fn obstacle(alignment: Alignment, roles: [Role], stances: [Stance], limit: Size) -> Obstacle {
+  if not roles.has(:marked) { return :nothing_marked }
+  if not roles.has(:outside) {
+    return if roles.has(:aside) { :rest_set_aside } else { :everything_marked }
+  }
+
+  twins = outsiders_at(0, alignment, roles, stances, alignment.all_columns())
   if not twins.is_empty() { return :twins(twins) }
 
   lengths = List.filled_by(limit + 1, length => length)
-  shortest = lengths.partition_point(length => windows.find(alignment, marked, length).is_empty())
+  shortest = lengths.partition_point(length => windows.find(alignment, roles, length).is_empty())
   if shortest <= limit { :needs_length(shortest) } else { :no_stretch }
 }
 

@@ -2,50 +2,91 @@ import ./reading
 
 fn aligned(rows: Str) -> Alignment { reading.parse(rows.replace(" ", "\n")) }
 
-fn obstacle_for(rows: Str, marked: [Bool], limit: Size = 9) -> Obstacle {
-  obstacle(aligned(rows), marked, group.stances(aligned(rows), marked), limit)
+fn obstacle_for(rows: Str, roles: [Role], limit: Size = 9) -> Obstacle {
+  obstacle(aligned(rows), roles, group.stances(aligned(rows), roles), limit)
 }
 
 test "a window's letters say how many rows each sets apart" {
-  (alignment, marked) = (aligned("NA-NG CA-NG TCTAG TATAG"), [true, true, false, false])
-  found = letters(alignment, marked, group.stances(alignment, marked), alignment.all_columns())
+  (alignment, roles) =
+    (aligned("NA-NG CA-NG TCTAG TATAG"), [Role.marked, :marked, :outside, :outside])
+  found = letters(alignment, roles, group.stances(alignment, roles), alignment.all_columns())
   expect found.map(letter => letter.weight) == [:no_rows, :some_rows, :all_rows, :no_rows, :no_rows]
   expect spelled(found.map(letter => letter.cell)) == "CANG"
 }
 
 test "an outside row with the same DNA is noticed, wherever its dashes are" {
-  expect outsiders_having("ACT", aligned("AC-T A-CU AGCT"), [true, false, false])
+  expect others_having("ACT", aligned("AC-T A-CU AGCT"), [:marked, :outside, :outside])
     == Lookalikes { same_strand: ["Sequence 2"] }
 }
 
 test "an unknown letter on either side doesn't hide a lookalike" {
-  expect outsiders_having("ACTG", aligned("AC-TG A-CNG A-GNG"), [true, false, false])
+  expect others_having("ACTG", aligned("AC-TG A-CNG A-GNG"), [:marked, :outside, :outside])
     == Lookalikes { same_strand: ["Sequence 2"] }
-  expect outsiders_having("ACNG", aligned("AC-NG A-CTG"), [true, false])
+  expect others_having("ACNG", aligned("AC-NG A-CTG"), [:marked, :outside])
     == Lookalikes { same_strand: ["Sequence 2"] }
 }
 
 test "a stretch that's mostly unknown is no lookalike" {
-  expect outsiders_having("ACTG", aligned("AC-TG A-NNN A-NNG"), [true, false, false])
+  expect others_having("ACTG", aligned("AC-TG A-NNN A-NNG"), [:marked, :outside, :outside])
     == Lookalikes { same_strand: ["Sequence 3"] }
 }
 
 test "unknown letters can complete a lookalike on either strand, but an unread end can't" {
   rows = each("AACCGTAG AACC---- CTAC----", "AACCGTAG ----GTAG ----GGTT")
-  expect outsiders_having("AACCGTAG", aligned(rows), [true, false, false]) == Lookalikes {}
-  expect outsiders_having("AACCGTAG", aligned(rows.replace("-", "N")), [true, false, false])
+  expect others_having("AACCGTAG", aligned(rows), [:marked, :outside, :outside]) == Lookalikes {}
+  expect others_having("AACCGTAG", aligned(rows.replace("-", "N")), [:marked, :outside, :outside])
     == Lookalikes { same_strand: ["Sequence 2"], other_strand: ["Sequence 3"] }
 }
 
 test "an empty search has a reason" {
-  expect obstacle_for("A C", [false, false]) == :nothing_marked
-  expect obstacle_for("A C", [true, true]) == :everything_marked
-  expect obstacle_for("AA CA NA", [true, false, false]) == :twins(["Sequence 3"])
-  expect obstacle_for("AAAAA CAAAA AAACA", [true, false, false]) == :needs_length(4)
-  expect obstacle_for("AAAAA CAAAA AAACA", [true, false, false], limit: 3) == :no_stretch
+  expect obstacle_for("A C", [:outside, :outside]) == :nothing_marked
+  expect obstacle_for("A C", [:marked, :marked]) == :everything_marked
+  expect obstacle_for("A C", [:marked, :aside]) == :rest_set_aside
+  expect obstacle_for("A C", [:aside, :aside]) == :nothing_marked
+  expect obstacle_for("AA CA NA", [:marked, :outside, :outside]) == :twins(["Sequence 3"])
+  expect obstacle_for("AAAAA CAAAA AAACA", [:marked, :outside, :outside]) == :needs_length(4)
+  expect obstacle_for("AAAAA CAAAA AAACA", [:marked, :outside, :outside], limit: 3) == :no_stretch
 }
 
 type Symbol = u8 where it < 6
+
+test "the windows, their letters and the reason for none are the same without the rows set aside" (
+  columns: List<[Symbol; 6]>,
+  others: [Role; 4],
+  turn: Symbol,
+  longest: Symbol,
+) {
+  unturned = [Role.marked, :outside].list() + others
+  roles = unturned[turn..].list() + unturned[..turn]
+  rows = List.filled_by(6, index => {
+    symbols = columns.map(
+      column => (if roles[index] == :marked { "AAAAAN" } else { "ACCG-N" })[column[index]]
+    )
+    ">Row {index}\n{symbols.utf8_lossy()}-\n"
+  })
+
+  kept = [0, 1, 2, 3, 4, 5].filter(index => roles[index] != :aside)
+  expect search(rows, roles, longest)
+    == search(kept.map(index => rows[index]), kept.map(index => roles[index]), longest)
+}
+
+fn search(
+  rows: [Text],
+  roles: [Role],
+  longest: Size,
+) -> (List<(windows.Find, List<Letter>, List<Text>)>, Obstacle) {
+  alignment = reading.parse(rows.join(""))
+  stances = group.stances(alignment, roles)
+  cards = windows.find(alignment, roles, longest).map(
+    find => (
+      find,
+      letters(alignment, roles, stances, find.columns),
+      outsiders_at(find.margin, alignment, roles, stances, find.columns),
+    )
+  )
+
+  (cards, obstacle(alignment, roles, stances, 4))
+}
 
 test "the reason for an empty search is true" (columns: List<(Symbol, Symbol, Symbol, Symbol)>) {
   var rows = List.filled(4, Text("G"))
@@ -53,12 +94,12 @@ test "the reason for an empty search is true" (columns: List<(Symbol, Symbol, Sy
     for index, symbol in [a, b, c, d] { rows[index].push_char(Char("AAAACN"[symbol])) }
   }
 
-  (alignment, marked) = (aligned(rows.join(" ")), [true, true, false, false])
+  (alignment, roles) = (aligned(rows.join(" ")), [Role.marked, :marked, :outside, :outside])
   twins = [2, 3].filter(other => List.filled_by(rows[0].size, at => at).all(at => {
     (rows[0][at], rows[1][at], rows[other][at]) is not ('A', 'A', 'C') | ('C', 'C', 'A')
   }))
 
-  shortest = [1, 2, 3, 4].first_where(length => windows.find(alignment, marked, length).size > 0)
+  shortest = [1, 2, 3, 4].first_where(length => windows.find(alignment, roles, length).size > 0)
   expected: Obstacle = if not twins.is_empty() {
     :twins(twins.map(index => "Sequence {index + 1}"))
   } else if shortest is some(length) {
@@ -67,7 +108,7 @@ test "the reason for an empty search is true" (columns: List<(Symbol, Symbol, Sy
     :no_stretch
   }
 
-  expect obstacle_for(rows.join(" "), marked, limit: 4) == expected
+  expect obstacle_for(rows.join(" "), roles, limit: 4) == expected
 }
 
 fn written(symbols: [Symbol]) -> Text { symbols.map(symbol => "ACGT-N"[symbol]).utf8_lossy() }
@@ -86,7 +127,7 @@ test "making any one letter unknown never takes a warning away" (
   if blurred[at] != '-' { blurred[at] = 'N' }
 
   alignment = aligned("{"A".repeat(outside.size)} {outside.utf8_lossy()}")
-  expect outsiders_having(dna.utf8_lossy(), alignment, [true, false])
+  expect others_having(dna.utf8_lossy(), alignment, [:marked, :outside])
     == Lookalikes { same_strand: ["Sequence 2"] }
 }
 
@@ -119,7 +160,7 @@ data Planted {
   after: List<Symbol>,
   damage: List<(Size, Damage)>,
   is_turned: Bool,
-  is_marked: Bool,
+  role: Role,
 }
 
 fn Planted.symbols(self, dna: Str) -> Text {
@@ -140,7 +181,7 @@ fn Planted.symbols(self, dna: Str) -> Text {
   if @is_turned { turned_round(whole) } else { whole }
 }
 
-test "just the outside rows that have the letters are named, whichever strand they're on" (
+test "just the unmarked rows that have the letters are named, whichever strand they're on" (
   first: Base,
   rest: List<Base>,
   plants: [Planted; 3],
@@ -150,7 +191,7 @@ test "just the outside rows that have the letters are named, whichever strand th
   width = reads.sum(symbols => symbols.size)
   var expected = Lookalikes {}
   for index, symbols in reads {
-    if plants[index].is_marked { continue }
+    if plants[index].role == :marked { continue }
     if plainly_has(symbols, dna) {
       expected.same_strand.push("Sequence {index + 1}")
     } else if plainly_has(turned_round(symbols), dna) {
@@ -159,5 +200,5 @@ test "just the outside rows that have the letters are named, whichever strand th
   }
 
   alignment = aligned(reads.map(symbols => symbols.pad_end(width, fill: '-')).join(" "))
-  expect outsiders_having(dna, alignment, plants.map(plant => plant.is_marked)) == expected
+  expect others_having(dna, alignment, plants.map(plant => plant.role)) == expected
 }

@@ -2,6 +2,7 @@
 // that related species share mutations as real ones do.
 import random { Rng }
 import ./alignment { Alignment }
+import ./role { Role }
 
 pub const title = "Made-up sundews"
 
@@ -27,8 +28,8 @@ const regions = [
 const paces = regions.flat_map(region => List.filled(region.columns, region.pace))
 
 // The sample opens with one species marked.
-pub fn marks(alignment: Alignment) -> List<Bool> {
-  alignment.rows.map(row => row.name.starts_with("Fen sundew"))
+pub fn roles(alignment: Alignment) -> List<Role> {
+  alignment.rows.map(row => if row.name.starts_with("Fen sundew") { Role.marked } else { :outside })
 }
 
 pub fn fasta() -> Text {

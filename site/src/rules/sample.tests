@@ -6,8 +6,9 @@ test "every species in the sample has a window to find" {
   expect alignment.summary() == "36 sequences · 720 columns"
   for clade in clades {
     for name in clade {
-      marked = alignment.rows.map(row => row.name.starts_with(name))
-      expect windows.find(alignment, marked, 20).size > 0
+      roles =
+        alignment.rows.map(row => if row.name.starts_with(name) { Role.marked } else { :outside })
+      expect windows.find(alignment, roles, 20).size > 0
     }
   }
 }

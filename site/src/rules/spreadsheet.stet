@@ -2,6 +2,7 @@
 import csv
 import ./alignment { Alignment }
 import ./excerpt { Excerpt }
+import ./role { Role }
 import ./row { Row }
 import ./windows { Find }
 
@@ -29,19 +30,19 @@ spec fn is_line_for(line: [Text], rank: Int, find: Find, member: Row) -> Bool {
     }
 }
 
-pub fn of_windows(alignment: Alignment, marked: [Bool], found: [Find]) -> Text {
-  require marked.size == alignment.rows.size
-  claim if lines_of(alignment, marked, found) returns lines {
+pub fn of_windows(alignment: Alignment, roles: [Role], found: [Find]) -> Text {
+  require roles.size == alignment.rows.size
+  claim if lines_of(alignment, roles, found) returns lines {
     csv.is_written_table(result, lines, ',', true)
   }
 
-  written(lines_of(alignment, marked, found))
+  written(lines_of(alignment, roles, found))
 }
 
 // A window has a line for each marked row, since each has its own letters and positions.
-fn lines_of(alignment: Alignment, marked: [Bool], found: [Find]) -> List<List<Text>> {
-  require marked.size == alignment.rows.size
-  spec members = excerpt.members(marked)
+fn lines_of(alignment: Alignment, roles: [Role], found: [Find]) -> List<List<Text>> {
+  require roles.size == alignment.rows.size
+  spec members = excerpt.members(roles)
   claim result.size == 1 + found.size * members.size and result[0] == header
   claim every index, find in found {
     every place, member in members {
@@ -52,7 +53,7 @@ fn lines_of(alignment: Alignment, marked: [Bool], found: [Find]) -> List<List<Te
   var lines: List<List<Text>> = [header]
   for index, find in found {
     lines.append(
-      excerpt.of_members(alignment, marked, find.columns).map(own => line_of(index + 1, find, own))
+      excerpt.of_members(alignment, roles, find.columns).map(own => line_of(index + 1, find, own))
     )
   }
 

@@ -2,18 +2,19 @@
 import ./alignment { Alignment }
 import ./group { Stance }
 import ./layout { Layout, are_separate, without_overlaps }
+import ./role { Role }
 import ./row { Row }
 import ./span { Span }
 
 // `margin` is how many differences the nearest outside row has there.
 pub data Find { columns: Span, margin: Size }
 
-spec fn tells_each_pair_apart(alignment: Alignment, marked: [Bool], columns: Span) -> Bool {
-  require marked.size == alignment.rows.size and columns.end <= alignment.width
+spec fn tells_each_pair_apart(alignment: Alignment, roles: [Role], columns: Span) -> Bool {
+  require roles.size == alignment.rows.size and columns.end <= alignment.width
 
   every i, hers in alignment.rows {
     every j, other in alignment.rows {
-      if marked[i] and not marked[j] {
+      if roles[i] == :marked and roles[j] == :outside {
         any column in columns.start..columns.end { row.are_surely_unequal(hers, other, column) }
       }
     }
@@ -21,51 +22,52 @@ spec fn tells_each_pair_apart(alignment: Alignment, marked: [Bool], columns: Spa
 }
 
 // This is the brief's rule, in terms of the rows alone.
-spec fn distinguishes(alignment: Alignment, marked: [Bool], columns: Span) -> Bool {
-  require marked.size == alignment.rows.size
-  claim if result { tells_each_pair_apart(alignment, marked, columns) }
+spec fn distinguishes(alignment: Alignment, roles: [Role], columns: Span) -> Bool {
+  require roles.size == alignment.rows.size
+  claim if result { tells_each_pair_apart(alignment, roles, columns) }
 
   columns.end <= alignment.width
-    and marked.has(true)
-    and marked.has(false)
-    and (every column in columns.start..columns.end { group.agrees(alignment, marked, column) })
+    and roles.has(:marked)
+    and roles.has(:outside)
+    and (every column in columns.start..columns.end { group.agrees(alignment, roles, column) })
     and every index, row in alignment.rows {
-      marked[index] or any column in columns.start..columns.end {
-        group.is_apart(alignment, marked, column, row.cells[column])
+      roles[index] != :outside or any column in columns.start..columns.end {
+        group.is_apart(alignment, roles, column, row.cells[column])
       }
     }
 }
 
 // In how many of these columns the row differs from every marked row.
-spec fn columns_apart(alignment: Alignment, marked: [Bool], outside: Row, columns: Span) -> Int {
-  require marked.size == alignment.rows.size
+spec fn columns_apart(alignment: Alignment, roles: [Role], outside: Row, columns: Span) -> Int {
+  require roles.size == alignment.rows.size
   require columns.end <= alignment.width == outside.cells.size
   claim every index, hers in alignment.rows {
-    if marked[index] { result <= row.count_surely_unequal(hers, outside, columns) }
+    if roles[index] == :marked { result <= row.count_surely_unequal(hers, outside, columns) }
   }
 
   range_list(columns.start, columns.end)
-    .count(column => group.is_apart(alignment, marked, column, outside.cells[column]))
+    .count(column => group.is_apart(alignment, roles, column, outside.cells[column]))
 }
 
 // Every outside row has at least that many differences, and one has just that many.
-spec fn has_true_margin(alignment: Alignment, marked: [Bool], found: Find) -> Bool {
-  require marked.size == alignment.rows.size and found.columns.end <= alignment.width
+spec fn has_true_margin(alignment: Alignment, roles: [Role], found: Find) -> Bool {
+  require roles.size == alignment.rows.size and found.columns.end <= alignment.width
 
   (every index, row in alignment.rows {
-    marked[index] or found.margin <= columns_apart(alignment, marked, row, found.columns)
+    roles[index] != :outside or found.margin <= columns_apart(alignment, roles, row, found.columns)
   })
     and any index, row in alignment.rows {
-      not marked[index] and found.margin == columns_apart(alignment, marked, row, found.columns)
+      roles[index] == :outside
+        and found.margin == columns_apart(alignment, roles, row, found.columns)
     }
 }
 
-spec fn could_offer(alignment: Alignment, marked: [Bool], longest: Int, found: Find) -> Bool {
-  require marked.size == alignment.rows.size
+spec fn could_offer(alignment: Alignment, roles: [Role], longest: Int, found: Find) -> Bool {
+  require roles.size == alignment.rows.size
 
   found.columns.size() <= longest
-    and distinguishes(alignment, marked, found.columns)
-    and has_true_margin(alignment, marked, found)
+    and distinguishes(alignment, roles, found.columns)
+    and has_true_margin(alignment, roles, found)
 }
 
 spec fn is_ranked(found: [Find]) -> Bool {
@@ -75,31 +77,31 @@ spec fn is_ranked(found: [Find]) -> Bool {
 }
 
 // The windows to offer, best first.
-pub fn find(alignment: Alignment, marked: [Bool], longest: Size) -> List<Find> {
-  require marked.size == alignment.rows.size
+pub fn find(alignment: Alignment, roles: [Role], longest: Size) -> List<Find> {
+  require roles.size == alignment.rows.size
   claim every found in result {
-    distinguishes(alignment, marked, found.columns) and found.columns.size() <= longest
+    distinguishes(alignment, roles, found.columns) and found.columns.size() <= longest
   }
 
-  claim every found in result { has_true_margin(alignment, marked, found) }
+  claim every found in result { has_true_margin(alignment, roles, found) }
 
   claim is_ranked(result) and are_separate(result)
 
   // No window that short has more differences than the first.
   claim every rival: Find {
-    if could_offer(alignment, marked, longest, rival) {
+    if could_offer(alignment, roles, longest, rival) {
       result.first() is some(best) and rival.margin <= best.margin
     }
   }
 
   // When the page says that there are none, there are none.
   claim every columns: Span {
-    if columns.size() <= longest and distinguishes(alignment, marked, columns) { result.size > 0 }
+    if columns.size() <= longest and distinguishes(alignment, roles, columns) { result.size > 0 }
   }
 
   // Every stretch that would do has a window on it.
   claim every columns: Span {
-    if columns.size() <= longest and distinguishes(alignment, marked, columns) {
+    if columns.size() <= longest and distinguishes(alignment, roles, columns) {
       any found in result {
         found.columns.start < columns.end and columns.start < found.columns.end
       }
@@ -108,51 +110,46 @@ pub fn find(alignment: Alignment, marked: [Bool], longest: Size) -> List<Find> {
 
   // The harm would be to take another plant for hers: some pair of rows whose pasted symbols are
   // the same there, or unequal only where one is unknown or padding.
-  claim every found in result { tells_each_pair_apart(alignment, marked, found.columns) }
+  claim every found in result { tells_each_pair_apart(alignment, roles, found.columns) }
 
   // Another would be to trust a window for a count that unknown letters or padding had raised.
   claim every found in result {
     every i, hers in alignment.rows {
       every j, other in alignment.rows {
-        if marked[i] and not marked[j] {
+        if roles[i] == :marked and roles[j] == :outside {
           found.margin <= row.count_surely_unequal(hers, other, found.columns)
         }
       }
     }
   }
 
-  stances = group.stances(alignment, marked)
-  ranked = best_first(candidates(alignment, marked, stances, longest))
+  stances = group.stances(alignment, roles)
+  ranked = best_first(candidates(alignment, roles, stances, longest))
   var layout = without_overlaps(ranked, alignment.width)
-  fill_in(edit layout, alignment, marked, stances, longest)
+  fill_in(edit layout, alignment, roles, stances, longest)
   by_margin(layout.found)
 }
 
-spec fn are_stances_of(stances: [Stance], alignment: Alignment, marked: [Bool]) -> Bool {
-  marked.size == alignment.rows.size
+spec fn are_stances_of(stances: [Stance], alignment: Alignment, roles: [Role]) -> Bool {
+  roles.size == alignment.rows.size
     and stances.size == alignment.width
-    and every column, stance in stances { group.describes(stance, alignment, marked, column) }
+    and every column, stance in stances { group.describes(stance, alignment, roles, column) }
 }
 
 // The best window from each column that has one.
-fn candidates(
-  alignment: Alignment,
-  marked: [Bool],
-  stances: [Stance],
-  longest: Size,
-) -> List<Find> {
-  proved require are_stances_of(stances, alignment, marked)
+fn candidates(alignment: Alignment, roles: [Role], stances: [Stance], longest: Size) -> List<Find> {
+  proved require are_stances_of(stances, alignment, roles)
   claim every found in result {
-    distinguishes(alignment, marked, found.columns) and found.columns.size() <= longest
+    distinguishes(alignment, roles, found.columns) and found.columns.size() <= longest
   }
 
-  claim every found in result { has_true_margin(alignment, marked, found) }
+  claim every found in result { has_true_margin(alignment, roles, found) }
   claim every columns: Span {
-    if columns.size() <= longest and distinguishes(alignment, marked, columns) { result.size > 0 }
+    if columns.size() <= longest and distinguishes(alignment, roles, columns) { result.size > 0 }
   }
 
   claim every rival: Find {
-    if could_offer(alignment, marked, longest, rival) {
+    if could_offer(alignment, roles, longest, rival) {
       any one in result { rival.margin <= one.margin }
     }
   }
@@ -162,18 +159,18 @@ fn candidates(
     invariant every earlier: Span {
       if earlier.start < start
           and earlier.size() <= longest
-          and distinguishes(alignment, marked, earlier) {
+          and distinguishes(alignment, roles, earlier) {
         found.size > 0
       }
     }
 
     invariant every rival: Find {
-      if rival.columns.start < start and could_offer(alignment, marked, longest, rival) {
+      if rival.columns.start < start and could_offer(alignment, roles, longest, rival) {
         any one in found { rival.margin <= one.margin }
       }
     }
 
-    if best_from(start, alignment, marked, stances, longest) is some(best) { found.push(best) }
+    if best_from(start, alignment, roles, stances, longest) is some(best) { found.push(best) }
   }
 
   found
@@ -183,42 +180,40 @@ fn candidates(
 fn best_from(
   start: Size,
   alignment: Alignment,
-  marked: [Bool],
+  roles: [Role],
   stances: [Stance],
   longest: Size,
 ) -> Find? {
-  proved require are_stances_of(stances, alignment, marked) and start < alignment.width
+  proved require are_stances_of(stances, alignment, roles) and start < alignment.width
   claim if result is some(best) {
-    best.columns.start == start < best.columns.end and could_offer(alignment, marked, longest, best)
+    best.columns.start == start < best.columns.end and could_offer(alignment, roles, longest, best)
   }
 
   claim every other: Span {
-    if other.start == start
-        and other.size() <= longest
-        and distinguishes(alignment, marked, other) {
+    if other.start == start and other.size() <= longest and distinguishes(alignment, roles, other) {
       result is not none
     }
   }
 
   claim every rival: Find {
-    if rival.columns.start == start and could_offer(alignment, marked, longest, rival) {
+    if rival.columns.start == start and could_offer(alignment, roles, longest, rival) {
       result is some(best) and rival.margin <= best.margin
     }
   }
 
   columns = agreeing_from(stances, start, longest)
-  margin = margin_in(alignment, marked, stances, columns)
-  proof stances_count_truly(alignment, marked, stances, columns)
-  prove if marked.has(true) and marked.has(false) {
-    has_true_margin(alignment, marked, Find { columns, margin })
+  margin = margin_in(alignment, roles, stances, columns)
+  proof stances_count_truly(alignment, roles, stances, columns)
+  prove if roles.has(:marked) and roles.has(:outside) {
+    has_true_margin(alignment, roles, Find { columns, margin })
   }
 
   prove every rival: Find {
-    if rival.columns.start == start and could_offer(alignment, marked, longest, rival) {
+    if rival.columns.start == start and could_offer(alignment, roles, longest, rival) {
       0 < margin and rival.margin <= margin
     }
   } by {
-    longer_is_no_worse(alignment, marked, rival, Find { columns, margin })
+    longer_is_no_worse(alignment, roles, rival, Find { columns, margin })
   }
 
   if margin > 0 { Find { columns, margin } } else { none }
@@ -228,19 +223,19 @@ fn best_from(
 fn fill_in(
   edit layout: Layout,
   alignment: Alignment,
-  marked: [Bool],
+  roles: [Role],
   stances: [Stance],
   longest: Size,
 ) {
-  proved require are_stances_of(stances, alignment, marked)
+  proved require are_stances_of(stances, alignment, roles)
   require layout.is_taken.size == alignment.width
   claim every one in old layout.found { layout.found.has(one) }
   claim every one in layout.found {
-    (old layout.found).has(one) or could_offer(alignment, marked, longest, one)
+    (old layout.found).has(one) or could_offer(alignment, roles, longest, one)
   }
 
   claim every columns: Span {
-    if columns.size() <= longest and distinguishes(alignment, marked, columns) {
+    if columns.size() <= longest and distinguishes(alignment, roles, columns) {
       layout.reaches(columns)
     }
   }
@@ -249,39 +244,39 @@ fn fill_in(
     invariant every earlier: Span {
       if earlier.start < start
           and earlier.size() <= longest
-          and distinguishes(alignment, marked, earlier) {
+          and distinguishes(alignment, roles, earlier) {
         layout.reaches(earlier)
       }
     }
 
     room = layout.room_from(start, longest)
-    if best_from(start, alignment, marked, stances, room) is some(best) { layout.add(best) }
+    if best_from(start, alignment, roles, stances, room) is some(best) { layout.add(best) }
   }
 }
 
 proof fn stances_count_truly(
   alignment: Alignment,
-  marked: [Bool],
+  roles: [Role],
   stances: [Stance],
   columns: Span,
 ) {
-  require marked.size == alignment.rows.size and columns.end <= stances.size == alignment.width
+  require roles.size == alignment.rows.size and columns.end <= stances.size == alignment.width
   require every column in columns.start..columns.end {
-    stances[column] != :split and group.describes(stances[column], alignment, marked, column)
+    stances[column] != :split and group.describes(stances[column], alignment, roles, column)
   }
 
-  claim if marked.has(true) {
+  claim if roles.has(:marked) {
     every row in alignment.rows {
-      count_set_apart(row, stances, columns) == columns_apart(alignment, marked, row, columns)
+      count_set_apart(row, stances, columns) == columns_apart(alignment, roles, row, columns)
     }
   }
 }
 
-proof fn longer_is_no_worse(alignment: Alignment, marked: [Bool], short: Find, long: Find) {
-  require marked.size == alignment.rows.size
+proof fn longer_is_no_worse(alignment: Alignment, roles: [Role], short: Find, long: Find) {
+  require roles.size == alignment.rows.size
   require short.columns.start == long.columns.start
   require short.columns.end <= long.columns.end <= alignment.width
-  require has_true_margin(alignment, marked, short) and has_true_margin(alignment, marked, long)
+  require has_true_margin(alignment, roles, short) and has_true_margin(alignment, roles, long)
   claim short.margin <= long.margin
 }
 
@@ -304,28 +299,28 @@ pub spec fn count_set_apart(outside: Row, stances: [Stance], columns: Span) -> I
 }
 
 // This is 0 if there's no outside row.
-fn margin_in(alignment: Alignment, marked: [Bool], stances: [Stance], columns: Span) -> Size {
-  require marked.size == alignment.rows.size and columns.end <= stances.size == alignment.width
+fn margin_in(alignment: Alignment, roles: [Role], stances: [Stance], columns: Span) -> Size {
+  require roles.size == alignment.rows.size and columns.end <= stances.size == alignment.width
   claim (result > 0)
-    == (marked.has(false) and every index, row in alignment.rows {
-      marked[index] or any column in columns.start..columns.end {
+    == (roles.has(:outside) and every index, row in alignment.rows {
+      roles[index] != :outside or any column in columns.start..columns.end {
         stances[column].sets_apart(row.cells[column])
       }
     })
 
   claim every index, row in alignment.rows {
-    marked[index] or result <= count_set_apart(row, stances, columns)
+    roles[index] != :outside or result <= count_set_apart(row, stances, columns)
   }
 
-  claim if marked.has(false) {
+  claim if roles.has(:outside) {
     any index, row in alignment.rows {
-      not marked[index] and result == count_set_apart(row, stances, columns)
+      roles[index] == :outside and result == count_set_apart(row, stances, columns)
     }
   }
 
   var margin: Size = 0
   for index, row in alignment.rows {
-    if marked[index] { continue }
+    if roles[index] != :outside { continue }
     count = differences(row, stances, columns)
     if count == 0 { return 0 }
     if margin == 0 or count < margin { margin = count }

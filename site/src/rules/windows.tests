@@ -3,8 +3,13 @@ import ./reading
 // The first `members` rows are the group. Each window is given as "columns:margin".
 fn offered(rows: Str, members: Int, longest: Size) -> List<Text> {
   alignment = reading.parse(rows.replace(" ", "\n"))
-  marked = List.filled_by(alignment.rows.size, index => index < members)
-  find(alignment, marked, longest).map(found => "{found.columns.label()}:{found.margin}")
+  roles = List.filled_by(alignment.rows.size, index => if index < members {
+    Role.marked
+  } else {
+    :outside
+  })
+
+  find(alignment, roles, longest).map(found => "{found.columns.label()}:{found.margin}")
 }
 
 test "outside rows may differ in different columns, if the window holds them all" {
@@ -69,7 +74,11 @@ test "margins agree with a plain count, and windows don't overlap" (
   for edit row in rows { row.add("G") }
 
   var seen = Set<Int>()
-  for found in find(reading.parse(rows.join("\n")), [true, false, true, false], longest) {
+  for found in find(
+    reading.parse(rows.join("\n")),
+    [:marked, :outside, :marked, :outside],
+    longest,
+  ) {
     inside = List.filled_by(found.columns.size(), offset => found.columns.start + offset)
     counts = [rows[1], rows[3]].map(other => inside.count(at => {
       rows[0][at] == rows[2][at]

@@ -26,8 +26,8 @@ pub fn spot(which: Which) -> Spot { @spots[Int(which)] }
 // They start near the two ends, with A on a marked row and B outside the group.
 fn first_spots() -> List<Spot> {
   width = study.alignment.width
-  hers = study.marked.find(true) else 0
-  other = if hers == 0 { max(study.marked.find(false) else 1, 1) } else { 0 }
+  hers = study.roles.find(:marked) else 0
+  other = if hers == 0 { max(study.roles.find_where(it => it != :marked) else 1, 1) } else { 0 }
   [Spot { row: hers, column: width / 15 }, Spot { row: other, column: width - 1 - width / 15 }]
 }
 

@@ -12,7 +12,7 @@ pub type Length = Int where 1 <= it <= length_limit
 // A primer is about 20 letters long.
 pub var longest: Length = 20
 
-pub live found = windows.find(study.alignment, study.marked, @longest)
+pub live found = windows.find(study.alignment, study.roles, @longest)
 
 // These get their number drawn above them, in a badge that's this wide.
 pub const badge_width = 18.0

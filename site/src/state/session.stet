@@ -41,13 +41,13 @@ fn resume(take work: Work) {
     return
   }
 
-  if work.marked.size == study.marked.size { study.mark_only(work.marked) }
+  if work.marked.size == study.roles.size { study.mark_only(work.marked) }
   finder.set_longest(work.longest)
   cursors.start_over()
 }
 
 task save {
-  restart on @source, @refused, study.title, study.marked, finder.longest
+  restart on @source, @refused, study.title, study.roles, finder.longest
 
   work = work_so_far() else return
   if work == @own.value and not @is_unsaved { return }
@@ -57,7 +57,12 @@ task save {
 
 fn work_so_far() -> Work? {
   if @refused is some(work) { return work }
-  Work { title: study.title, text: try @source, marked: study.marked, longest: finder.longest }
+  Work {
+    title: study.title,
+    text: try @source,
+    marked: study.roles.map(it => it == :marked),
+    longest: finder.longest,
+  }
 }
 
 // If the text isn't an alignment, this fails before it changes anything.
@@ -72,7 +77,7 @@ fn show(title: Str, text: Str) {
 
 fn show_sample() {
   show(sample.title, sample.fasta()) catch _ { panic("the sample is aligned") }
-  study.mark_only(sample.marks(study.alignment))
+  study.assign(sample.roles(study.alignment))
   cursors.start_over()
 }
 
@@ -91,7 +96,7 @@ pub fn switch_to_sample() {
 // The sample is no loss, unless its marks have been changed.
 fn work_to_lose() -> Work? {
   work = try work_so_far()
-  if work.text == sample.fasta() and work.marked == sample.marks(study.alignment) { return none }
+  if work.text == sample.fasta() and study.roles == sample.roles(study.alignment) { return none }
   work
 }
 

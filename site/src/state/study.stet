@@ -2,6 +2,7 @@
 import ../rules/alignment { Alignment }
 import ../rules/group
 import ../rules/reading
+import ../rules/role { Role }
 import ../rules/row { Row }
 import ../rules/sample
 import ../rules/tally
@@ -11,11 +12,11 @@ pub var title: Text = sample.title
 // Every canvas watches this, and would keep a copy of its own if it weren't frozen.
 pub var alignment = Frozen.of(read_sample())
 
-pub var marked = sample.marks(@alignment)
+pub var roles = sample.roles(@alignment)
 var last_ticked: Size? = none
 
-pub live marked_count = @marked.count(is_marked => is_marked)
-pub live stances = group.stances(@alignment, @marked)
+pub live marked_count = @roles.count(it => it == :marked)
+pub live stances = group.stances(@alignment, @roles)
 pub live tallies = tally.of_columns(@alignment)
 pub live consensus = Row("Consensus", @tallies.map(votes => votes.consensus()))
 
@@ -29,15 +30,19 @@ pub fn replace_with(new_title: Str, take opened: Alignment) {
   clear_marks()
 }
 
-pub fn is_marked(row: Int) -> Bool { @marked.get(row) == true }
+pub fn is_marked(row: Int) -> Bool { @roles.get(row) == :marked }
 
 // With `extends`, the rows back to the one that was last ticked change too.
 pub fn tick(row: Size, is_on: Bool, extends: Bool = false) {
   other = if extends { @last_ticked else row } else { row }
-  @marked[min(row, other)..=max(row, other)].fill(is_on)
+  @roles[min(row, other)..=max(row, other)].fill(if is_on { :marked } else { :outside })
   @last_ticked = row
 }
 
-pub fn mark_only(rows: [Bool]) { (@marked, @last_ticked) = (rows, none) }
+pub fn assign(new_roles: [Role]) { (@roles, @last_ticked) = (new_roles, none) }
+
+pub fn mark_only(rows: [Bool]) {
+  assign(rows.map(is_on => if is_on { Role.marked } else { :outside }))
+}
 
 pub fn clear_marks() { mark_only(List.filled(@alignment.rows.size, false)) }

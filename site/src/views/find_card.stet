@@ -9,7 +9,7 @@ import ../state/study
 
 pub view FindCard(index: Size, find: Find) {
   live is_chosen = finder.chosen == index
-  live letters = report.letters(study.alignment, study.marked, study.stances, find.columns)
+  live letters = report.letters(study.alignment, study.roles, study.stances, find.columns)
 
   <li id="find-{index}" class="find" class.chosen={@is_chosen}>
     <button
@@ -35,10 +35,10 @@ pub view FindCard(index: Size, find: Find) {
 }
 
 view Evidence(find: Find) {
-  live dna = excerpt.of_group(study.alignment, study.marked, find.columns)
+  live dna = excerpt.of_group(study.alignment, study.roles, find.columns)
   live nearest =
-    report.outsiders_at(find.margin, study.alignment, study.marked, study.stances, find.columns)
-  live lookalikes = report.outsiders_having(@dna, study.alignment, study.marked)
+    report.outsiders_at(find.margin, study.alignment, study.roles, study.stances, find.columns)
+  live lookalikes = report.others_having(@dna, study.alignment, study.roles)
 
   <div class="evidence">
     <p class="nearest">
@@ -55,7 +55,7 @@ view Evidence(find: Find) {
       </p>
     }
     <ul class="own-positions muted">
-      for place, own in excerpt.of_members(study.alignment, study.marked, find.columns) key place {
+      for place, own in excerpt.of_members(study.alignment, study.roles, find.columns) key place {
         <li>
           if own.letters.is_empty() {
             "No letters of {own.name}"

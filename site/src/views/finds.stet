@@ -54,19 +54,20 @@ pub view Finds() {
 }
 
 fn download() {
-  text = spreadsheet.of_windows(study.alignment, study.marked, finder.found)
+  text = spreadsheet.of_windows(study.alignment, study.roles, finder.found)
 
   // Without a byte order mark, Excel garbles accents.
   Files.download(File(["\u{feff}{text}"], "windows.csv"))
 }
 
 view Obstacle() {
-  live obstacle = report.obstacle(study.alignment, study.marked, study.stances, finder.length_limit)
+  live obstacle = report.obstacle(study.alignment, study.roles, study.stances, finder.length_limit)
 
   <div class="obstacle">
     match @obstacle {
       :nothing_marked => <p>"Tick the rows of your species to find what sets it apart."</p>
       :everything_marked => <p>"Every row is marked. Leave some out to compare against."</p>
+      :rest_set_aside => <p>"No row is left to compare against. Bring some back."</p>
       :twins(names) => {
         <p>
           "No window can work, since no column sets {report.in_words(names)} apart from all of your rows."

@@ -10,7 +10,7 @@ pub view Marking() {
   <section class="marking">
     <header>
       <h2>"Your species"</h2>
-      <span class="marked-count">"{study.marked_count} of {study.marked.size} rows"</span>
+      <span class="marked-count">"{study.marked_count} of {study.roles.size} rows"</span>
       <button class="link end" disabled={study.marked_count == 0} on.click={study.clear_marks()}>
         "Clear"
       </button>

@@ -19,7 +19,7 @@ fn pointed() -> Text {
   }
 
   votes = study.tallies[column]
-  "{place} · consensus {Char(votes.consensus())} · {wording.of_votes(votes, study.marked.size)}"
+  "{place} · consensus {Char(votes.consensus())} · {wording.of_votes(votes, study.roles.size)}"
 }
 
 table Swatch | label: Str    | color: Literal {
