@@ -16,6 +16,29 @@ pub const padded = ">Oak\n???ACGTAC??\n>Elm\nTTGACGAACGG"
 pub const padded_and_wrapped = ">Oak\n?-?AC\n?-GT-?\n>Elm\nTTTACGAGTCC"
 pub const padded_up_to_n = ">Oak\n?N?-ACGT\n>Elm\nTTTTACGT"
 
+// Ash and Fir are short reads, Box has unknown letters, and Yew is just like Oak.
+table letters_of(name: Str) -> Str {
+  "Oak" or "Yew" => "AACCGTAGTCCA"
+  "Ash"          => "GACTGT------"
+  "Fir"          => "------AGCTCG"
+  "Box"          => "GACTGTAGNNCN"
+  else           => "GACTGTAGCTCG"
+}
+
+pub fn grove(names: Str) -> Text {
+  names.split(' ').list().map(name => ">{name}\n{letters_of(name)}\n").join("")
+}
+
+// Oak alone is marked.
+pub fn oak_tab(fasta: Str, longest: Int = 4) -> BrowserTab {
+  tab = tab_with(fasta)
+  tab.click("Oak")
+  tab.type("Longest window", "{longest}")
+  tab
+}
+
+pub fn rows_aside(tab: BrowserTab) -> List<Text> { tab.texts(css(".rows .aside .name")) }
+
 pub fn paste_alignment(tab: BrowserTab, text: Str) {
   tab.click("Paste an alignment")
   tab.paste("Aligned sequences", text)

@@ -22,7 +22,7 @@
   overflow-y: auto;
 }
 
-.marking { display: grid; gap: 0.5rem; }
+.marking { display: grid; gap: 0.5rem; outline: none; }
 .marking header { display: flex; align-items: baseline; gap: 0.6rem; }
 .marking h2 { font-size: 1.2rem; }
 
@@ -33,6 +33,7 @@
   font-size: 12.5px;
 }
 
+.aside-count { display: flex; align-items: baseline; justify-content: space-between; }
 .pick small { color: var(--muted-foreground); }
 
 .length { display: flex; align-items: center; }

@@ -1,6 +1,6 @@
 /* The alignment. Every lane has a name on the left, and the same columns on the right. */
 .sheet {
-  --names: min(var(--names-wanted), 36vw);
+  --names: min(var(--names-wanted), 36vw + 20px);
   flex: 1;
   min-height: 0;
   overflow: hidden auto;
@@ -18,18 +18,43 @@
 .rows .marked { background: var(--marked); }
 .marked .name { font-weight: 700; }
 
-.row-head {
+.aside .name { color: var(--muted-foreground); text-decoration: line-through; }
+.aside canvas { opacity: 0.45; }
+
+.rows .aside {
+  background: repeating-linear-gradient(135deg, var(--muted) 0 4px, transparent 4px 8px);
+}
+
+/* The padding keeps the button clear of the divider. */
+.row-head { display: flex; padding-right: 7px; }
+
+.row-head label {
   display: flex;
+  flex: 1;
   align-items: center;
   gap: 6px;
+  min-width: 0;
   min-height: 0;
-  padding: 0 8px 0 1rem;
+  padding-left: 1rem;
   font: inherit;
   cursor: pointer;
 }
 
 .row-head:hover { background: color-mix(in srgb, var(--primary-text) 10%, transparent); }
 .row-head input { flex: none; width: 14px; height: 14px; margin: 0; }
+
+.row-head button {
+  flex: none;
+  justify-content: center;
+  width: 21px;
+  height: 20px;
+  min-height: 0;
+  outline-offset: -2px;
+  color: var(--muted-foreground);
+}
+
+.row-head button:hover, .aside .row-head button { color: var(--primary-text); }
+.row-head svg { width: 13px; height: 13px; }
 .name { overflow: hidden; text-overflow: ellipsis; white-space: nowrap; }
 
 /* A surface lies over the canvases, takes the pointer, and holds whatever marks a column. */

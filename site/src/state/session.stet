@@ -15,6 +15,7 @@ pub data Work {
   title: Text = "",
   text: Text = "",
   marked: List<Bool> = [],
+  aside: List<Int> = [],  // These are row numbers, from 0.
   longest: finder.Length = 20,
 }
 
@@ -42,6 +43,7 @@ fn resume(take work: Work) {
   }
 
   if work.marked.size == study.roles.size { study.mark_only(work.marked) }
+  study.set_aside(work.aside)
   finder.set_longest(work.longest)
   cursors.start_over()
 }
@@ -61,6 +63,7 @@ fn work_so_far() -> Work? {
     title: study.title,
     text: try @source,
     marked: study.roles.map(it => it == :marked),
+    aside: study.aside,
     longest: finder.longest,
   }
 }
@@ -93,7 +96,7 @@ pub fn switch_to_sample() {
   offer_undo(earlier)
 }
 
-// The sample is no loss, unless its marks have been changed.
+// The sample is no loss, unless its marks have been changed or a row has been set aside.
 fn work_to_lose() -> Work? {
   work = try work_so_far()
   if work.text == sample.fasta() and study.roles == sample.roles(study.alignment) { return none }

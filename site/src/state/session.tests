@@ -1,5 +1,5 @@
 import test_tabs { BrowserTab, css, open_blank_tab, open_tab }
-import ../helpers { paste_alignment, tab_with, trees }
+import ../helpers { paste_alignment, rows_aside, tab_with, trees }
 
 with test_tabs
 
@@ -62,6 +62,37 @@ test "saved work that's padded with question marks opens without them, and keeps
   expect tab.texts(css(".marked .name")) == ["Oak"]
   tab.click(css("#find-0 > button"))
   expect tab.texts(css(".own-positions li")) == ["Position 1–6 of Oak"]
+}
+
+test "a row stays aside through a reload and an Undo, and a new alignment has none" {
+  tab = helpers.oak_tab(helpers.grove("Oak Elm Ash Fir"))
+  tab.click("Set Ash aside")
+  tab.reload()
+  expect rows_aside(tab) == ["Ash"]
+  paste_alignment(tab, trees)
+  expect rows_aside(tab) == []
+  tab.click("Undo")
+  expect rows_aside(tab) == ["Ash"] and tab.texts(css(".marked .name")) == ["Oak"]
+  expect rows_aside(open_tab("/")) == ["Ash"]
+}
+
+test "Undo restores a row that was set aside on the sample" {
+  tab = open_tab("/")
+  tab.click("Set Bog sundew 2 aside")
+  tab.click("Paste an alignment")
+  tab.click("Use the sample")
+  expect rows_aside(tab) == []
+  tab.click("Undo")
+  expect rows_aside(tab) == ["Bog sundew 2"] and tab.is_visible("4 of 36 rows")
+}
+
+test "older saved work has no row aside, and damaged work has only rows that exist" {
+  (field, expected) = each(("", ""), (`,"aside":[7,1,-1,1]`, "Elm"))
+  tab = open_blank_tab()
+  saved = `{"title":"Old","text":"Oak AC\nElm AG","marked":[true,false],"longest":9`
+  tab.store(:local, "work", "{saved}{field}}")
+  tab.visit("/")
+  expect rows_aside(tab).join(" ") == expected and tab.texts(css(".marked .name")) == ["Oak"]
 }
 
 // An earlier version of the page accepted this text.

@@ -1,4 +1,4 @@
-// The alignment that's open, and which of its rows are marked as the person's species.
+// The alignment that's open, and which of its rows are marked as the person's species or set aside.
 import ../rules/alignment { Alignment }
 import ../rules/group
 import ../rules/reading
@@ -16,6 +16,7 @@ pub var roles = sample.roles(@alignment)
 var last_ticked: Size? = none
 
 pub live marked_count = @roles.count(it => it == :marked)
+pub live aside = role.rows_with(@roles, :aside)
 pub live stances = group.stances(@alignment, @roles)
 pub live tallies = tally.of_columns(@alignment)
 pub live consensus = Row("Consensus", @tallies.map(votes => votes.consensus()))
@@ -27,22 +28,25 @@ fn read_sample() -> Alignment {
 pub fn replace_with(new_title: Str, take opened: Alignment) {
   @title = new_title
   @alignment = Frozen.of(opened)
-  clear_marks()
+  assign(List.filled(@alignment.rows.size, Role.outside))
 }
 
 pub fn is_marked(row: Int) -> Bool { @roles.get(row) == :marked }
 
+pub fn is_aside(row: Int) -> Bool { @roles.get(row) == :aside }
+
 // With `extends`, the rows back to the one that was last ticked change too.
 pub fn tick(row: Size, is_on: Bool, extends: Bool = false) {
-  other = if extends { @last_ticked else row } else { row }
-  @roles[min(row, other)..=max(row, other)].fill(if is_on { :marked } else { :outside })
-  @last_ticked = row
+  from = if extends { @last_ticked else row } else { row }
+  (@roles, @last_ticked) = (role.ticked(@roles, row, from, is_on), row)
 }
 
 pub fn assign(new_roles: [Role]) { (@roles, @last_ticked) = (new_roles, none) }
 
-pub fn mark_only(rows: [Bool]) {
-  assign(rows.map(is_on => if is_on { Role.marked } else { :outside }))
-}
+pub fn mark_only(rows: [Bool]) { assign(role.marking_only(@roles, rows)) }
 
-pub fn clear_marks() { mark_only(List.filled(@alignment.rows.size, false)) }
+pub fn clear_marks() { mark_only(List.filled(@roles.size, false)) }
+
+pub fn set_aside(rows: [Int]) { @roles = role.setting_aside(@roles, rows) }
+
+pub fn bring_back(rows: [Int]) { @roles = role.bringing_back(@roles, rows) }

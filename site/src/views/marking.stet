@@ -7,7 +7,7 @@ pub view Marking() {
   var typed = ""
   live picks = names.picks(study.alignment.rows.map(row => row.name), @typed)
 
-  <section class="marking">
+  <section class="marking" tabindex="-1">
     <header>
       <h2>"Your species"</h2>
       <span class="marked-count">"{study.marked_count} of {study.roles.size} rows"</span>
@@ -29,10 +29,21 @@ pub view Marking() {
       }
     >
       view row(pick) {
+        aside = study.aside.count(index => pick.marked.get(index) == true)
         <span class="pick">
-          {pick.label} <small>" {pick.count().with_noun("row", "rows")}"</small>
+          {pick.label}
+          <small>
+            " {(pick.count() - aside).with_noun("row", "rows")}"
+            if aside > 0 { ", and {aside} set aside" }
+          </small>
         </span>
       }
     </combobox.Combobox>
+    if not study.aside.is_empty() {
+      <p class="aside-count">
+        <span>"{study.aside.size.with_noun("row", "rows")} set aside"</span>
+        <button class="link" on.click={study.bring_back(copy study.aside)}>"Bring all back"</button>
+      </p>
+    }
   </section>
 }

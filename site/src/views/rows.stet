@@ -1,5 +1,6 @@
 // The sequences, each with its name and a canvas of its own.
 import browser
+import icons { Icon }
 import ../paint/sequence
 import ../state/camera
 import ../state/hover
@@ -9,8 +10,16 @@ import ../state/study
 pub view Rows() {
   <ol class="rows" aria-label="Sequences">
     for index, row in study.alignment.rows key index row_height 20 {
-      <li class="lane" class.marked={study.is_marked(index)} class.pointed-row={hover.row == index}>
-        <Name index={index} name={row.name}/>
+      <li
+        class="lane"
+        class.marked={study.is_marked(index)}
+        class.aside={study.is_aside(index)}
+        class.pointed-row={hover.row == index}
+      >
+        <div class="row-head">
+          <Name index={index} name={row.name}/>
+          <AsideButton index={index} name={row.name}/>
+        </div>
         <Letters index={index}/>
       </li>
     }
@@ -21,7 +30,7 @@ view Name(index: Size, name: Str) {
   // Only the click knows about Shift, and it comes before the change.
   var extends = false
 
-  <label class="row-head">
+  <label>
     <input
       type="checkbox"
       checked={study.is_marked(index)}
@@ -30,6 +39,20 @@ view Name(index: Size, name: Str) {
     />
     <span class="name" title={name}>{name}</span>
   </label>
+}
+
+// One button does both jobs, so that it keeps the keyboard's focus.
+view AsideButton(index: Size, name: Str) {
+  live is_aside = study.is_aside(index)
+
+  <button
+    class="plain"
+    aria-label={if @is_aside { "Bring {name} back" } else { "Set {name} aside" }}
+    data-tip={if @is_aside { "Bring back" } else { "Set aside" }}
+    on.click={if @is_aside { study.bring_back([index]) } else { study.set_aside([index]) }}
+  >
+    <Icon name={if @is_aside { icons.undo_2 } else { icons.circle_minus }}/>
+  </button>
 }
 
 view Letters(index: Int) {

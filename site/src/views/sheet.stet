@@ -16,7 +16,7 @@ const narrowest_names = 120
 const widest_names = 480
 
 pub view Sheet() {
-  var names_width = 170
+  var names_width = 190
 
   <div id="sheet" class="sheet" style.--names-wanted="{@names_width}px">
     <div class="sheet-head">
