@@ -1,4 +1,5 @@
 // What the page tests share.
+import csv
 import test_tabs { BrowserTab, css, open_tab }
 
 // This is small enough to work out every answer by hand, and each column is drawn 32 pixels wide.
@@ -38,6 +39,10 @@ pub fn oak_tab(fasta: Str, longest: Int = 4) -> BrowserTab {
 }
 
 pub fn rows_aside(tab: BrowserTab) -> List<Text> { tab.texts(css(".rows .aside .name")) }
+
+pub fn csv_column(tab: BrowserTab, column: Int) -> List<Text> {
+  csv.rows(tab.downloads()[0].text(), ',').map(line => line[column])
+}
 
 pub fn paste_alignment(tab: BrowserTab, text: Str) {
   tab.click("Paste an alignment")

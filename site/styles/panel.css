@@ -99,6 +99,24 @@
   overflow-wrap: anywhere;
 }
 
+.evidence h3 { font: 700 1em var(--font-sans); }
+.left-out-count { font-weight: 700; }
+.left-out { display: grid; gap: 0.3rem; width: 100%; margin: 0; padding: 0; list-style: none; }
+
+.left-out li {
+  display: flex;
+  flex-wrap: wrap;
+  justify-content: space-between;
+  gap: 0 0.5rem;
+  margin: 0;
+  padding-left: 0.5rem;
+  border-left: 2px solid var(--input);
+  overflow-wrap: anywhere;
+}
+
+.row-verdict { display: flex; align-items: center; gap: 0.3rem; font-style: italic; }
+.row-verdict.warning { font-weight: 700; }
+
 .own-positions { margin: 0; padding: 0; list-style: none; }
 .own-positions li { margin: 0; }
 

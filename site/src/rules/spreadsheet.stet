@@ -8,13 +8,13 @@ import ./windows { Find }
 
 const header: List<Text> = [
   "Window", "First column", "Last column", "Fewest differences", "Letters", "Row", "First position",
-  "Last position",
+  "Last position", "Set aside",
 ]
 
 // The line gives this window, with this row's own letters there and their positions in it.
 spec fn is_line_for(line: [Text], rank: Int, find: Find, member: Row) -> Bool {
   columns = find.columns
-  if line.size != 8 or columns.end > member.symbols.size { return false }
+  if line.size != 9 or columns.end > member.symbols.size { return false }
   before = excerpt.sequence(member.symbols[..columns.start]).size
   letters = excerpt.sequence(member.symbols[columns.start..columns.end])
   line[0] == signed_decimal(rank)
@@ -50,17 +50,25 @@ fn lines_of(alignment: Alignment, roles: [Role], found: [Find]) -> List<List<Tex
     }
   }
 
+  // No line hides a row that was set aside.
+  spec left_out = range_list(0, roles.size)
+    .filter(index => roles[index] == :aside)
+    .map(index => alignment.rows[index].name)
+  claim every line in result[1..] { line.size == 9 and line[8] == left_out.join("; ") }
+
+  aside = role.rows_with(roles, :aside).map(index => alignment.rows[index].name).join("; ")
   var lines: List<List<Text>> = [header]
   for index, find in found {
     lines.append(
-      excerpt.of_members(alignment, roles, find.columns).map(own => line_of(index + 1, find, own))
+      excerpt.of_members(alignment, roles, find.columns)
+        .map(own => line_of(index + 1, find, own, aside))
     )
   }
 
   lines
 }
 
-fn line_of(rank: Int, find: Find, own: Excerpt) -> List<Text> {
+fn line_of(rank: Int, find: Find, own: Excerpt, aside: Str) -> List<Text> {
   claim every member: Row {
     if own.is_from(member, find.columns) { is_line_for(result, rank, find, member) }
   }
@@ -75,6 +83,7 @@ fn line_of(rank: Int, find: Find, own: Excerpt) -> List<Text> {
     own.name,
     if has_letters { "{own.positions.start + 1}" } else { "" },
     if has_letters { "{own.positions.end}" } else { "" },
+    aside,
   ]
 }
 

@@ -6,6 +6,7 @@ import ../rules/report
 import ../rules/windows { Find }
 import ../state/finder
 import ../state/study
+import ./left_out { LeftOut }
 
 pub view FindCard(index: Size, find: Find) {
   live is_chosen = finder.chosen == index
@@ -53,6 +54,10 @@ view Evidence(find: Find) {
       <p class="warning">
         "On the other strand, these letters also occur in {report.in_words(@lookalikes.other_strand)}."
       </p>
+    }
+    if not study.aside.is_empty() {
+      <h3>"Set aside"</h3>
+      <LeftOut rows={study.aside} columns={find.columns}/>
     }
     <ul class="own-positions muted">
       for place, own in excerpt.of_members(study.alignment, study.roles, find.columns) key place {

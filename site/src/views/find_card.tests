@@ -1,5 +1,5 @@
 import test_tabs { BrowserTab, css }
-import ../helpers { tab_with }
+import ../helpers { grove, oak_tab, tab_with }
 
 with test_tabs
 
@@ -57,7 +57,7 @@ test "question marks that pad a row aren't copied or downloaded" {
   tab.click("Copy the letters")
   expect tab.copied() == "ACGTAC"
   tab.click("Download as CSV")
-  expect tab.downloads()[0].text().lines()[1..] == ["1,1,11,1,ACGTAC,Oak,1,6"]
+  expect tab.downloads()[0].text().lines()[1..] == ["1,1,11,1,ACGTAC,Oak,1,6,"]
 }
 
 test "any other question mark is copied as N" {
@@ -65,4 +65,39 @@ test "any other question mark is copied as N" {
   tab = with_oaks_window_chosen(fasta)
   tab.click("Copy the letters")
   expect tab.copied() == dna
+}
+
+test "the line, the card and the CSV all say which rows were set aside" {
+  tab = oak_tab(grove("Oak Elm Ash Fir Box"))
+  tab.click("Set Fir aside")
+  expect tab.texts(css(".outcome p"))
+    == ["1 window where your rows match and those that remain differ. 1 row is set aside."]
+  tab.click("Set Elm aside")
+  tab.click(css("#find-0 > button"))
+  expect tab.has_text(css(".outcome p"), "2 rows are set aside.")
+  expect tab.texts(headings) == ["Columns 1–4", "2+ differences"]
+  expect tab.texts(css(".evidence p")) == ["Nearest, with 2 differences: Ash and Box."]
+  expect tab.texts(css(".left-out li > *")) == ["Elm", "2 differences", "Fir", "not read here"]
+  expect tab.texts(warnings) == []
+  tab.click("Download as CSV")
+  expect helpers.csv_column(tab, 8) == ["Set aside", "Elm; Fir"]
+}
+
+test "with no row aside, nothing says that there is one" {
+  tab = with_oaks_window_chosen(">Oak\nAA\n>Elm\nCC")
+  expect tab.texts(css(".outcome p"))
+    == ["1 window where your rows match and every other row differs."]
+  expect tab.count(css(".left-out")) == 0
+}
+
+test "both warnings name rows that are aside, and one that's just like hers is a warning too" {
+  tab = oak_tab(">Oak\nAACC\n>Elm\nCCAA\n>Ash\nGGTT\n>Yew\nAACC")
+  tab.click("Set Ash aside")
+  tab.click("Set Yew aside")
+  tab.click(css("#find-0 > button"))
+  expect tab.texts(warnings) == [
+    "Dashes and unknowns aside, these letters also occur in Yew.",
+    "On the other strand, these letters also occur in Ash.",
+    "can't be told from yours",
+  ]
 }

@@ -31,7 +31,12 @@ pub view Finds() {
     } else {
       <p>
         <strong>{finder.found.size.with_noun("window", "windows")}</strong>
-        " where your rows match and every other row differs."
+        if study.aside.is_empty() {
+          " where your rows match and every other row differs."
+        } else {
+          " where your rows match and those that remain differ. "
+          <AsideCount/>
+        }
       </p>
       <button
         class="small icon"
@@ -51,6 +56,12 @@ pub view Finds() {
   if @shown < finder.found.size {
     <button on.click={@extra_cards = @shown}>"Show more"</button>
   }
+}
+
+view AsideCount() {
+  <span class="left-out-count">
+    "{study.aside.size.with_noun("row is", "rows are")} set aside."
+  </span>
 }
 
 fn download() {
@@ -84,5 +95,6 @@ view Obstacle() {
         "No window works, even at {finder.length_limit} columns. Wherever your rows match each other, some other row can't be told from them."
       </p>
     }
+    if not study.aside.is_empty() { <AsideCount/> }
   </div>
 }

@@ -42,7 +42,8 @@ test "each row's own positions skip its dashes, and a lookalike is pointed out" 
   expect tab.texts(css(".own-positions li")) == ["Position 3–6 of Oak", "Position 5–8 of Ash"]
   expect tab.is_visible("Dashes and unknowns aside, these letters also occur in Elm.")
   tab.click("Download as CSV")
-  expect tab.downloads()[0].text().lines()[1..] == ["1,5,9,2,ACTG,Oak,3,6", "1,5,9,2,ACTG,Ash,5,8"]
+  expect tab.downloads()[0].text().lines()[1..]
+    == ["1,5,9,2,ACTG,Oak,3,6,", "1,5,9,2,ACTG,Ash,5,8,"]
 }
 
 test "an unknown letter earns no window, and each empty search says why" {
@@ -114,11 +115,11 @@ test "the download gives each row's own letters beside its positions, for each w
   tab = with_patchy_rows_marked()
   tab.click("Download as CSV")
   expect tab.downloads()[0].text().lines() == [
-    "Window,First column,Last column,Fewest differences,Letters,Row,First position,Last position",
-    "1,1,6,1,CCGAT,Oak,1,5",
-    "1,1,6,1,GNAN,Ash,1,4",
-    "2,8,8,1,G,Oak,7,7",
-    "2,8,8,1,G,Ash,6,6",
+    "Window,First column,Last column,Fewest differences,Letters,Row,First position,Last position,Set aside",
+    "1,1,6,1,CCGAT,Oak,1,5,",
+    "1,1,6,1,GNAN,Ash,1,4,",
+    "2,8,8,1,G,Oak,7,7,",
+    "2,8,8,1,G,Ash,6,6,",
   ]
 }
 
@@ -130,7 +131,7 @@ test "a window that's all gap has no letters to copy, and no positions" {
   expect tab.texts(css(".own-positions li")) == ["No letters of Oak"]
   expect tab.is_disabled("Copy the letters")
   tab.click("Download as CSV")
-  expect tab.downloads()[0].text().lines()[1..] == ["1,2,2,1,,Oak,,"]
+  expect tab.downloads()[0].text().lines()[1..] == ["1,2,2,1,,Oak,,,"]
 }
 
 test "the download says that it's UTF-8, so that Excel keeps a name's accents" {
@@ -138,5 +139,5 @@ test "the download says that it's UTF-8, so that Excel keeps a name's accents" {
   tab.click("Chêne")
   tab.click("Download as CSV")
   expect tab.downloads()[0].body.starts_with("\u{feff}Window,")
-  expect tab.downloads()[0].text().lines()[1..] == ["1,1,1,1,A,Chêne,1,1"]
+  expect tab.downloads()[0].text().lines()[1..] == ["1,1,1,1,A,Chêne,1,1,"]
 }

@@ -69,7 +69,8 @@ test "choosing by name leaves a row aside, and ticking it brings it back marked"
   expect tab.texts(marked_names) == ["Oak1"] and rows_aside(tab) == ["Oak2"]
   tab.click("Set Elm aside")
   expect tab.count(css(".find")) == 0
-  expect tab.texts(css(".obstacle")) == ["No row is left to compare against. Bring some back."]
+  expect tab.texts(css(".obstacle > *"))
+    == ["No row is left to compare against. Bring some back.", "2 rows are set aside."]
   tab.click("Oak2")
   expect tab.texts(marked_names) == ["Oak1", "Oak2"] and rows_aside(tab) == ["Elm"]
 }

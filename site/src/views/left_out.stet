@@ -1,0 +1,22 @@
+// The rows that a window leaves out, each with what can be said of it in those columns.
+import icons { Icon }
+import ../rules/span { Span }
+import ../rules/verdict
+import ../state/study
+
+pub view LeftOut(rows: [Int], columns: Span) {
+  <ul class="left-out">
+    for index in rows {
+      row = study.alignment.rows[index]
+      said = verdict.of_row(row, study.stances, columns)
+      <li>
+        <span class="whole-name">{row.name}</span>
+        " "
+        <span class="row-verdict" class.warning={said == :alike}>
+          if said == :alike { <Icon name={icons.triangle_alert}/> }
+          {said.label()}
+        </span>
+      </li>
+    }
+  </ul>
+}
