@@ -280,7 +280,7 @@ proof fn longer_is_no_worse(alignment: Alignment, roles: [Role], short: Find, lo
   claim short.margin <= long.margin
 }
 
-fn agreeing_from(stances: [Stance], start: Size, longest: Size) -> Span {
+pub fn agreeing_from(stances: [Stance], start: Size, longest: Size) -> Span {
   require start <= stances.size
   claim result.start == start and result.end <= stances.size and result.size() <= longest
   claim every column in start..result.end { stances[column] != :split }
