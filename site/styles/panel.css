@@ -120,6 +120,21 @@
 .own-positions { margin: 0; padding: 0; list-style: none; }
 .own-positions li { margin: 0; }
 
+/* These are dashed and unfilled, so that they don't look like windows. */
+.near-misses, .near-misses > ul, .near-miss { display: grid; gap: 0.5rem; }
+.near-misses h3 { font-size: 1.1rem; }
+.near-misses > ul { margin: 0; padding: 0; list-style: none; }
+.near-misses > p, .near-miss { font-size: 13px; }
+
+.near-miss {
+  margin: 0;
+  padding: 0.6rem 0.7rem;
+  border: 1px dashed var(--input);
+  border-radius: var(--radius);
+}
+
+.near-miss .row { --gap: 0.25rem; }
+
 .distances { flex: 0 1 auto; min-height: 0; background: var(--background); font-size: 13px; }
 .distances :is(td, th) { height: 2rem; padding: 0.3rem 0.5rem; }
 

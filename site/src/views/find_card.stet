@@ -14,6 +14,7 @@ pub view FindCard(index: Size, find: Find) {
 
   <li id="find-{index}" class="find" class.chosen={@is_chosen}>
     <button
+      id="find-button-{index}"
       class="plain"
       aria-expanded={@is_chosen}
       on.click={if @is_chosen { finder.clear_choice() } else { finder.choose(index) }}

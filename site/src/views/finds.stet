@@ -6,6 +6,7 @@ import ../rules/spreadsheet
 import ../state/finder
 import ../state/study
 import ./find_card { FindCard }
+import ./near_miss_list { NearMissList }
 
 const cards_at_a_time = 30
 
@@ -48,6 +49,7 @@ pub view Finds() {
       </button>
     }
   </div>
+  if finder.found.is_empty() { <NearMissList/> }
   <ol class="finds">
     for index, find in finder.found[..@shown] key find.columns.start {
       <FindCard index={index} find={find}/>

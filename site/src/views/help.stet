@@ -40,6 +40,14 @@ view Explanations() {
     </p>
   </section>
   <section>
+    <h3>"Setting rows aside"</h3>
+    <p>
+      "One short read can block every window. The button beside a row's name leaves it out of the "
+      "search, so a window then says nothing about that plant, beyond its verdict on the chosen "
+      "card. When there's no window, the near misses say which rows are in the way."
+    </p>
+  </section>
+  <section>
     <h3>"Cursors"</h3>
     <p>
       "Click a letter or use the arrow keys to move one cursor, and hold Shift for the other. A "
