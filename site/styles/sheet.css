@@ -18,8 +18,8 @@
 .rows .marked { background: var(--marked); }
 .marked .name { font-weight: 700; }
 
-.aside .name { color: var(--muted-foreground); text-decoration: line-through; }
-.aside canvas { opacity: 0.45; }
+.aside .name { color: var(--muted-foreground); font-style: italic; }
+.aside canvas { opacity: 0.55; }
 
 .rows .aside {
   background: repeating-linear-gradient(135deg, var(--muted) 0 4px, transparent 4px 8px);
@@ -44,8 +44,9 @@
 .row-head input { flex: none; width: 14px; height: 14px; margin: 0; }
 
 .row-head button {
+  display: grid;
   flex: none;
-  justify-content: center;
+  place-items: center;
   width: 21px;
   height: 20px;
   min-height: 0;
@@ -55,7 +56,18 @@
 
 .row-head button:hover, .aside .row-head button { color: var(--primary-text); }
 .row-head svg { width: 13px; height: 13px; }
-.name { overflow: hidden; text-overflow: ellipsis; white-space: nowrap; }
+
+/* Where a name doesn't fit, what follows its species goes first, and then its accession. */
+.name { display: flex; flex: 1; min-width: 0; }
+.name span { overflow: hidden; text-overflow: ellipsis; white-space: pre; }
+.name .before-species { min-width: 2em; }
+.name .species { flex: none; max-width: calc(100% - 2em); }
+.name .after-species { flex: 1 1 0; }
+
+/* A phone has no room for a species, and only the accession tells the rows apart. */
+@media (width < 560px) {
+  .name { display: block; overflow: hidden; text-overflow: ellipsis; white-space: nowrap; }
+}
 
 /* A surface lies over the canvases, takes the pointer, and holds whatever marks a column. */
 .surface {

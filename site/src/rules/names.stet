@@ -12,6 +12,8 @@ const tags = ["gi", "gb", "emb", "dbj", "ref", "lcl", "NC", "NG", "NM", "NR", "N
 // These stand between a genus and its epithet, for a hybrid or a plant that's in doubt.
 const qualifiers = ["x", "×", "cf.", "aff."]
 
+const flags = ["UNVERIFIED", "PREDICTED", "TPA", "TSA"]
+
 // A guess at the species, which is the first two words that aren't numbers or accession codes.
 fn species_of(name: Str) -> Text {
   var words = List<Text>()
@@ -24,6 +26,31 @@ fn species_of(name: Str) -> Text {
   }
 
   words.join(" ")
+}
+
+// A name, cut round its species, so that the rest can give way where there's little room.
+pub data Parts { before: Text, species: Text, after: Text }
+
+pub fn parts_of(name: Str) -> Parts {
+  words = spaced(name)
+  from = past_flag(words)
+  var start: Size? = none, end = from
+  for word in species_of(name[from..]).split(' ') {
+    at = end + (words[end..].find_bytes(word) else panic("a species' words are its name's"))
+    start = start else at
+    end = at + word.size
+  }
+
+  end += words[end..].find(' ') else words.size - end
+  Parts { before: name[..start else 0], species: name[start else 0..end], after: name[end..] }
+}
+
+// GenBank may put a flag such as "UNVERIFIED: " or "TPA_asm: " between an accession and its
+// species.
+fn past_flag(name: Str) -> Size {
+  (head, some(_)) = name.cut_text(": ") else return 0
+  word = head.cut_last(' ').1 else head
+  if flags.any(flag => word.starts_with(flag)) { head.size + 2 } else { 0 }
 }
 
 fn spaced(name: Str) -> Text { name.replace("_", " ").replace("|", " ") }
@@ -72,4 +99,18 @@ test "a species has the same rows, wherever their names came from" {
   space = each(" ", "_")
   names = plants.flat_map(plant => [plant, "{source}{plant} isolate 7".replace(" ", space)])
   expect picks(names, "").map(pick => (pick.label, pick.count())) == plants.map(plant => (plant, 2))
+}
+
+test "a name is cut round its species, whatever comes before it" {
+  before = each("", "MN774113.1 ", "NC_0463.1 ", "gi|12|gb|AB12.1| ", "_R_", "MN1.1 UNVERIFIED: ")
+  species = each("Quercus pubescens", "Quercus_pubescens", "Mentha × gracilis", "Chêne vert2")
+  after = each("", " voucher TSA12 gene: psbA")
+  expect parts_of("{before}{species}{after}") == Parts { before, species, after }
+}
+
+test "any name can be cut, and loses nothing" (pieces: List<u8>, rest: Text) {
+  stock = ["_R_", "_", "|", " ", "×", "é", "gb", "Oak", "A1", "7", "TPA: ", "cf."]
+  name = pieces.map(piece => Text(stock[Int(piece) % stock.size])).join("") + rest
+  parts = parts_of(name)
+  expect parts.before + parts.species + parts.after == name
 }

@@ -2,6 +2,7 @@
 import browser
 import icons { Icon }
 import ../paint/sequence
+import ../rules/names
 import ../state/camera
 import ../state/hover
 import ../state/look
@@ -29,15 +30,25 @@ pub view Rows() {
 view Name(index: Size, name: Str) {
   // Only the click knows about Shift, and it comes before the change.
   var extends = false
+  live parts = names.parts_of(name)
 
   <label>
     <input
       type="checkbox"
+      aria-label={name}
       checked={study.is_marked(index)}
       on.click={@extends = event.shift}
       on.change={study.tick(index, checked, extends: @extends)}
     />
-    <span class="name" title={name}>{name}</span>
+    <span class="name" title={name}>
+      if @parts.before.is_empty() {
+        <span>{name}</span>
+      } else {
+        <span class="before-species">{@parts.before}</span>
+        <span class="species">{@parts.species}</span>
+        <span class="after-species">{@parts.after}</span>
+      }
+    </span>
   </label>
 }
 

@@ -1,6 +1,7 @@
 // The alignment itself, in a box that scrolls.
 import extra/panes/divider { Divider }
 import ../paint/sequence
+import ../rules/names
 import ../state/camera
 import ../state/cursors
 import ../state/finder
@@ -15,8 +16,18 @@ import ./tracks { Tracks }
 const narrowest_names = 120
 const widest_names = 480
 
+// Until she drags the divider, there's room for each name as far as the end of its species.
+live fitted_width = (study.alignment.rows.map(row => room_for(row.name)).max() else 0).clamp(190, 360)
+
+// A character takes about 7 pixels, and the tick and the button take the rest.
+fn room_for(name: Str) -> Int {
+  parts = names.parts_of(name)
+  (parts.before.char_count() + parts.species.char_count()) * 7 + 76
+}
+
 pub view Sheet() {
-  var names_width = 190
+  var dragged_width: Int? = none
+  live names_width = @dragged_width else @fitted_width
 
   <div id="sheet" class="sheet" style.--names-wanted="{@names_width}px">
     <div class="sheet-head">
@@ -38,7 +49,7 @@ pub view Sheet() {
     </div>
     <div class="sheet-body">
       <Rows/>
-      <NamesDivider width={edit @names_width}/>
+      <NamesDivider width={@names_width} on.resize={@dragged_width = value}/>
       <Surface
         id="over-rows"
         role="application"
@@ -56,17 +67,17 @@ pub view Sheet() {
   </div>
 }
 
-view NamesDivider(edit width: Int) {
+view NamesDivider(width: Int, on.resize: Int) {
   var width_when_grabbed = 0
 
   <Divider
     class="names-divider"
     label="Width of the names"
-    size={@width}
+    size={width}
     least={narrowest_names}
     most={widest_names}
-    on.grab={@width_when_grabbed = @width}
-    on.move={@width = (@width_when_grabbed + value).clamp(narrowest_names, widest_names)}
+    on.grab={@width_when_grabbed = width}
+    on.move={on.resize((@width_when_grabbed + value).clamp(narrowest_names, widest_names))}
   />
 }
 
