@@ -1,6 +1,6 @@
 // When there's no window, finds the few outside rows that are in the way of one.
 import ./alignment { Alignment }
-import ./group { Stance }
+import ./contrast { Contrast }
 import ./role { Role }
 import ./windows { Find }
 
@@ -18,6 +18,7 @@ fn Blockage.rank(self) -> (Size, Int, [Int]) { (@rows.size, -@margin, @rows) }
 pub fn find(alignment: Alignment, roles: [Role], longest: Size) -> List<NearMiss> {
   require roles.size == alignment.rows.size
 
+  if not roles.has(:marked) { return [] }
   all = blockages(alignment, roles, longest)
   if all.any(blockage => blockage.rows.is_empty()) { return [] }
   leanest(all).map(blockage => {
@@ -28,14 +29,14 @@ pub fn find(alignment: Alignment, roles: [Role], longest: Size) -> List<NearMiss
 
 // What blocks the longest stretch from each column. A shorter one has those rows in its way too.
 fn blockages(alignment: Alignment, roles: [Role], longest: Size) -> List<Blockage> {
-  stances = group.stances(alignment, roles)
+  contrast = Contrast(alignment, roles)
   outside = role.rows_with(roles, :outside)
   var found = List<Blockage>()
   for start in 0..alignment.width {
-    columns = windows.agreeing_from(stances, start, longest)
+    columns = windows.agreeing_from(contrast.stances, start, longest)
     var blockage = Blockage { rows: [], margin: 0 }
-    for index in outside {
-      count = windows.differences(alignment.rows[index], stances, columns)
+    for place, index in outside {
+      count = contrast.count(place, columns)
       if count == 0 {
         blockage.rows.push(index)
       } else if blockage.margin == 0 or count < blockage.margin {

@@ -147,8 +147,7 @@ pub fn others_having(dna: Str, alignment: Alignment, roles: [Role]) -> Lookalike
   wanted = dna.bytes.map(cell.of_letter)
   turned = wanted.reversed().map(here => here.complement())
   prove turned == other_strand_of(forward)
-  unmarked =
-    List.filled_by(roles.size, index => Int(index)).filter(index => roles[index] != :marked)
+  unmarked = role.unmarked_rows(roles)
   on_same = unmarked.filter(index => occurs_in(alignment.rows[index], wanted))
   rest = unmarked.filter(index => not on_same.has(index))
   prove rest == others.filter(index => not has_letters(alignment.rows[index], forward))

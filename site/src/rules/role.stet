@@ -12,6 +12,13 @@ pub fn rows_with(roles: [Role], wanted: Role) -> List<Int> {
   List.filled_by(roles.size, index => Int(index)).filter(index => roles[index] == wanted)
 }
 
+pub fn unmarked_rows(roles: [Role]) -> List<Int> {
+  claim result == range_list(0, roles.size).filter(index => roles[index] != :marked)
+  claim every index in result { 0 <= index < roles.size }
+
+  List.filled_by(roles.size, index => Int(index)).filter(index => roles[index] != :marked)
+}
+
 // Ticks or unticks `row`, and the rows from there back to `from`.
 pub fn ticked(roles: [Role], row: Size, from: Size, is_on: Bool) -> List<Role> {
   require row < roles.size and from < roles.size

@@ -1,5 +1,6 @@
 // Finds short windows in which the marked rows match each other and differ from all the rest.
 import ./alignment { Alignment }
+import ./contrast { Contrast }
 import ./group { Stance }
 import ./layout { Layout, are_separate, without_overlaps }
 import ./role { Role }
@@ -123,134 +124,164 @@ pub fn find(alignment: Alignment, roles: [Role], longest: Size) -> List<Find> {
     }
   }
 
-  stances = group.stances(alignment, roles)
-  ranked = best_first(candidates(alignment, roles, stances, longest))
-  var layout = without_overlaps(ranked, alignment.width)
-  fill_in(edit layout, alignment, roles, stances, longest)
+  if not roles.has(:marked) { return [] }
+  contrast = Contrast(alignment, roles)
+  prove every columns: Span { means_the_same(contrast, alignment, roles, longest, columns) } by {
+    contrast_tells_truly(contrast, alignment, roles, longest, columns)
+  }
+
+  choose(contrast, longest)
+}
+
+// The marked rows agree in these columns, and every outside row differs somewhere in them.
+spec fn works(contrast: Contrast, longest: Int, columns: Span) -> Bool {
+  columns.size() <= longest
+    and columns.end <= contrast.stances.size
+    and (every column in columns.start..columns.end { contrast.stances[column] != :split })
+    and contrast.margin_in(columns) > 0
+}
+
+spec fn is_sound(contrast: Contrast, longest: Int, found: Find) -> Bool {
+  works(contrast, longest, found.columns) and found.margin == contrast.margin_in(found.columns)
+}
+
+spec fn means_the_same(
+  contrast: Contrast,
+  alignment: Alignment,
+  roles: [Role],
+  longest: Int,
+  columns: Span,
+) -> Bool {
+  require roles.size == alignment.rows.size
+
+  works(contrast, longest, columns)
+      == (columns.size() <= longest and distinguishes(alignment, roles, columns))
+    and if works(contrast, longest, columns) {
+      has_true_margin(alignment, roles, Find { columns, margin: contrast.margin_in(columns) })
+    }
+}
+
+proof fn contrast_tells_truly(
+  given: Contrast,
+  alignment: Alignment,
+  roles: [Role],
+  longest: Int,
+  columns: Span,
+) {
+  require given.is_of(alignment, roles) and roles.has(:marked)
+  claim means_the_same(given, alignment, roles, longest, columns)
+
+  if columns.end <= alignment.width
+      and every column in columns.start..columns.end { given.stances[column] != :split } {
+    contrast.margin_is_true(given, alignment, roles, columns)
+    stances_count_truly(alignment, roles, given.stances, columns)
+    prove every row in alignment.rows {
+      (columns_apart(alignment, roles, row, columns) > 0)
+        == any column in columns.start..columns.end {
+          group.is_apart(alignment, roles, column, row.cells[column])
+        }
+    } by {
+      counting_finds_any(alignment, roles, row, columns)
+    }
+  }
+}
+
+proof fn counting_finds_any(alignment: Alignment, roles: [Role], row: Row, columns: Span) {
+  require roles.size == alignment.rows.size and columns.end <= alignment.width == row.cells.size
+  decreases columns.size()
+  claim (columns_apart(alignment, roles, row, columns) > 0)
+    == any column in columns.start..columns.end {
+      group.is_apart(alignment, roles, column, row.cells[column])
+    }
+
+  if columns.start < columns.end {
+    counting_finds_any(alignment, roles, row, Span { start: columns.start, end: columns.end - 1 })
+  }
+}
+
+fn choose(contrast: Contrast, longest: Size) -> List<Find> {
+  claim every found in result { is_sound(contrast, longest, found) }
+  claim is_ranked(result) and are_separate(result)
+  claim every rival: Span {
+    if works(contrast, longest, rival) {
+      result.first() is some(best) and contrast.margin_in(rival) <= best.margin
+    }
+  }
+
+  claim every columns: Span {
+    if works(contrast, longest, columns) {
+      any found in result {
+        found.columns.start < columns.end and columns.start < found.columns.end
+      }
+    }
+  }
+
+  ranked = best_first(candidates(contrast, longest))
+  var layout = without_overlaps(ranked, contrast.stances.size)
+  fill_in(edit layout, contrast, longest)
   by_margin(layout.found)
 }
 
-spec fn are_stances_of(stances: [Stance], alignment: Alignment, roles: [Role]) -> Bool {
-  roles.size == alignment.rows.size
-    and stances.size == alignment.width
-    and every column, stance in stances { group.describes(stance, alignment, roles, column) }
-}
-
 // The best window from each column that has one.
-fn candidates(alignment: Alignment, roles: [Role], stances: [Stance], longest: Size) -> List<Find> {
-  proved require are_stances_of(stances, alignment, roles)
-  claim every found in result {
-    distinguishes(alignment, roles, found.columns) and found.columns.size() <= longest
-  }
-
-  claim every found in result { has_true_margin(alignment, roles, found) }
-  claim every columns: Span {
-    if columns.size() <= longest and distinguishes(alignment, roles, columns) { result.size > 0 }
-  }
-
-  claim every rival: Find {
-    if could_offer(alignment, roles, longest, rival) {
-      any one in result { rival.margin <= one.margin }
+fn candidates(contrast: Contrast, longest: Size) -> List<Find> {
+  claim every found in result { is_sound(contrast, longest, found) }
+  claim every rival: Span {
+    if works(contrast, longest, rival) {
+      any one in result { contrast.margin_in(rival) <= one.margin }
     }
   }
 
   var found = List<Find>()
-  for start in 0..alignment.width {
-    invariant every earlier: Span {
-      if earlier.start < start
-          and earlier.size() <= longest
-          and distinguishes(alignment, roles, earlier) {
-        found.size > 0
+  for start in 0..contrast.stances.size {
+    invariant every rival: Span {
+      if rival.start < start and works(contrast, longest, rival) {
+        any one in found { contrast.margin_in(rival) <= one.margin }
       }
     }
 
-    invariant every rival: Find {
-      if rival.columns.start < start and could_offer(alignment, roles, longest, rival) {
-        any one in found { rival.margin <= one.margin }
-      }
-    }
-
-    if best_from(start, alignment, roles, stances, longest) is some(best) { found.push(best) }
+    if best_from(start, contrast, longest) is some(best) { found.push(best) }
   }
 
   found
 }
 
 // The longest window from this column, if it distinguishes. A shorter one can't do better.
-fn best_from(
-  start: Size,
-  alignment: Alignment,
-  roles: [Role],
-  stances: [Stance],
-  longest: Size,
-) -> Find? {
-  proved require are_stances_of(stances, alignment, roles) and start < alignment.width
+fn best_from(start: Size, contrast: Contrast, longest: Size) -> Find? {
+  proved require start < contrast.stances.size
   claim if result is some(best) {
-    best.columns.start == start < best.columns.end and could_offer(alignment, roles, longest, best)
+    best.columns.start == start < best.columns.end and is_sound(contrast, longest, best)
   }
 
-  claim every other: Span {
-    if other.start == start and other.size() <= longest and distinguishes(alignment, roles, other) {
-      result is not none
+  claim every rival: Span {
+    if rival.start == start and works(contrast, longest, rival) {
+      result is some(best) and contrast.margin_in(rival) <= best.margin
     }
   }
 
-  claim every rival: Find {
-    if rival.columns.start == start and could_offer(alignment, roles, longest, rival) {
-      result is some(best) and rival.margin <= best.margin
-    }
-  }
-
-  columns = agreeing_from(stances, start, longest)
-  margin = margin_in(alignment, roles, stances, columns)
-  proof stances_count_truly(alignment, roles, stances, columns)
-  prove if roles.has(:marked) and roles.has(:outside) {
-    has_true_margin(alignment, roles, Find { columns, margin })
-  }
-
-  prove every rival: Find {
-    if rival.columns.start == start and could_offer(alignment, roles, longest, rival) {
-      0 < margin and rival.margin <= margin
-    }
-  } by {
-    longer_is_no_worse(alignment, roles, rival, Find { columns, margin })
-  }
-
+  columns = agreeing_from(contrast.stances, start, longest)
+  margin = contrast.margin_in(columns)
   if margin > 0 { Find { columns, margin } } else { none }
 }
 
 // Where there's no room for a full-length window, there may be for a shorter one.
-fn fill_in(
-  edit layout: Layout,
-  alignment: Alignment,
-  roles: [Role],
-  stances: [Stance],
-  longest: Size,
-) {
-  proved require are_stances_of(stances, alignment, roles)
-  require layout.is_taken.size == alignment.width
+fn fill_in(edit layout: Layout, contrast: Contrast, longest: Size) {
+  require layout.is_taken.size == contrast.stances.size
   claim every one in old layout.found { layout.found.has(one) }
   claim every one in layout.found {
-    (old layout.found).has(one) or could_offer(alignment, roles, longest, one)
+    (old layout.found).has(one) or is_sound(contrast, longest, one)
   }
 
   claim every columns: Span {
-    if columns.size() <= longest and distinguishes(alignment, roles, columns) {
-      layout.reaches(columns)
-    }
+    if works(contrast, longest, columns) { layout.reaches(columns) }
   }
 
-  for start in 0..alignment.width {
+  for start in 0..contrast.stances.size {
     invariant every earlier: Span {
-      if earlier.start < start
-          and earlier.size() <= longest
-          and distinguishes(alignment, roles, earlier) {
-        layout.reaches(earlier)
-      }
+      if earlier.start < start and works(contrast, longest, earlier) { layout.reaches(earlier) }
     }
 
     room = layout.room_from(start, longest)
-    if best_from(start, alignment, roles, stances, room) is some(best) { layout.add(best) }
+    if best_from(start, contrast, room) is some(best) { layout.add(best) }
   }
 }
 
@@ -272,14 +303,6 @@ proof fn stances_count_truly(
   }
 }
 
-proof fn longer_is_no_worse(alignment: Alignment, roles: [Role], short: Find, long: Find) {
-  require roles.size == alignment.rows.size
-  require short.columns.start == long.columns.start
-  require short.columns.end <= long.columns.end <= alignment.width
-  require has_true_margin(alignment, roles, short) and has_true_margin(alignment, roles, long)
-  claim short.margin <= long.margin
-}
-
 pub fn agreeing_from(stances: [Stance], start: Size, longest: Size) -> Span {
   require start <= stances.size
   claim result.start == start and result.end <= stances.size and result.size() <= longest
@@ -296,37 +319,6 @@ pub spec fn count_set_apart(outside: Row, stances: [Stance], columns: Span) -> I
 
   range_list(columns.start, columns.end)
     .count(column => stances[column].sets_apart(outside.cells[column]))
-}
-
-// This is 0 if there's no outside row.
-fn margin_in(alignment: Alignment, roles: [Role], stances: [Stance], columns: Span) -> Size {
-  require roles.size == alignment.rows.size and columns.end <= stances.size == alignment.width
-  claim (result > 0)
-    == (roles.has(:outside) and every index, row in alignment.rows {
-      roles[index] != :outside or any column in columns.start..columns.end {
-        stances[column].sets_apart(row.cells[column])
-      }
-    })
-
-  claim every index, row in alignment.rows {
-    roles[index] != :outside or result <= count_set_apart(row, stances, columns)
-  }
-
-  claim if roles.has(:outside) {
-    any index, row in alignment.rows {
-      roles[index] == :outside and result == count_set_apart(row, stances, columns)
-    }
-  }
-
-  var margin: Size = 0
-  for index, row in alignment.rows {
-    if roles[index] != :outside { continue }
-    count = differences(row, stances, columns)
-    if count == 0 { return 0 }
-    if margin == 0 or count < margin { margin = count }
-  }
-
-  margin
 }
 
 // In how many of these columns the row differs from the whole group.

@@ -17,7 +17,8 @@ const narrowest_names = 120
 const widest_names = 480
 
 // Until she drags the divider, there's room for each name as far as the end of its species.
-live fitted_width = (study.alignment.rows.map(row => room_for(row.name)).max() else 0).clamp(190, 360)
+live fitted_width =
+  (study.alignment.rows.map(row => room_for(row.name)).max() else 0).clamp(190, 360)
 
 // A character takes about 7 pixels, and the tick and the button take the rest.
 fn room_for(name: Str) -> Int {
