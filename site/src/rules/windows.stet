@@ -23,7 +23,7 @@ spec fn tells_each_pair_apart(alignment: Alignment, roles: [Role], columns: Span
 }
 
 // This is the brief's rule, in terms of the rows alone.
-spec fn distinguishes(alignment: Alignment, roles: [Role], columns: Span) -> Bool {
+pub spec fn distinguishes(alignment: Alignment, roles: [Role], columns: Span) -> Bool {
   require roles.size == alignment.rows.size
   claim if result { tells_each_pair_apart(alignment, roles, columns) }
 
@@ -186,7 +186,7 @@ proof fn contrast_tells_truly(
   }
 }
 
-proof fn counting_finds_any(alignment: Alignment, roles: [Role], row: Row, columns: Span) {
+pub proof fn counting_finds_any(alignment: Alignment, roles: [Role], row: Row, columns: Span) {
   require roles.size == alignment.rows.size and columns.end <= alignment.width == row.cells.size
   decreases columns.size()
   claim (columns_apart(alignment, roles, row, columns) > 0)
@@ -285,7 +285,7 @@ fn fill_in(edit layout: Layout, contrast: Contrast, longest: Size) {
   }
 }
 
-proof fn stances_count_truly(
+pub proof fn stances_count_truly(
   alignment: Alignment,
   roles: [Role],
   stances: [Stance],
