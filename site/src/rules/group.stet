@@ -35,6 +35,7 @@ pub fn Stance.sets_apart(self, outside: Cell) -> Bool {
 // The stance says just what the rows do.
 pub spec fn describes(stance: Stance, alignment: Alignment, roles: [Role], column: Int) -> Bool {
   (stance != :split) == agrees(alignment, roles, column)
+    and (if stance is :shared(common) { common.is_known() })
     and (stance == :split or every outside: Cell {
       stance.sets_apart(outside)
         == (roles.has(:marked) and is_apart(alignment, roles, column, outside))
