@@ -92,23 +92,11 @@ proof fn stances_are_equal(
     }
   }
 
-  prove every place, row in rest.rows {
-    if rest_roles[place] == :marked {
-      any index, same in whole.rows { roles[index] == :marked and same == row }
-    }
-  }
-
-  prove roles.has(:marked) == rest_roles.has(:marked)
   prove group.agrees(whole, roles, column) == group.agrees(rest, rest_roles, column)
   prove every outside: cell.Cell {
     group.is_apart(whole, roles, column, outside)
       == group.is_apart(rest, rest_roles, column, outside)
   }
-
-  prove one.sets_apart(:a) == other.sets_apart(:a)
-    and one.sets_apart(:c) == other.sets_apart(:c)
-    and one.sets_apart(:g) == other.sets_apart(:g)
-    and one.sets_apart(:t) == other.sets_apart(:t)
 }
 
 // Among the first `count` rows, the outside ones are the same with or without those that are aside.

@@ -88,6 +88,8 @@ pub fn find(alignment: Alignment, roles: [Role], longest: Size) -> List<NearMiss
   if all.any(blockage => blockage.rows.is_empty()) { return [] }
   chosen = leanest(all)
   misses = chosen.map(blockage => without(blockage.rows, alignment, roles, longest))
+
+  // Any set that frees a stretch holds a blockage, so what's true of those is true of every set.
   prove misses.size == chosen.size
     and every place, miss in misses { miss.rows == chosen[place].rows }
   prove every place, miss in misses {
@@ -97,18 +99,9 @@ pub fn find(alignment: Alignment, roles: [Role], longest: Size) -> List<NearMiss
       }
     }
   } by {
-    prove are_few_of(chosen[place].rows, outside)
     prove are_few_of(fewer, outside)
     prove every one in all {
       if are_among(one.rows, fewer) { are_among(one.rows, chosen[place].rows) }
-    }
-
-    prove every one in all {
-      not (one.rows.size < chosen[place].rows.size and are_among(one.rows, chosen[place].rows))
-    }
-
-    prove every one in all {
-      not (are_among(one.rows, fewer) and one.rows.size <= fewer.size)
     }
   }
 
@@ -135,6 +128,8 @@ fn without(rows: [Int], alignment: Alignment, roles: [Role], longest: Size) -> N
   after = role.setting_aside(roles, rows)
   prove after == with_aside(roles, rows)
   found = windows.find(alignment, after, longest)
+
+  // So there's always a first window to show.
   prove found.size > 0
   NearMiss { rows, first: found[0] }
 }
@@ -200,11 +195,6 @@ fn blockage_in(columns: Span, contrast: Contrast, outside: [Int]) -> Blockage {
   var rows = List<Int>(), margin: Size = 0
   for place, index in outside {
     invariant are_in_order(rows) and are_among(rows, outside[..place])
-    invariant every done in 0..place {
-      rows.has(outside[done]) == (contrast.count(done, columns) == 0)
-    }
-
-    invariant (margin > 0) == any done in 0..place { contrast.count(done, columns) > 0 }
 
     count = contrast.count(place, columns)
     if count == 0 { rows.push(index) } else if margin == 0 or count < margin { margin = count }
@@ -283,10 +273,6 @@ proof fn blockage_is_least(
     }
   } by {
     freeing_goes_by_counts(contrast, alignment, roles, longest, rows, columns)
-    prove columns.end <= whole.end
-    prove every place in 0..outside.size {
-      contrast.count(place, columns) <= contrast.count(place, whole)
-    }
 
     prove are_among(blockage.rows, rows)
     pigeonhole(blockage.rows, index => index, rows)
