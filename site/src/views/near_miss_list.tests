@@ -122,3 +122,14 @@ test "a long accession gives way to a long species, even in bold" {
   tab.click(name)
   expect_whole_species(tab, "Metasequoia glyptostroboides")
 }
+
+test "a smaller alignment can be opened while rows are listed, and Undo lists them again" {
+  tab = oak_tab(grove("Oak Elm Ash Fir Box"))
+  if each(false, true) { tab.click("Set 2 rows aside for 9–12") }
+  before = tab.texts(css(".outcome, .near-miss, .find-title"))
+  helpers.paste_alignment(tab, "Oak AC\nElm AG")
+  expect tab.texts(css(".outcome")) == ["Tick the rows of your species to find what sets it apart."]
+  expect tab.texts(verdicts) == []
+  tab.click("Undo")
+  expect tab.texts(css(".outcome, .near-miss, .find-title")) == before
+}
