@@ -73,7 +73,8 @@ FASTA needs no guess, so use it if you can.
 its work if another tab has changed since.
 
 It's made for genes and barcodes of up to some thousands of columns. Sixty rows of 100,000 columns
-work, but took about ten seconds to open and were too large to save, which the page says.
+work, but took about ten seconds to open and were too large to save, which the page says. A search
+that ended in five near misses took two to four seconds there.
 
 ## The rules, and what's proved
 
@@ -118,11 +119,27 @@ These are proved for every input, of the functions in site/src/rules, whenever t
 - The CSV has a line for each window and marked row, with the window's columns and count, and that
   row's own letters and positions (spreadsheet.stet).
 
-**An outside row that has a window's letters is warned of, on either strand. No other row is.**
+**Setting rows aside gives the very windows that leaving them out of the paste would.**
 
-- Given the letters to copy, the first warning's rows are exactly the outside rows that have them,
-  in any columns. The second's are exactly the rest of those that have their reverse complement:
-  read backward, with A and T swapped, and C and G swapped (report.stet, cell.stet).
+- The windows, their order and their counts are all the same (aside.stet).
+- Every line of the CSV ends with the names of all the rows that are aside (spreadsheet.stet).
+- A verdict follows the rule above, given what the marked rows share in each column (verdict.stet).
+- A tick, a choice by name, Clear, setting aside and bringing back each change just the rows that
+  they should (role.stet).
+
+**Taking a near miss makes its window the first, and sets no row aside needlessly.**
+
+- Each has only outside rows, at least one and at most half. With those aside, the first window has
+  the columns and count that it gave. With only some of them aside, no stretch that short would do
+  (near_misses.stet).
+- If there's no window and a near miss exists, one is listed. Each that exists is listed, unless five
+  are that have no more rows. Fewest rows come first, and none is listed twice.
+
+**An unmarked row that has a window's letters is warned of, on either strand. No other row is.**
+
+- Given the letters to copy, the first warning's rows are exactly the rows, outside or aside, that
+  have them in any columns. The second's are exactly the rest of those that have their reverse
+  complement: read backward, with A and T swapped, and C and G swapped (report.stet, cell.stet).
 - On both strands, gaps and padding are skipped, U is T, and an unknown letter matches anything, but
   half of the window's known letters have to be found. A window with no letters has no warning.
 
@@ -131,20 +148,23 @@ Also, where a base or a gap outnumbers each of the others in its column, it's th
 
 The rest is only tested:
 
-- which rows a species' name picks;
+- which rows a species' name picks, and which part of a name is kept in view as its species;
 - where the text's lines break, that a well-formed text is split without complaint, and what's said
   of one that isn't;
 - that a text is split into the same rows whether it's padded with `?` or with dashes;
 - the letters to copy, where every marked row is unknown or unread somewhere in the window;
 - just where each window after the first starts and ends, the order of those that tie, and the
   reason that's given when there are none;
+- the order of near misses that have equally many rows, and so which of them make the five. The whole
+  list is tested against trying every set of rows;
+- that the line above the windows and the chosen card say which rows are aside;
 - how a warning words its rows, as in "Elm and 2 others";
 - ties in the consensus, the conservation strip, and percentages;
 - that the page gives the rules the right rows and columns, and all that it does with their answers:
   drawing, moving a cursor, copying, downloading and saving. The tests read the canvases' colors
   back, but only spot-check the letters' shapes.
 
-That there's a mark for each row, and that columns are in range, is checked at run time.
+That there's a role for each row, and that columns are in range, is checked at run time.
 
 ## Where the brief is silent
 
@@ -167,6 +187,9 @@ A biologist might choose some of these differently.
   it. The dialog shows the width and the first name before you open it. FASTA needs no guess.
 - Choosing by name takes a species to be a name's first two words, apart from numbers and accession
   codes. A hybrid, or a plant with cf. or aff., is a species of its own.
+- The names' column widens to fit the longest accession and species, up to 360 pixels, until you drag
+  its divider. If they still don't fit, the accession is cut short. On a phone, the name's end is.
+- A Shift-tick on a row that's aside brings that one row back, marked.
 - Each Clustal block has to have the first one's rows, in order. In plain rows, a block that repeats
   all the names so far continues them, one with only new names adds rows, and any other is refused.
 - Unknown letters have no vote in the consensus. Bases that tie are written as their IUPAC code,
