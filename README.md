@@ -21,7 +21,7 @@ It opens on a sample of made-up sundews, whose DNA is simulated.
 3. **Tick the rows of your species,** or choose it by name. The panel lists the windows that
    distinguish it, or says why there are none. Choose one to see its evidence and copy its letters,
    or download them all as CSV. The chosen one warns if another plant has its letters, on either
-   strand.
+   strand, and can be slid a column at a time.
 4. **Set a row aside** with the button beside its name, if it's in the way, as a short read often
    is. When there's no window, the panel lists near misses, which say which rows those are.
 5. **Click, and Shift-click,** to place two cursors. They report columns, each row's own positions,
@@ -31,6 +31,27 @@ Press `?` for help and the keys. The alignment, the marks and the rows set aside
 next visit, and replacing them can be undone for ten seconds. With several tabs open, each keeps its
 own work through a reload, and a new tab gets the work that changed last. Saved work that the page no
 longer accepts is put in the dialog to be corrected, and stays saved until you open something else.
+
+## Sliding the chosen window
+
+"Slide left" and "Slide right" move the chosen window one column, and keep its number of columns.
+
+- **It only slides to where it still distinguishes.** A button is disabled at that end of the
+  alignment. It's also disabled, and the card says why, if one more column would bring in a
+  difference between two marked rows, or lose an outside row's last difference.
+- The card, the copied letters, the CSV, and its band, number and outline all follow it. It keeps its
+  number and its place in the list, whatever its new count, and the card says where it slid from.
+- It may overlap a neighbor, which stays as it was. If its number would cover the neighbor's, it's
+  drawn just below. The view doesn't pan after it.
+- It goes back when you close the card, choose another window, change a mark or the length, set a row
+  aside or bring one back, or open an alignment. Nothing else moves it, not even choosing it again by
+  its number or a key. A slide isn't saved.
+- A button stays under the pointer, and keeps the focus even once it's disabled.
+
+**A question for the owner:** should a window slide on through columns where it doesn't distinguish?
+The request for sliding names only the alignment's ends as stops. But the brief offers a window only
+if every outside row differs inside it, and a slid one keeps its number, its letters to copy and its
+CSV lines. So the brief's rule wins there.
 
 ## Rows set aside, and near misses
 
