@@ -100,6 +100,10 @@
 }
 
 .evidence h3 { font: 700 1em var(--font-sans); }
+.slide-buttons { display: flex; gap: 0.25rem; }
+.slide-notes { display: grid; gap: 0.2rem; }
+.slide-notes > :first-child { margin-top: 0.4rem; }
+.slid-from { font-weight: 700; }
 .left-out-count { font-weight: 700; }
 .left-out { display: grid; gap: 0.3rem; width: 100%; margin: 0; padding: 0; list-style: none; }
 

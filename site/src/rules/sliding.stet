@@ -45,6 +45,13 @@ fn beside(columns: Span, side: Side, width: Size) -> Span? {
   }
 }
 
+// The search's windows, with the one in this place replaced by where it has slid to.
+pub fn in_place(found: [Find], place: Size, slid: Find) -> List<Find> {
+  require place < found.size
+
+  List.filled_by(found.size, index => if index == place { slid } else { found[index] })
+}
+
 // The search's running totals span the whole alignment, which is too much to build for each press.
 fn margin_in(alignment: Alignment, roles: [Role], stances: [Stance], columns: Span) -> Size {
   require roles.size == alignment.rows.size and columns.end <= stances.size == alignment.width

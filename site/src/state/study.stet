@@ -15,6 +15,9 @@ pub var alignment = Frozen.of(read_sample())
 pub var roles = sample.roles(@alignment)
 var last_ticked: Size? = none
 
+// This goes up whenever the roles change, even if it's back to what they once were.
+pub var roles_edition = 0
+
 pub live marked_count = @roles.count(it => it == :marked)
 pub live aside = role.rows_with(@roles, :aside)
 pub live stances = group.stances(@alignment, @roles)
@@ -38,15 +41,23 @@ pub fn is_aside(row: Int) -> Bool { @roles.get(row) == :aside }
 // With `extends`, the rows back to the one that was last ticked change too.
 pub fn tick(row: Size, is_on: Bool, extends: Bool = false) {
   from = if extends { @last_ticked else row } else { row }
-  (@roles, @last_ticked) = (role.ticked(@roles, row, from, is_on), row)
+  set_roles(role.ticked(@roles, row, from, is_on))
+  @last_ticked = row
 }
 
-pub fn assign(new_roles: [Role]) { (@roles, @last_ticked) = (new_roles, none) }
+pub fn assign(new_roles: [Role]) {
+  set_roles(new_roles)
+  @last_ticked = none
+}
+
+fn set_roles(take new_roles: List<Role>) {
+  if new_roles != @roles { (@roles, @roles_edition) = (new_roles, @roles_edition + 1) }
+}
 
 pub fn mark_only(rows: [Bool]) { assign(role.marking_only(@roles, rows)) }
 
 pub fn clear_marks() { mark_only(List.filled(@roles.size, false)) }
 
-pub fn set_aside(rows: [Int]) { @roles = role.setting_aside(@roles, rows) }
+pub fn set_aside(rows: [Int]) { set_roles(role.setting_aside(@roles, rows)) }
 
-pub fn bring_back(rows: [Int]) { @roles = role.bringing_back(@roles, rows) }
+pub fn bring_back(rows: [Int]) { set_roles(role.bringing_back(@roles, rows)) }

@@ -7,6 +7,7 @@ import ../rules/windows { Find }
 import ../state/finder
 import ../state/study
 import ./left_out { LeftOut }
+import ./slide_controls { SlideControls }
 
 pub view FindCard(index: Size, find: Find) {
   live is_chosen = finder.chosen == index
@@ -43,6 +44,7 @@ view Evidence(find: Find) {
   live lookalikes = report.others_having(@dna, study.alignment, study.roles)
 
   <div class="evidence">
+    <SlideControls/>
     <p class="nearest">
       "Nearest, with {find.margin.with_noun("difference", "differences")}: {report.in_words(@nearest)}."
     </p>

@@ -51,7 +51,8 @@ pub view Finds() {
   </div>
   if finder.found.is_empty() { <NearMissList/> }
   <ol class="finds">
-    for index, find in finder.found[..@shown] key find.columns.start {
+    // A card goes by where the search put its window, so that it keeps the focus through a slide.
+    for index, find in finder.offered[..@shown] key finder.found[index].columns.start {
       <FindCard index={index} find={find}/>
     }
   </ol>
@@ -67,7 +68,7 @@ view AsideCount() {
 }
 
 fn download() {
-  text = spreadsheet.of_windows(study.alignment, study.roles, finder.found)
+  text = spreadsheet.of_windows(study.alignment, study.roles, finder.offered)
 
   // Without a byte order mark, Excel garbles accents.
   Files.download(File(["\u{feff}{text}"], "windows.csv"))

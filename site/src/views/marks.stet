@@ -13,7 +13,7 @@ pub view WindowBands() {
     <Over class="band" columns={pin.columns}/>
   }
   if finder.chosen is some(index) {
-    <Over class="band chosen" columns={finder.found[index].columns}/>
+    <Over class="band chosen" columns={finder.offered[index].columns}/>
   }
 }
 

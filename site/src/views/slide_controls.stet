@@ -1,0 +1,41 @@
+// The buttons that slide the chosen window, and what there is to say about that.
+import icons { Icon }
+import ../rules/report
+import ../rules/sliding { Side }
+import ../state/finder
+
+pub view SlideControls() {
+  <div>
+    <div class="slide-buttons">
+      <SlideButton side={:left}><Icon name={icons.chevron_left}/>"Slide left"</SlideButton>
+      <SlideButton side={:right}>"Slide right"<Icon name={icons.chevron_right}/></SlideButton>
+    </div>
+    <div class="slide-notes" aria-live="polite">
+      if finder.slid is not none and finder.chosen is some(index) {
+        <span class="slid-from">"Slid from {finder.found[index].columns.label()}"</span>
+      }
+      for side in Side.all {
+        if obstacle(side) is some(words) {
+          <span class="slide-stop muted">"One column further {side.name}, {words}."</span>
+        }
+      }
+    </div>
+  </div>
+}
+
+// A button with `disabled` would drop the focus when the window got as far as it can go.
+view SlideButton(side: Side, children: view()) {
+  live can_move = finder.step_to(side) is some(:moves(_))
+
+  <button class="small" aria-disabled={not @can_move} on.click={finder.slide(side)}>
+    children()
+  </button>
+}
+
+fn obstacle(side: Side) -> Text? {
+  match try finder.step_to(side) {
+    :moves(_) | :at_end => none
+    :splits => "your rows would differ from each other"
+    :loses(names) => "nothing would set {report.in_words(names)} apart"
+  }
+}

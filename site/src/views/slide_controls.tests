@@ -1,0 +1,196 @@
+import test_tabs { BrowserTab, css }
+import ../helpers { oak_tab, tab_with }
+
+with test_tabs
+
+const titles = css(".find-title strong")
+const heading = css(".chosen .find-title > *")
+const notes = css(".slide-notes > *")
+const positions = css(".own-positions li")
+const warnings = css(".evidence .warning")
+
+const three_trees = ">Oak\nGA-TCCATGGCTAAGC\n>Elm\nGACTCCGTAGCTAAGC\n>Ash\nGACTCCGTGACTAAGC"
+const two_oaks = ">Oak1\nG-ATCAGTCCTA\n>Oak2\nGCATCAGTCCTA\n>Elm\nGCATCGATCCTA"
+const near_the_start = ">Oak\nCATGACTTGC\n>Elm\nCACGACTTGC"
+const side_by_side = ">Oak\nACGTCAGGATCC\n>Elm\nACGTTAGGCTCC"
+
+// This opens the card with that number, or closes it.
+fn click_card(tab: BrowserTab, number: Int) { tab.click(css("#find-button-{number - 1}")) }
+
+fn slide(tab: BrowserTab, side: Str, times: Int = 1) {
+  for _ in 0..times { tab.click("Slide {side}") }
+}
+
+fn copied_letters(tab: BrowserTab) -> Text {
+  tab.click("Copy the letters")
+  tab.copied() else panic("something was copied")
+}
+
+fn csv_lines(tab: BrowserTab) -> List<Text> {
+  tab.click("Download as CSV")
+  download = tab.downloads().last() else panic("there's a download")
+  download.text().lines()[1..].map(line => Text(line))
+}
+
+test "the whole card and the CSV follow a slide, and it keeps its place whatever its count" {
+  tab = oak_tab(three_trees, longest: 6)
+  expect tab.texts(css(".find-title > *"))
+    == ["1", "Columns 6–11", "2+ differences", "2", "Columns 1–5", "1+ differences"]
+  click_card(tab, 1)
+  slide(tab, "left", times: 2)
+  expect tab.texts(css(".find-title > *"))
+    == ["1", "Columns 4–9", "1+ differences", "2", "Columns 1–5", "1+ differences"]
+  expect tab.texts(notes) == ["Slid from 6–11"]
+  expect tab.texts(css(".chosen .dna span")).join("") == "TCCATG"
+  expect tab.texts(css(".nearest")) == ["Nearest, with 1 difference: Ash."]
+  expect copied_letters(tab) == "TCCATG"
+  expect csv_lines(tab) == ["1,4,9,1,TCCATG,Oak,3,8,", "2,1,5,1,GATC,Oak,1,4,"]
+}
+
+test "sliding back by the keyboard gives just the window that she had" {
+  tab = oak_tab(three_trees, longest: 6)
+  click_card(tab, 1)
+  (cards, lines) = (tab.texts(css(".find")), csv_lines(tab))
+  slide(tab, "left", times: 3)
+  expect tab.texts(heading) == ["1", "Columns 3–8", "2+ differences"]
+  expect copied_letters(tab) == "TCCAT" and tab.texts(positions) == ["Position 3–7 of Oak"]
+  tab.focus("Slide right")
+  for key in ["enter", "space", "enter"] { tab.press(key) }
+  expect tab.is_focused("Slide right") and tab.texts(notes) == []
+  expect tab.texts(css(".find")) == cards and csv_lines(tab) == lines
+}
+
+fn with_both_oaks_slid() -> BrowserTab {
+  tab = tab_with(two_oaks)
+  tab.click("Oak1")
+  tab.click("Oak2")
+  tab.type("Longest window", "5")
+  click_card(tab, 1)
+  expect tab.texts(css(".find-title > *")) == ["1", "Columns 4–8", "2+ differences"]
+  slide(tab, "left")
+  tab
+}
+
+test "each marked row's own positions follow a slide" {
+  tab = with_both_oaks_slid()
+  expect tab.texts(heading) == ["1", "Columns 3–7", "2+ differences"]
+  expect copied_letters(tab) == "ATCAG"
+  expect tab.texts(positions) == ["Position 2–6 of Oak1", "Position 3–7 of Oak2"]
+}
+
+test "a slide stops at the alignment's start, outlasts a visit to Distances, and ends with its card" {
+  tab = oak_tab(near_the_start, longest: 5)
+  click_card(tab, 1)
+  expect tab.texts(titles) == ["Columns 2–6"] and tab.is_enabled("Slide left")
+  slide(tab, "left")
+  expect tab.texts(titles) == ["Columns 1–5"] and tab.texts(notes) == ["Slid from 2–6"]
+  expect tab.is_disabled("Slide left") and tab.is_focused("Slide left")
+  tab.press("enter")
+  expect copied_letters(tab) == "CATGA"
+  tab.click("Distances")
+  tab.click("Distinguishing windows")
+  expect tab.texts(titles) == ["Columns 1–5"]
+  click_card(tab, 1)
+  expect tab.texts(titles) == ["Columns 2–6"]
+  click_card(tab, 1)
+  expect tab.texts(titles) == ["Columns 2–6"]
+}
+
+test "a window may overlap its neighbor, and goes back when that's chosen" {
+  tab = oak_tab(side_by_side)
+  click_card(tab, 2)
+  expect tab.texts(titles) == ["Columns 5–8", "Columns 9–12"] and tab.is_disabled("Slide right")
+  slide(tab, "left", times: 2)
+  expect tab.texts(heading) == ["2", "Columns 7–10", "1+ differences"]
+  expect tab.texts(titles) == ["Columns 5–8", "Columns 7–10"]
+  click_card(tab, 1)
+  expect tab.texts(titles) == ["Columns 5–8", "Columns 9–12"]
+}
+
+test "the warnings follow a slide" {
+  tab = oak_tab(">Oak\nTGACCTAGGGGGGGG\n>Elm\nTGACTTAGGACCTAG", longest: 5)
+  click_card(tab, 2)
+  expect tab.texts(heading)[1] == "Columns 5–9"
+  expect tab.texts(warnings) == ["On the other strand, these letters also occur in Elm."]
+  slide(tab, "left")
+  expect copied_letters(tab) == "CCTAG"
+  expect tab.texts(warnings) == ["Dashes and unknowns aside, these letters also occur in Elm."]
+  slide(tab, "right", times: 2)
+  expect tab.texts(heading)[1] == "Columns 6–10"
+  expect copied_letters(tab) == "TAGGG" and tab.texts(warnings) == []
+}
+
+fn with_fir_aside_and_slid() -> BrowserTab {
+  tab = oak_tab(">Oak\nTTGCAGGATCCGTA\n>Elm\nTTGCAAGATCCGTA\n>Fir\nTTGCGGG-------", longest: 5)
+  tab.click("Set Fir aside")
+  click_card(tab, 1)
+  expect tab.texts(titles) == ["Columns 4–8"] and tab.texts(css(".row-verdict")) == ["1 difference"]
+  slide(tab, "right", times: 2)
+  expect tab.texts(titles) == ["Columns 6–10"]
+  tab
+}
+
+test "the verdicts follow a slide, and changing the length ends it" {
+  tab = with_fir_aside_and_slid()
+  expect tab.texts(css(".row-verdict")) == ["partly read here"]
+  expect csv_lines(tab) == ["1,6,10,1,GGATC,Oak,6,10,Fir"]
+  tab.type("Longest window", "6")
+  tab.type("Longest window", "5")
+  expect tab.texts(titles) == ["Columns 4–8"]
+}
+
+test "a window won't slide to where it no longer distinguishes, and says why" {
+  tab = with_both_oaks_slid()
+  tab.press("enter")
+  expect tab.is_disabled("Slide left") and tab.texts(titles) == ["Columns 3–7"]
+  expect tab.texts(notes)
+    == ["Slid from 4–8", "One column further left, your rows would differ from each other."]
+  slide(tab, "right", times: 4)
+  tab.press("enter")
+  expect tab.is_disabled("Slide right") and tab.is_enabled("Slide left")
+  expect tab.texts(notes)
+    == ["Slid from 4–8", "One column further right, nothing would set Elm apart."]
+  expect csv_lines(tab) == ["1,7,11,1,GTCCT,Oak1,6,10,", "1,7,11,1,GTCCT,Oak2,7,11,"]
+}
+
+test "changing a row's role ends a slide for good, even if the search finds the same window" {
+  (change, undo) = each(
+    ("Ash", "Ash"),
+    ("Set Ash aside", "Bring Ash back"),
+    ("Bring Yew back", "Set Yew aside"),
+    ("Bring all back", "Set Yew aside"),
+    ("Clear", "Oak"),
+  )
+  tab = oak_tab("{near_the_start}\n>Ash\nCACGACTTGC\n>Yew\nCACGACTTGC", longest: 5)
+  tab.click("Set Yew aside")
+  click_card(tab, 1)
+  slide(tab, "left")
+  expect tab.texts(titles) == ["Columns 1–5"]
+  tab.click(change)
+  expect not tab.texts(titles).has("Columns 1–5")
+  tab.click(undo)
+  expect tab.texts(titles) == ["Columns 2–6"] and tab.texts(notes) == []
+}
+
+test "opening an alignment ends a slide, and none is saved" {
+  tab = with_fir_aside_and_slid()
+  if each(true, false) {
+    tab.reload()
+  } else {
+    helpers.paste_alignment(tab, ">Oak\nAA\n>Elm\nCC\n>Fir\nGG")
+    tab.click("Undo")
+  }
+
+  click_card(tab, 1)
+  expect tab.texts(titles) == ["Columns 4–8"]
+}
+
+test "looking about, or choosing the same window or the same rows again, leaves a slide alone" {
+  tab = with_fir_aside_and_slid()
+  helpers.click_cell(tab, 2, 3)
+  for key in ["right", "+", "0", "n", "p"] { tab.press_in(css("#over-rows"), key) }
+  tab.scroll_by(css("#over-rows"), 40.0, 0.0)
+  tab.type("Mark by name", "Oak")
+  tab.press("enter")
+  expect tab.value("Mark by name") == "" and tab.texts(heading)[1] == "Columns 6–10"
+}
