@@ -1,7 +1,8 @@
 // The search for distinguishing windows, and the one that's been chosen and perhaps slid.
 import ../rules/sliding { Side, Step }
-import ../rules/spacing
+import ../rules/spacing { Pin }
 import ../rules/span { Span }
+import ../rules/viewport { Viewport }
 import ../rules/windows { Find }
 import ./camera
 import ./look
@@ -17,7 +18,7 @@ pub live found = windows.find(study.alignment, study.roles, @longest)
 
 // These get their number drawn above them, in a badge that's this wide.
 pub const badge_width = 18.0
-pub live numbered = spacing.pins(@found, camera.frame, badge_width)
+pub live numbered = pins(camera.frame, badge_width)
 
 // The choice is looked up in the results, so a window that stops distinguishing can't stay chosen.
 var picked: Span? = none
@@ -41,6 +42,16 @@ pub live offered: List<Find> = if @slid is some(window) and @chosen is some(inde
 } else {
   @found
 }
+
+// Which windows get a pin goes by where the search put them, so a slide takes no other's away.
+pub fn pins(frame: Viewport, room: F64) -> List<Pin> {
+  kept = spacing.pins(@found, frame, room)
+  (some(window), some(index)) = (@slid, @chosen) else return kept
+  spacing.moving(kept, index, window.columns, frame, room)
+}
+
+// A slid window's number goes below any that it would cover.
+pub fn badge_top(pin: Pin) -> F64 { if pin.is_crowded { badge_width } else { 0.0 } }
 
 pub fn set_longest(length: Length) {
   if length != @longest { (@longest, @last_slide) = (length, none) }

@@ -1,7 +1,6 @@
 // What's drawn over the columns.
 import browser
 import ../paint/sequence
-import ../rules/spacing
 import ../rules/span { Span }
 import ../state/camera
 import ../state/cursors { Which }
@@ -9,7 +8,7 @@ import ../state/finder
 import ../state/hover
 
 pub view WindowBands() {
-  for pin in spacing.pins(finder.found, camera.frame, 4.0) if pin.index != finder.chosen {
+  for pin in finder.pins(camera.frame, 4.0) if pin.index != finder.chosen {
     <Over class="band" columns={pin.columns}/>
   }
   if finder.chosen is some(index) {
@@ -19,7 +18,7 @@ pub view WindowBands() {
 
 pub view WindowNumbers() {
   for pin in finder.numbered {
-    <span class="rank" style.left="{pin.x}px">{pin.index + 1}</span>
+    <span class="rank" style.left="{pin.x}px" style.top="{finder.badge_top(pin)}px">{pin.index + 1}</span>
   }
 }
 

@@ -1,5 +1,4 @@
 // A map of the whole alignment, with a lens round the part that's in view.
-import ../rules/spacing
 import ../rules/span { Span }
 import ../rules/tally
 import ../state/camera
@@ -8,7 +7,7 @@ import ../state/study
 
 live peaks = tally.variation(study.tallies, 120)
 live whole = camera.frame.whole()
-live pips = spacing.pins(finder.found, @whole, 3.0)
+live pips = finder.pins(@whole, 3.0)
 
 fn percent(columns: Int) -> F64 { F64(columns) * 100.0 / F64(study.alignment.width) }
 

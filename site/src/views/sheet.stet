@@ -88,8 +88,12 @@ fn row_at(y: F64) -> Size {
 
 // The windows' numbers are along the top, where a click chooses one.
 fn tap_tracks(tap: PointerEvent) {
-  badge = finder.numbered.first_where(pin => (pin.x - tap.x).abs() <= finder.badge_width / 2.0)
-  if tap.y <= finder.badge_width and badge is some(pin) {
+  badge = finder.numbered.first_where(pin => {
+    (pin.x - tap.x).abs() <= finder.badge_width / 2.0
+      and 0.0 <= tap.y - finder.badge_top(pin) <= finder.badge_width
+  })
+
+  if badge is some(pin) {
     finder.choose(pin.index)
   } else {
     place_cursor(tap, none)

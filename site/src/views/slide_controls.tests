@@ -1,4 +1,4 @@
-import test_tabs { BrowserTab, css }
+import test_tabs { BrowserTab, css, wait }
 import ../helpers { oak_tab, tab_with }
 
 with test_tabs
@@ -193,4 +193,47 @@ test "looking about, or choosing the same window or the same rows again, leaves 
   tab.type("Mark by name", "Oak")
   tab.press("enter")
   expect tab.value("Mark by name") == "" and tab.texts(heading)[1] == "Columns 6–10"
+}
+
+// Each match's left edge and width, in pixels from the first column.
+fn extents(tab: BrowserTab, selector: Str) -> List<(F64, F64)> {
+  left = tab.bounding_box(css("#over-rows")).x
+  tab.bounding_boxes(css(selector)).map(box => (box.x - left, box.width))
+}
+
+fn click_tracks(tab: BrowserTab, x: F64, y: F64) {
+  tab.point_at(css("#over-tracks"), x, y)
+  tab.pointer_down()
+  tab.pointer_up()
+  wait(1s)
+}
+
+test "the outline, the number and the map's mark follow a slide, and the neighbor's stay" {
+  tab = oak_tab(side_by_side)
+  click_card(tab, 2)
+  wait(1s)
+  slide(tab, "left", times: 2)
+  expect extents(tab, ".band.chosen") == [(192.0, 128.0), (192.0, 128.0)]
+  expect extents(tab, ".band:not(.chosen)") == [(128.0, 128.0), (128.0, 128.0)]
+  expect extents(tab, ".surface .rank") == [(183.0, 18.0), (247.0, 18.0)]
+  column = tab.bounding_box(css("#overview")).width / 12.0
+  expect extents(tab, ".pip").map(pip => (pip.0 / column).round()) == [4.0, 6.0]
+  click_tracks(tab, 256.0, 9.0)
+  expect tab.texts(heading) == ["2", "Columns 7–10", "1+ differences"]
+}
+
+test "a window that slides right over another hides neither its band nor its number" {
+  (number, side, x) = each((1, "right", 320.0), (2, "left", 192.0))
+  tab = oak_tab(side_by_side)
+  click_card(tab, number)
+  wait(1s)
+  slide(tab, side, times: 4)
+  expect extents(tab, "#over-rows .band") == [(x - 64.0, 128.0), (x - 64.0, 128.0)]
+  badges = tab.bounding_boxes(css(".surface .rank"))
+  expect badges[number - 1].y == badges[2 - number].y + 18.0
+  click_tracks(tab, x, 27.0)
+  expect tab.texts(heading)[0] == "{number}" and tab.count(css(".slid-from")) == 1
+  click_tracks(tab, x, 9.0)
+  expect tab.texts(heading)[0] == "{3 - number}"
+  expect tab.texts(titles) == ["Columns 5–8", "Columns 9–12"]
 }
