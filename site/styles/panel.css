@@ -90,6 +90,7 @@
 
 .evidence {
   display: grid;
+  align-content: start;
   justify-items: start;
   gap: 0.5rem;
   margin: 0 0.7rem;
@@ -100,10 +101,6 @@
 }
 
 .evidence h3 { font: 700 1em var(--font-sans); }
-.slide-buttons { display: flex; gap: 0.25rem; }
-.slide-notes { display: grid; gap: 0.2rem; }
-.slide-notes > :first-child { margin-top: 0.4rem; }
-.slid-from { font-weight: 700; }
 .left-out-count { font-weight: 700; }
 .left-out { display: grid; gap: 0.3rem; width: 100%; margin: 0; padding: 0; list-style: none; }
 
@@ -123,6 +120,23 @@
 
 .own-positions { margin: 0; padding: 0; list-style: none; }
 .own-positions li { margin: 0; }
+
+.slide-buttons { display: flex; gap: 0.25rem; touch-action: manipulation; }
+.slide-notes { display: grid; gap: 0.2rem; }
+.slide-notes > :first-child { margin-top: 0.4rem; }
+.slid-from { font-weight: 700; }
+
+/* Nothing above the slide buttons may rewrap, as the heading grows or a scroll bar comes. */
+.chosen .find-title strong { white-space: nowrap; }
+.chosen .margin { overflow: hidden; text-overflow: ellipsis; }
+
+@media (width >= 900px) {
+  .panel [role="tabpanel"]:has(.find.chosen) { scrollbar-gutter: stable; }
+}
+
+@media (width < 900px) {
+  html:has(.find.chosen) { scrollbar-gutter: stable; }
+}
 
 /* These are dashed and unfilled, so that they don't look like windows. */
 .near-misses, .near-misses > ul, .near-miss { display: grid; gap: 0.5rem; }

@@ -1,8 +1,10 @@
 // One distinguishing window, which opens to show its evidence.
+import browser
 import icons { Icon }
 import widgets/toasts
 import ../rules/excerpt
 import ../rules/report
+import ../rules/sliding { Side }
 import ../rules/windows { Find }
 import ../state/finder
 import ../state/study
@@ -43,8 +45,17 @@ view Evidence(find: Find) {
     report.outsiders_at(find.margin, study.alignment, study.roles, study.stances, find.columns)
   live lookalikes = report.others_having(@dna, study.alignment, study.roles)
 
-  <div class="evidence">
-    <SlideControls/>
+  // If a slide shortened the list while it's scrolled to its end, the buttons would drop from under
+  // the pointer. So the card is never shorter after a slide than before it.
+  var least_height = 0.0
+
+  fn slide(side: Side) {
+    @least_height = document.element("div#evidence").get_bounding_client_rect().height
+    finder.slide(side)
+  }
+
+  <div id="evidence" class="evidence" style.min-height="{@least_height}px">
+    <SlideControls on.slide={slide(value)}/>
     <p class="nearest">
       "Nearest, with {find.margin.with_noun("difference", "differences")}: {report.in_words(@nearest)}."
     </p>

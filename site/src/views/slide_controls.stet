@@ -4,11 +4,15 @@ import ../rules/report
 import ../rules/sliding { Side }
 import ../state/finder
 
-pub view SlideControls() {
+pub view SlideControls(on.slide: Side) {
   <div>
     <div class="slide-buttons">
-      <SlideButton side={:left}><Icon name={icons.chevron_left}/>"Slide left"</SlideButton>
-      <SlideButton side={:right}>"Slide right"<Icon name={icons.chevron_right}/></SlideButton>
+      <SlideButton side={:left} on.press={on.slide(:left)}>
+        <Icon name={icons.chevron_left}/>"Slide left"
+      </SlideButton>
+      <SlideButton side={:right} on.press={on.slide(:right)}>
+        "Slide right"<Icon name={icons.chevron_right}/>
+      </SlideButton>
     </div>
     <div class="slide-notes" aria-live="polite">
       if finder.slid is not none and finder.chosen is some(index) {
@@ -24,12 +28,10 @@ pub view SlideControls() {
 }
 
 // A button with `disabled` would drop the focus when the window got as far as it can go.
-view SlideButton(side: Side, children: view()) {
+view SlideButton(side: Side, on.press, children: view()) {
   live can_move = finder.step_to(side) is some(:moves(_))
 
-  <button class="small" aria-disabled={not @can_move} on.click={finder.slide(side)}>
-    children()
-  </button>
+  <button class="small" aria-disabled={not @can_move} on.click={on.press()}>children()</button>
 }
 
 fn obstacle(side: Side) -> Text? {

@@ -1,4 +1,4 @@
-import test_tabs { BrowserTab, css, wait }
+import test_tabs { BrowserTab, css, open_blank_tab, wait }
 import ../helpers { oak_tab, tab_with }
 
 with test_tabs
@@ -236,4 +236,55 @@ test "a window that slides right over another hides neither its band nor its num
   click_tracks(tab, x, 9.0)
   expect tab.texts(heading)[0] == "{3 - number}"
   expect tab.texts(titles) == ["Columns 5–8", "Columns 9–12"]
+}
+
+// The last of many windows is chosen, so the list is scrolled to its end. One column to the left,
+// that card gains a note.
+fn with_last_card_open(width: Int) -> BrowserTab {
+  tab = open_blank_tab()
+  tab.add_touch_screen()
+  tab.visit("/")
+  tab.set_frame_rate(10)
+  tab.resize(width, 700)
+  helpers.paste_alignment(
+    tab,
+    ">Oak\n{"G".repeat(40)}TGACCTAGGGGGGGG\n>Elm\n{"A".repeat(40)}TGACTTAGGACCTAG",
+  )
+  tab.click("Oak")
+  tab.type("Longest window", "5")
+  click_card(tab, tab.count(css(".find")))
+  wait(1s)
+  tab
+}
+
+test "a button stays under the pointer as the card shrinks, even at the very end of the list" {
+  width = each(1280, 390)
+  tab = with_last_card_open(width)
+  tab.tap("Slide left")
+  expect tab.texts(notes) == ["Slid from 41–45"]
+  tab.scroll_by("Slide right", 0.0, 5000.0)
+  wait(1s)
+  before = tab.bounding_box("Slide right")
+  if width < 900 { tab.tap("Slide right") } else { tab.click("Slide right") }
+  wait(1s)
+  expect tab.texts(notes) == []
+  expect tab.bounding_box("Slide right") == before and tab.is_focused("Slide right")
+}
+
+test "a button stays under the pointer as the heading above it gets longer" {
+  tab = oak_tab(
+    ">Oak\n{"A".repeat(10_030)}\n>Elm\n{"A".repeat(9_993)}{"C".repeat(10)}{"A".repeat(27)}",
+    longest: 10,
+  )
+  tab.resize(320, 800)
+  click_card(tab, 1)
+  slide(tab, "left", times: 4)
+  expect tab.texts(heading) == ["1", "Columns 9,990–9,999", "6+ differences"]
+  before = tab.bounding_box("Slide right")
+  slide(tab, "right", times: 8)
+  expect tab.texts(heading) == ["1", "Columns 9,998–10,007", "6+ differences"]
+  for _ in 0..6 {
+    expect tab.bounding_box("Slide right") == before
+    slide(tab, "left")
+  }
 }
