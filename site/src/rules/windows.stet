@@ -51,7 +51,7 @@ spec fn columns_apart(alignment: Alignment, roles: [Role], outside: Row, columns
 }
 
 // Every outside row has at least that many differences, and one has just that many.
-spec fn has_true_margin(alignment: Alignment, roles: [Role], found: Find) -> Bool {
+pub spec fn has_true_margin(alignment: Alignment, roles: [Role], found: Find) -> Bool {
   require roles.size == alignment.rows.size and found.columns.end <= alignment.width
 
   (every index, row in alignment.rows {

@@ -29,8 +29,10 @@ data Slide { window: Find, roles_edition: Int }
 var last_slide: Slide? = none
 
 // This is none while the chosen window is where the search put it.
-pub live slid: Find? = if @last_slide is some(slide) and @chosen is some(index)
-    and slide.roles_edition == study.roles_edition and slide.window != @found[index] {
+pub live slid: Find? = if @last_slide is some(slide)
+    and @chosen is some(index)
+    and slide.roles_edition == study.roles_edition
+    and slide.window != @found[index] {
   slide.window
 } else {
   none
@@ -51,7 +53,9 @@ pub fn pins(frame: Viewport, room: F64) -> List<Pin> {
 }
 
 // A slid window's number goes below any that it would cover.
-pub fn badge_top(pin: Pin) -> F64 { if pin.is_crowded { badge_width } else { 0.0 } }
+pub fn badge_top(pin: Pin) -> F64 {
+  if pin.is_crowded { badge_width } else { 0.0 }
+}
 
 pub fn set_longest(length: Length) {
   if length != @longest { (@longest, @last_slide) = (length, none) }

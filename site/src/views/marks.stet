@@ -18,7 +18,9 @@ pub view WindowBands() {
 
 pub view WindowNumbers() {
   for pin in finder.numbered {
-    <span class="rank" style.left="{pin.x}px" style.top="{finder.badge_top(pin)}px">{pin.index + 1}</span>
+    <span class="rank" style.left="{pin.x}px" style.top="{finder.badge_top(pin)}px">
+      {pin.index + 1}
+    </span>
   }
 }
 

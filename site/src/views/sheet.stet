@@ -93,11 +93,7 @@ fn tap_tracks(tap: PointerEvent) {
       and 0.0 <= tap.y - finder.badge_top(pin) <= finder.badge_width
   })
 
-  if badge is some(pin) {
-    finder.choose(pin.index)
-  } else {
-    place_cursor(tap, none)
-  }
+  if badge is some(pin) { finder.choose(pin.index) } else { place_cursor(tap, none) }
 }
 
 // Above the rows, a click changes only the cursor's column.
