@@ -1,9 +1,10 @@
 /* The panel beside the alignment. */
 .panel {
+  --panel-width: 340px;
   display: flex;
   flex-direction: column;
   gap: 0.5rem;
-  width: 340px;
+  width: var(--panel-width);
   padding: 0.85rem 1rem 0;
   min-height: 0;
   border-left: 1px solid var(--border);
@@ -126,16 +127,14 @@
 .slide-notes > :first-child { margin-top: 0.4rem; }
 .slid-from { font-weight: 700; }
 
-/* Nothing above the slide buttons may rewrap, as the heading grows or a scroll bar comes. */
+/* Nothing above the slide buttons may rewrap as the card's text changes. */
 .chosen .find-title strong { white-space: nowrap; }
 .chosen .margin { overflow: hidden; text-overflow: ellipsis; }
 
+/* For the same reason, a scroll bar takes its room from the padding, and not from the text. */
 @media (width >= 900px) {
-  .panel [role="tabpanel"]:has(.find.chosen) { scrollbar-gutter: stable; }
-}
-
-@media (width < 900px) {
-  html:has(.find.chosen) { scrollbar-gutter: stable; }
+  .panel [role="tabpanel"]:has(.finds) { overflow-x: hidden; }
+  .length, .outcome, .finds { width: calc(var(--panel-width) - 2rem - 1px); }
 }
 
 /* These are dashed and unfilled, so that they don't look like windows. */
