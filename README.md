@@ -95,7 +95,7 @@ its work if another tab has changed since.
 
 It's made for genes and barcodes of up to some thousands of columns. Sixty rows of 100,000 columns
 work, but took about ten seconds to open and were too large to save, which the page says. A search
-that ended in five near misses took two to four seconds there.
+that ended in five near misses took two to four seconds there, and a slide about one second.
 
 ## The rules, and what's proved
 
@@ -130,15 +130,25 @@ These are proved for every input, of the functions in site/src/rules, whenever t
   where their symbols are unequal and neither is an unknown letter or padding (windows.stet).
 - Its count, as in "4+ differences", is exactly that of the nearest outside row. Any marked row and
   any outside row have at least that many such columns.
-- No window is longer than you asked, and every stretch that short that distinguishes shares a column
-  with one that's offered. They're in order of their counts and don't overlap, and no window that
-  short beats the first.
+- No window is longer than you asked. As the search leaves them, before any slide, every stretch that
+  short that distinguishes shares a column with one that's offered. They're in order of their counts
+  and don't overlap, and no window that short beats the first.
 - Each cell that it shows is one that a marked row has in that column, and it's the known one if any
   is known. It's picked out just where it sets outside rows apart (report.stet).
 - The letters to copy are exactly those of any marked row that's known throughout the window. Each
   row's positions hold just the letters that are given as that row's own (excerpt.stet).
 - The CSV has a line for each window and marked row, with the window's columns and count, and that
   row's own letters and positions (spreadsheet.stet).
+
+**A slid window still distinguishes, and sliding back gives just the window that you had.**
+
+These are given what the marked rows share in each column, which is proved too (sliding.stet,
+group.stet).
+
+- A step moves it one column that way and keeps its number of columns. It's allowed just when those
+  columns are in the alignment and distinguish, and its count there is exact.
+- The step back is always allowed, and gives the same columns and count as before.
+- Putting the slid window in its place in the list changes no other window.
 
 **Setting rows aside gives the very windows that leaving them out of the paste would.**
 
@@ -178,6 +188,10 @@ The rest is only tested:
   reason that's given when there are none;
 - the order of near misses that have equally many rows, and so which of them make the five. The whole
   list is tested against trying every set of rows;
+- that the card, the band, the copied letters and the CSV all speak of the slid columns. They all read
+  one list of windows;
+- what ends a slide, the reason that's given when one is refused, and that its buttons keep the focus
+  and their place;
 - that the line above the windows and the chosen card say which rows are aside;
 - how a warning words its rows, as in "Elm and 2 others";
 - ties in the consensus, the conservation strip, and percentages;
@@ -198,7 +212,7 @@ A biologist might choose some of these differently.
   even an N at a row's end. U is read as T.
 - To differ from the group in a column, a row has to differ from every marked row. So an N in a
   marked row doesn't break a window, but that column is no evidence for it.
-- Windows don't overlap. They're ranked by how many differences the nearest outside row has. Only
+- The search's windows don't overlap. They're ranked by how many differences the nearest outside row has. Only
   the chosen one shows its warnings, which never change the windows, their order or their counts.
 - A window's letters are pooled from the marked rows. It has an N only where none of them is known,
   and no letter where none was read. Where a row's own letters aren't the same, the card gives them

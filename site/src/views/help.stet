@@ -36,7 +36,8 @@ view Explanations() {
     <p>
       "Tick the rows of your species. In a window, no two of them differ, and each other row "
       "differs from all of them in some column. “3+ differences” means that even the nearest has "
-      "three such columns. A filled letter sets every other row apart, and an underlined one some."
+      "three such columns. A filled letter sets every other row apart, and an underlined one some. "
+      "The chosen window can slide a column at a time, for as long as it still sets your rows apart."
     </p>
   </section>
   <section>
