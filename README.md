@@ -100,6 +100,7 @@ that ended in five near misses took two to four seconds there, and a slide about
 ## The rules, and what's proved
 
 These are proved for every input, of the functions in site/src/rules, whenever they return.
+What the page does with their answers is only tested, as the list at the end says.
 
 **A sequence's own positions count its letters and skip its dashes, exactly.**
 
@@ -107,14 +108,13 @@ These are proved for every input, of the functions in site/src/rules, whenever t
 - The unbroken run of `?` and dashes at each end of a whole row is padding. It's all read as dashes,
   and it's just the part that counts as not read. Swapping `?` and dashes there gives the very same
   row (row.stet).
-- If a paste is accepted, each row has just the symbols on its own lines, in order, in capitals,
-  without spaces and with dashes for its padding. That holds for FASTA, Clustal, and rows with or
-  without names (formats.stet, reading.stet). Cutting the text into lines loses nothing but white
-  space (paste.stet).
-- The proof stops at two guesses, outside FASTA: whether rows with spaces in them have names, and
-  where the name ends on a line of three words or more. Whichever they choose, each word goes to
-  the name or to the sequence, and a sequence never starts with a word of under ten letters that
-  doesn't fit the block after it. Beyond that, their choices are only tested (guessing.stet).
+- If FASTA is accepted, each row has just the symbols under its name, in order, in capitals, without
+  spaces or comment lines, and with dashes for its padding (fasta.stet, reading.stet).
+- In Clustal and plain rows, each word of a row's line goes to its name or its sequence, in order,
+  apart from Clustal's running counts (formats.stet). Whether a line has a name, and where that
+  ends, are guesses that are only tested. A wrapped row may also be taken for several. Either
+  mistake puts positions off, as Limits shows.
+- Cutting the text into lines loses nothing but white space (paste.stet).
 
 **An unknown letter never counts as a difference.**
 
@@ -126,27 +126,26 @@ These are proved for every input, of the functions in site/src/rules, whenever t
 
 **A window is offered only if every outside row differs from the group somewhere inside it.**
 
-- No two marked rows differ anywhere in it. Any marked row and any outside row have a column there
-  where their symbols are unequal and neither is an unknown letter or padding (windows.stet).
-- Its count, as in "4+ differences", is exactly that of the nearest outside row. Any marked row and
-  any outside row have at least that many such columns.
-- No window is longer than you asked. As the search leaves them, before any slide, every stretch that
-  short that distinguishes shares a column with one that's offered. They're in order of their counts
-  and don't overlap, and no window that short beats the first.
-- Each cell that it shows is one that a marked row has in that column, and it's the known one if any
-  is known. It's picked out just where it sets outside rows apart (report.stet).
-- The letters to copy are exactly those of any marked row that's known throughout the window. Each
-  row's positions hold just the letters that are given as that row's own (excerpt.stet).
+- No two marked rows differ anywhere in it. Each outside row differs from all the marked rows in some
+  column there, and never by an unknown letter or padding (windows.stet).
+- That difference may be just a gap, so an outside row can still have the window's letters. The
+  warnings below are for that.
+- Its count, as in "4+ differences", is exactly how many such columns the nearest outside row has.
+- No window is longer than you asked.
+- Before any slide, the windows are in order of their counts and don't overlap. Among stretches no
+  longer than you asked, none beats the first window, and each that distinguishes overlaps a window.
+- Each letter or dash on its card is one that a marked row has in that column, and it's the known
+  one if any is known. It's picked out just where it sets outside rows apart (report.stet).
+- The letters to copy are those of any marked row that's known throughout the window. A row's
+  positions span just its own letters there (excerpt.stet).
+- Those letters, here and in the CSV, have no dashes, T for U, and N for any unknown letter, even R.
 - The CSV has a line for each window and marked row, with the window's columns and count, and that
   row's own letters and positions (spreadsheet.stet).
 
 **A slid window still distinguishes, and sliding back gives just the window that you had.**
 
-These are given what the marked rows share in each column, which is proved too (sliding.stet,
-group.stet).
-
 - A step moves it one column that way and keeps its number of columns. It's allowed just when those
-  columns are in the alignment and distinguish, and its count there is exact.
+  columns are in the alignment and distinguish, and its count there is exact (sliding.stet).
 - The step back is always allowed, and gives the same columns and count as before.
 - Putting the slid window in its place in the list changes no other window.
 
@@ -154,38 +153,41 @@ group.stet).
 
 - The windows, their order and their counts are all the same (aside.stet).
 - Every line of the CSV ends with the names of all the rows that are aside (spreadsheet.stet).
-- A verdict follows the rule above, given what the marked rows share in each column (verdict.stet).
-- A tick, a choice by name, Clear, setting aside and bringing back each change just the rows that
-  they should (role.stet).
+- Each verdict, such as "partly read here", follows the rule given above (verdict.stet).
+- Ticking, setting aside and bringing back change only the rows that you chose. A row that's aside
+  stays aside through a choice by name, Clear, or a Shift-tick that passes over it (role.stet).
 
 **Taking a near miss makes its window the first, and sets no row aside needlessly.**
 
 - Each has only outside rows, at least one and at most half. With those aside, the first window has
   the columns and count that it gave. With only some of them aside, no stretch that short would do
   (near_misses.stet).
-- If there's no window and a near miss exists, one is listed. Each that exists is listed, unless five
-  are that have no more rows. Fewest rows come first, and none is listed twice.
+- When there's no window, every near miss is listed, or else five with the fewest rows. Fewest rows
+  come first, and none is listed twice.
 
-**An unmarked row that has a window's letters is warned of, on either strand. No other row is.**
+**The chosen window warns of just the unmarked rows that have its letters, on either strand.**
 
-- Given the letters to copy, the first warning's rows are exactly the rows, outside or aside, that
-  have them in any columns. The second's are exactly the rest of those that have their reverse
-  complement: read backward, with A and T swapped, and C and G swapped (report.stet, cell.stet).
-- On both strands, gaps and padding are skipped, U is T, and an unknown letter matches anything, but
-  half of the window's known letters have to be found. A window with no letters has no warning.
+- The first warning is of the rows, outside or aside, that have the letters to copy in any columns.
+  The second is of any other unmarked rows that have their reverse complement: read backward, with A
+  and T swapped, and C and G swapped (report.stet, cell.stet).
+- Gaps are skipped, U is T, and an unknown letter matches anything, but at least half of the window's
+  known letters have to be found.
+- There's no warning of a row whose read ends partway through the letters, or for a window with no
+  letters. The other cards and the CSV have no warnings.
 
 Also, where a base or a gap outnumbers each of the others in its column, it's the consensus
 (tally.stet).
 
 The rest is only tested:
 
-- which rows a species' name picks, and which part of a name is kept in view as its species;
-- where the text's lines break, that a well-formed text is split without complaint, and what's said
-  of one that isn't;
+- which rows a species' name picks, and which part of a name is kept in view as its species. Both
+  can be wrong (REVIEWS.md), so check the ticks;
+- where the text's lines and words break, that a well-formed text is accepted, and what's said of one
+  that isn't;
 - that a text is split into the same rows whether it's padded with `?` or with dashes;
 - the letters to copy, where every marked row is unknown or unread somewhere in the window;
-- just where each window after the first starts and ends, the order of those that tie, and the
-  reason that's given when there are none;
+- just where each window starts and ends, even the first, the order of those that tie, and the reason
+  that's given when there are none;
 - the order of near misses that have equally many rows, and so which of them make the five. The whole
   list is tested against trying every set of rows;
 - that the card, the band, the copied letters and the CSV all speak of the slid columns. They all read
