@@ -40,6 +40,14 @@ pub fn oak_tab(fasta: Str, longest: Int = 4) -> BrowserTab {
 
 pub fn rows_aside(tab: BrowserTab) -> List<Text> { tab.texts(css(".rows .aside .name")) }
 
+// The rows show these species, and none is cut short or runs under the letters.
+pub fn expect_whole_species(tab: BrowserTab, species: List<Text>) {
+  expect tab.texts(css(".name .species")) == species
+  expect not tab.overflows_horizontally(css(".name .species, .name, .row-head"))
+  head = tab.bounding_box(css(".lane:has(#row-0) .row-head"))
+  expect head.x + head.width <= tab.bounding_box(css("#over-rows")).x
+}
+
 pub fn csv_column(tab: BrowserTab, column: Int) -> List<Text> {
   csv.rows(tab.downloads()[0].text(), ',').map(line => line[column])
 }

@@ -1,5 +1,7 @@
 import test_tabs { BrowserTab, css, wait }
-import ../helpers { csv_column, grove, in_view, oak_tab, rows_aside, tab_with }
+import ../helpers {
+  expect_whole_species, csv_column, grove, in_view, oak_tab, rows_aside, tab_with,
+}
 
 with test_tabs
 
@@ -97,17 +99,10 @@ test "going to a near miss's columns changes nothing else" {
 
 const from_genbank = "MN774113.1 Quercus pubescens voucher K12 psbA-trnH intergenic spacer, partial sequence; chloroplast"
 
-fn expect_whole_species(tab: BrowserTab, species: Str) {
-  expect tab.texts(css(".name .species")) == [species]
-  expect not tab.overflows_horizontally(css(".name .species, .name"))
-  shown = tab.bounding_box(css(".name .species"))
-  expect shown.x + shown.width <= tab.bounding_box(css("#over-rows")).x
-}
-
 test "a GenBank row's species shows beside it, and its whole name in the lists and the CSV" {
   tab = oak_tab(grove("Oak Elm Ash Fir").replace("Ash", from_genbank))
   tab.resize(1280, 800)
-  expect_whole_species(tab, "Quercus pubescens")
+  expect_whole_species(tab, ["Quercus pubescens"])
   expect tab.texts(css(".near-miss .whole-name")) == [from_genbank, "Fir"]
   expect not tab.overflows_horizontally(css(".near-miss, .whole-name, [role=tabpanel]"))
   tab.click("Set 1 row aside for 9–12")
@@ -120,7 +115,7 @@ test "a long accession gives way to a long species, even in bold" {
   name = "gi|1784561234|gb|MN774113.1| UNVERIFIED: Metasequoia glyptostroboides voucher K12"
   tab = oak_tab(grove("Oak Elm").replace("Elm", name))
   tab.click(name)
-  expect_whole_species(tab, "Metasequoia glyptostroboides")
+  expect_whole_species(tab, ["Metasequoia glyptostroboides"])
 }
 
 test "a smaller alignment can be opened while rows are listed, and Undo lists them again" {

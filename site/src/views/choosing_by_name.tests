@@ -1,0 +1,64 @@
+// Chooses species by name, among rows that are named as databases and other programs name them.
+import test_tabs { BrowserTab, css }
+import ../helpers { expect_whole_species, tab_with }
+
+with test_tabs
+
+const windows = css(".find-title > :not(.rank)")
+
+fn tab_of(names: List<Text>, letters: List<Text>) -> BrowserTab {
+  tab = tab_with(List.filled_by(names.size, row => ">{names[row]}\n{letters[row]}\n").join(""))
+  tab.resize(1280, 800)
+  tab
+}
+
+fn offered(tab: BrowserTab, typed: Str) -> List<Text> {
+  tab.type("Mark by name", typed)
+  tab.texts(css(".pick"))
+}
+
+// Enter marks just these rows and gives this one window, as ticking them does.
+fn expect_enter_marks(tab: BrowserTab, names: [Text], columns: Str, count: Str) {
+  tab.press("enter")
+  expect tab.texts(css(".marked .name")) == names
+  expect tab.texts(windows) == ["Columns {columns}", "{count} differences"]
+  by_name = tab.texts(css(".find"))
+  tab.click("Clear")
+  for name in names { tab.click(name) }
+  expect tab.texts(css(".find")) == by_name
+}
+
+test "a hybrid isn't marked as its first parent, and shows both" {
+  names: List<Text> = [
+    "MN100001.1 Populus tremula",
+    "MN100002.1 Populus tremula x Populus alba",
+    "MN100003.1 Populus alba",
+  ]
+  tab = tab_of(names, ["ACGTACGTAC", "ACGTTCGTAC", "TCGTTCGAAC"])
+  expect offered(tab, "tremula") == [
+    "Populus tremula 1 row",
+    "Populus tremula x Populus alba 1 row",
+    "Names with “tremula” 2 rows",
+  ]
+  expect_enter_marks(tab, names[..1], "1–10", "1+")
+  expect_whole_species(tab, ["Populus tremula", "Populus tremula x Populus alba", "Populus alba"])
+}
+
+test "a species that's typed in full comes before its hybrids" {
+  names: List<Text> = [
+    "Populus tremula x alba clone 7",
+    "Populus tremula x alba voucher 9",
+    "Populus tremula × Populus tremuloides isolate 4",
+    "Populus x canescens voucher 2",
+    "Populus tremula voucher 5",
+  ]
+  tab = tab_of(names, ["ACGA", "ACGA", "ACGA", "ACGA", "ACGT"])
+  expect offered(tab, "populus tremula") == [
+    "Populus tremula 1 row",
+    "Populus tremula x alba 2 rows",
+    "Populus tremula × Populus tremuloides 1 row",
+    "Names with “populus tremula” 4 rows",
+  ]
+  expect_enter_marks(tab, names[4..], "1–4", "1+")
+  expect offered(tab, "canescens") == ["Populus x canescens 1 row"]
+}
