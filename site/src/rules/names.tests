@@ -1,0 +1,89 @@
+// Draws plants, writes a name for each, and expects to get just those plants back.
+
+table Genus | text: Str {
+  poplar    | "Populus"
+  mint      | "Mentha"
+}
+
+table Qualifier | words: List<Text> {
+  sure          | []
+  cross         | ["x"]
+  times         | ["×"]
+  compare       | ["cf."]
+  akin          | ["aff."]
+}
+
+table Epithet | text: Str {
+  white       | "alba"
+  aspen       | "tremula"
+}
+
+table Sign | text: Str {
+  letter   | "x"
+  times    | "×"
+}
+
+// A capital X isn't a hybrid's sign, and nor is an x that doesn't stand alone or has no parent.
+table Description | words: List<Text> {
+  nothing         | []
+  voucher         | ["voucher", "TSA12", "gene:", "psbA"]
+  clone           | ["clone", "x", "alba"]
+  capital         | ["X", "alba"]
+  joined          | ["x7", "alba"]
+  last            | ["x"]
+}
+
+data Binomial { genus: Genus, qualifier: Qualifier, epithet: Epithet }
+type Parent = whole(Binomial) | epithet_only(Epithet)
+data Plant { first: Binomial, second: (Sign, Parent)? }
+data Sample { plant: Plant, description: Description, has_underscores: Bool }
+
+fn Binomial.words(self) -> List<Text> {
+  [Text(@genus.text)] + @qualifier.words + [Text(@epithet.text)]
+}
+
+fn Plant.words(self) -> List<Text> {
+  (sign, parent) = @second else return @first.words()
+  @first.words() + [Text(sign.text)] + match parent {
+    :whole(binomial) => binomial.words()
+    :epithet_only(epithet) => [Text(epithet.text)]
+  }
+}
+
+fn Plant.label(self) -> Text { @words().join(" ") }
+
+fn Sample.parts(self) -> Parts {
+  space = if @has_underscores { "_" } else { " " }
+  Parts {
+    before: "",
+    species: @plant.words().join(space),
+    after: @description.words.map(word => "{space}{word}").join(""),
+  }
+}
+
+fn Sample.name(self) -> Text {
+  parts = @parts()
+  parts.before + parts.species + parts.after
+}
+
+test "each plant is one choice, which marks all its rows and no other" (samples: List<Sample>) {
+  plants = Set.of(samples.map(sample => sample.plant))
+  var expected = List<Pick>()
+  for plant in plants {
+    marked = samples.map(sample => sample.plant == plant)
+    expected.push(Pick { label: plant.label(), marked })
+  }
+
+  expect picks(samples.map(sample => sample.name()), "") == expected
+}
+
+test "a row shows its plant, and typing that puts it first" (others: List<Sample>, hers: Sample) {
+  expect parts_of(hers.name()) == hers.parts()
+
+  // A longer name that contains hers comes before it among the rows.
+  samples = others + [hers]
+  names = [Text("Sub{hers.plant.label()}")] + samples.map(sample => sample.name())
+  typed = each(hers.plant.label(), hers.plant.label().upper_ascii(), "{hers.plant.label()} ")
+  marked = [false] + samples.map(sample => sample.plant == hers.plant)
+  expect picks(names, typed).first() == Pick { label: hers.plant.label(), marked }
+}
