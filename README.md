@@ -32,6 +32,18 @@ next visit, and replacing them can be undone for ten seconds. With several tabs 
 own work through a reload, and a new tab gets the work that changed last. Saved work that the page no
 longer accepts is put in the dialog to be corrected, and stays saved until you open something else.
 
+## Choosing a species by name
+
+A species is a name's first two words, apart from numbers and accession codes. **Other names may be
+misread, so check the ticks.**
+
+- An x, ×, cf. or aff. between the two words belongs to the species, as in `Populus x canescens`.
+- If a small x or a ×, standing alone, follows the two words, the species runs on through the second
+  parent. That's the next word, or the next two if the first begins with a capital. Parents in the
+  other order, or abbreviated, make another species, and so does × in place of x.
+- A species that you've typed in full, in capitals or not, comes first among the choices. The others
+  keep the order of their rows. "Names with …" marks every row whose name has what you typed.
+
 ## Sliding the chosen window
 
 "Slide left" and "Slide right" move the chosen window one column, and keep its number of columns.
@@ -222,8 +234,6 @@ A biologist might choose some of these differently.
 - Some words could be a name or DNA. The A of `Species A ACGT` and the nana of `Betula nana ACGTAC`
   are taken for part of the name. `Oak USA ACGT` is refused, since USA doesn't fit the block after
   it. The dialog shows the width and the first name before you open it. FASTA needs no guess.
-- Choosing by name takes a species to be a name's first two words, apart from numbers and accession
-  codes. A hybrid, or a plant with cf. or aff., is a species of its own.
 - The names' column widens to fit the longest accession and species, up to 360 pixels, until you drag
   its divider. If they still don't fit, the accession is cut short. On a phone, the name's end is.
 - A Shift-tick on a row that's aside brings that one row back, marked.

@@ -9,24 +9,47 @@ pub fn Pick.count(self) -> Int { @marked.count(is_marked => is_marked) }
 // GenBank and RefSeq put these before an accession, and MAFFT puts _R_ before a row it reversed.
 const tags = ["gi", "gb", "emb", "dbj", "ref", "lcl", "NC", "NG", "NM", "NR", "NW", "XM", "XR"]
 
+const hybrid_signs = ["x", "×"]
+
 // These stand between a genus and its epithet, for a hybrid or a plant that's in doubt.
 const qualifiers = ["x", "×", "cf.", "aff."]
 
 const flags = ["UNVERIFIED", "PREDICTED", "TPA", "TSA"]
 
-// A guess at the species, which is the first two words that aren't numbers or accession codes.
-fn species_of(name: Str) -> Text {
-  var words = List<Text>()
+// `text` leaves out the word's number.
+data Word { text: Text, has_number: Bool }
+
+// The words that aren't numbers or accession codes.
+fn words_of(name: Str) -> List<Word> {
+  var words = List<Word>()
   for word in spaced(name.strip_prefix("_R_") else name).split(' ') {
     letters = word.first_bytes(word.bytes.find_where(byte => byte.is_digit()) else word.size)
     is_code = letters != word and letters == letters.upper_ascii()
     if letters.is_empty() or is_code or tags.has(word) { continue }
-    words.push(letters)
-    if words.size >= 2 and not qualifiers.has(word) { break }
+    words.push(Word { text: letters, has_number: letters != word })
   }
 
-  words.join(" ")
+  words
 }
+
+// A species is the first two words, and runs on through a hybrid's second parent.
+fn species_words(name: Str) -> List<Word> {
+  words = words_of(name)
+  end = past_epithet(words, 2)
+  [sign, parent, ..] = words[end..] else return words[..end]
+  if sign.has_number or not hybrid_signs.has(sign.text) { return words[..end] }
+  has_genus = unicode.is_upper(parent.text.char_list()[0])
+  words[..past_epithet(words, end + if has_genus { 3 } else { 2 })]
+}
+
+// Takes `count` words, and more if they'd end in a qualifier.
+fn past_epithet(words: [Word], count: Size) -> Size {
+  var end = min(count, words.size)
+  while end < words.size and qualifiers.has(words[end - 1].text) { end += 1 }
+  end
+}
+
+fn species_of(name: Str) -> Text { species_words(name).map(word => word.text).join(" ") }
 
 // A name, cut round its species, so that the rest can give way where there's little room.
 pub data Parts { before: Text, species: Text, after: Text }
@@ -59,6 +82,10 @@ fn mentions(name: Str, typed: Str) -> Bool {
   unicode.lower(spaced(name)).contains(unicode.lower(spaced(typed.trim())))
 }
 
+fn is_typed_in_full(species: Str, typed: Str) -> Bool {
+  unicode.lower(species) == unicode.lower(spaced(typed.trim()))
+}
+
 // The species that fit what's been typed, and then every row that mentions it, if that's new.
 pub fn picks(names: [Text], typed: Str) -> List<Pick> {
   guesses = names.map(name => species_of(name))
@@ -68,6 +95,9 @@ pub fn picks(names: [Text], typed: Str) -> List<Pick> {
       found.push(Pick { label: species, marked: guesses.map(guess => guess == species) })
     }
   }
+
+  // Enter takes the first, and a hybrid's name contains its parent's.
+  found.sort_by(pick => not is_typed_in_full(pick.label, typed))
 
   marked = names.map(name => mentions(name, typed))
   if not typed.is_blank() and marked.has(true) and found.all(pick => pick.marked != marked) {
