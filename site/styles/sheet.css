@@ -61,7 +61,8 @@
 .name { display: flex; flex: 1; min-width: 0; }
 .name span { overflow: hidden; text-overflow: ellipsis; white-space: pre; }
 .name .before-species { min-width: 2em; }
-.name .species { flex: none; max-width: calc(100% - 2em); }
+.name .species { flex: none; max-width: 100%; }
+.name .before-species + .species { max-width: calc(100% - 2em); }
 .name .after-species { flex: 1 1 0; }
 
 /* A phone has no room for a species, and only the accession tells the rows apart. */

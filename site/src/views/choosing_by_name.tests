@@ -62,3 +62,16 @@ test "a species that's typed in full comes before its hybrids" {
   expect_enter_marks(tab, names[4..], "1–4", "1+")
   expect offered(tab, "canescens") == ["Populus x canescens 1 row"]
 }
+
+test "a long hybrid shows both its parents whole, even in bold" {
+  before = each("", "MN100002.1 ")
+  hybrid = each(
+    "Populus tremula × Populus tremuloides",
+    "Arctostaphylos uva-ursi x Arctostaphylos columbiana",
+    "QUERCUS MACROCARPA x QUERCUS MUEHLENBERGII",
+  )
+  name = "{before}{hybrid} voucher K12"
+  tab = tab_of([name, "MN100001.1 Populus alba"], ["ACGT", "ACGA"])
+  tab.click(name)
+  expect_whole_species(tab, [hybrid, "Populus alba"])
+}

@@ -102,7 +102,7 @@ const from_genbank = "MN774113.1 Quercus pubescens voucher K12 psbA-trnH interge
 test "a GenBank row's species shows beside it, and its whole name in the lists and the CSV" {
   tab = oak_tab(grove("Oak Elm Ash Fir").replace("Ash", from_genbank))
   tab.resize(1280, 800)
-  expect_whole_species(tab, ["Quercus pubescens"])
+  expect_whole_species(tab, ["Oak", "Elm", "Quercus pubescens", "Fir"])
   expect tab.texts(css(".near-miss .whole-name")) == [from_genbank, "Fir"]
   expect not tab.overflows_horizontally(css(".near-miss, .whole-name, [role=tabpanel]"))
   tab.click("Set 1 row aside for 9–12")
@@ -115,7 +115,7 @@ test "a long accession gives way to a long species, even in bold" {
   name = "gi|1784561234|gb|MN774113.1| UNVERIFIED: Metasequoia glyptostroboides voucher K12"
   tab = oak_tab(grove("Oak Elm").replace("Elm", name))
   tab.click(name)
-  expect_whole_species(tab, ["Metasequoia glyptostroboides"])
+  expect_whole_species(tab, ["Oak", "Metasequoia glyptostroboides"])
 }
 
 test "a smaller alignment can be opened while rows are listed, and Undo lists them again" {

@@ -41,13 +41,9 @@ view Name(index: Size, name: Str) {
       on.change={study.tick(index, checked, extends: @extends)}
     />
     <span class="name" title={name}>
-      if @parts.before.is_empty() {
-        <span>{name}</span>
-      } else {
-        <span class="before-species">{@parts.before}</span>
-        <span class="species">{@parts.species}</span>
-        <span class="after-species">{@parts.after}</span>
-      }
+      if not @parts.before.is_empty() { <span class="before-species">{@parts.before}</span> }
+      <span class="species">{@parts.species}</span>
+      <span class="after-species">{@parts.after}</span>
     </span>
   </label>
 }
