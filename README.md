@@ -235,7 +235,8 @@ A biologist might choose some of these differently.
   are taken for part of the name. `Oak USA ACGT` is refused, since USA doesn't fit the block after
   it. The dialog shows the width and the first name before you open it. FASTA needs no guess.
 - The names' column widens to fit the longest accession and species, up to 360 pixels, until you drag
-  its divider. If they still don't fit, the accession is cut short. On a phone, the name's end is.
+  its divider. If they still don't fit, the accession is cut short. A long species, such as a hybrid,
+  can widen it to 480, which holds about 55 characters. On a phone, the name's end is cut.
 - A Shift-tick on a row that's aside brings that one row back, marked.
 - Each Clustal block has to have the first one's rows, in order. In plain rows, a block that repeats
   all the names so far continues them, one with only new names adds rows, and any other is refused.

@@ -1,5 +1,6 @@
 // The alignment itself, in a box that scrolls.
 import extra/panes/divider { Divider }
+import unicode
 import ../paint/sequence
 import ../rules/names
 import ../state/camera
@@ -18,12 +19,15 @@ const widest_names = 480
 
 // Until she drags the divider, there's room for each name as far as the end of its species.
 live fitted_width =
-  (study.alignment.rows.map(row => room_for(row.name)).max() else 0).clamp(190, 360)
+  (study.alignment.rows.map(row => room_for(row.name)).max() else 0).clamp(190, widest_names)
 
-// A character takes about 7 pixels, and the tick and the button take the rest.
+// A character takes about 7 pixels, a species' capital 9, and the tick and the button 76. Past 360,
+// what comes before the species gives way, down to the 25 that the style sheet keeps for it.
 fn room_for(name: Str) -> Int {
   parts = names.parts_of(name)
-  (parts.before.char_count() + parts.species.char_count()) * 7 + 76
+  before = parts.before.char_count() * 7
+  needed = parts.species.char_list().sum(c => if unicode.is_upper(c) { 9 } else { 7 }) + 76
+  max(min(needed + before, 360), needed + if before > 0 { 25 } else { 0 })
 }
 
 pub view Sheet() {
