@@ -75,3 +75,16 @@ test "a long hybrid shows both its parents whole, even in bold" {
   tab.click(name)
   expect_whole_species(tab, [hybrid, "Populus alba"])
 }
+
+test "with ENA's headers, each oak is a species of its own" {
+  names: List<Text> = [
+    "ENA|MN100001|MN100001.1 Quercus robur",
+    "ENA|MN100002|MN100002.1 Quercus suber",
+    "ENA|MN100003|MN100003.1 Fagus crenata",
+  ]
+  tab = tab_of(names, ["ACGTACGTAC", "ACGTTCGTAC", "TCGTTCGTAC"])
+  expect offered(tab, "Quercus")
+    == ["Quercus robur 1 row", "Quercus suber 1 row", "Names with “Quercus” 2 rows"]
+  expect_enter_marks(tab, names[..1], "1–10", "1+")
+  expect_whole_species(tab, ["Quercus robur", "Quercus suber", "Fagus crenata"])
+}
