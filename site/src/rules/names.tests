@@ -33,10 +33,30 @@ table Description | words: List<Text> {
   last            | ["x"]
 }
 
+// Each form that GenBank and ENA give an accession, and some that other sources put first.
+table Accession    | text: Str {
+  absent           | ""
+  genbank          | "MN100001.1 "
+  unversioned      | "X12345 "
+  shotgun          | "JAAAAA010000001.1 "
+  region           | "MN100001.1:c900-21 "
+  piped            | "gi|12|gb|MN100001.1| "
+  from_embl        | "gi|12|emb|AJ100001.1| "
+  from_ddbj        | "dbj|AB100001.1|"
+  third_party      | "gi|12|tpg|BK100002.1| "
+  third_party_embl | "tpe|BN100002.1| "
+  third_party_ddbj | "tpd|BR100002.1| "
+  ena              | "ENA|MN100001|MN100001.1 "
+  reversed         | "_R_ENA|MN100001|MN100001.1 "
+  refseq           | "XM_100002.1 "
+  bold             | "GBVH12-11|"
+  sample           | "S7 "
+}
+
 data Binomial { genus: Genus, qualifier: Qualifier, epithet: Epithet }
 type Parent = whole(Binomial) | epithet_only(Epithet)
 data Plant { first: Binomial, second: (Sign, Parent)? }
-data Sample { plant: Plant, description: Description, has_underscores: Bool }
+data Sample { accession: Accession, plant: Plant, description: Description, has_underscores: Bool }
 
 fn Binomial.words(self) -> List<Text> {
   [Text(@genus.text)] + @qualifier.words + [Text(@epithet.text)]
@@ -55,7 +75,7 @@ fn Plant.label(self) -> Text { @words().join(" ") }
 fn Sample.parts(self) -> Parts {
   space = if @has_underscores { "_" } else { " " }
   Parts {
-    before: "",
+    before: @accession.text.replace(" ", space),
     species: @plant.words().join(space),
     after: @description.words.map(word => "{space}{word}").join(""),
   }
