@@ -6,8 +6,11 @@ pub data Pick { label: Text, marked: List<Bool> }
 
 pub fn Pick.count(self) -> Int { @marked.count(is_marked => is_marked) }
 
-// GenBank and RefSeq put these before an accession, and MAFFT puts _R_ before a row it reversed.
-const tags = ["gi", "gb", "emb", "dbj", "ref", "lcl", "NC", "NG", "NM", "NR", "NW", "XM", "XR"]
+// GenBank, ENA and RefSeq put these before an accession.
+const tags = [
+  "gi", "gb", "emb", "dbj", "tpg", "tpe", "tpd", "ref", "lcl", "ENA",
+  "NC", "NG", "NM", "NR", "NW", "XM", "XR",
+]
 
 const hybrid_signs = ["x", "×"]
 
@@ -22,6 +25,8 @@ data Word { text: Text, has_number: Bool }
 // The words that aren't numbers or accession codes.
 fn words_of(name: Str) -> List<Word> {
   var words = List<Word>()
+
+  // MAFFT puts _R_ before a row that it reversed.
   for word in spaced(name.strip_prefix("_R_") else name).split(' ') {
     letters = word.first_bytes(word.bytes.find_where(byte => byte.is_digit()) else word.size)
     is_code = letters != word and letters == letters.upper_ascii()
