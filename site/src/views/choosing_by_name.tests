@@ -88,3 +88,27 @@ test "with ENA's headers, each oak is a species of its own" {
   expect_enter_marks(tab, names[..1], "1–10", "1+")
   expect_whole_species(tab, ["Quercus robur", "Quercus suber", "Fagus crenata"])
 }
+
+test "a row that GenBank has flagged is marked with its species" {
+  names: List<Text> = [
+    "MN100001.1 Quercus robur",
+    each("MN100002.1 UNVERIFIED: Quercus robur", "XM_100002.1 PREDICTED: Quercus robur"),
+    "MN100003.1 UNVERIFIED: Quercus alba",
+  ]
+  tab = tab_of(names, ["ACGTACGTAC", "ACGTACGTAT", "TCGTTCGTAC"])
+  expect offered(tab, "Quercus")
+    == ["Quercus robur 2 rows", "Quercus alba 1 row", "Names with “Quercus” 3 rows"]
+  expect_enter_marks(tab, names[..2], "1–9", "2+")
+}
+
+test "a flag with an underscore doesn't hide the species" {
+  names: List<Text> = [
+    "MN100001.1 Quercus robur",
+    "BK100002.1 TPA_asm: Quercus alba",
+    "MN100003.1 UNVERIFIED_ORG: Quercus suber",
+  ]
+  tab = tab_of(names, ["ACGT", "ACTT", "ACTA"])
+  expect_whole_species(tab, ["Quercus robur", "Quercus alba", "Quercus suber"])
+  expect offered(tab, "suber") == ["Quercus suber 1 row"]
+  expect_enter_marks(tab, names[2..], "1–4", "1+")
+}
