@@ -51,12 +51,36 @@ table Accession    | text: Str {
   refseq           | "XM_100002.1 "
   bold             | "GBVH12-11|"
   sample           | "S7 "
+  like_a_flag      | "TSA12 "
+}
+
+table Flag    | text: Str {
+  unverified  | "UNVERIFIED"
+  predicted   | "PREDICTED"
+  third_party | "TPA"
+  transcript  | "TSA"
+}
+
+table FlagEnding | text: Str {
+  plain          | ": "
+  assembly       | "_asm: "
+  organism       | "_ORG: "
+  spaced         | " exp: "
+  hyphened       | "-v2: "
+  tight          | ":"
 }
 
 data Binomial { genus: Genus, qualifier: Qualifier, epithet: Epithet }
 type Parent = whole(Binomial) | epithet_only(Epithet)
 data Plant { first: Binomial, second: (Sign, Parent)? }
-data Sample { accession: Accession, plant: Plant, description: Description, has_underscores: Bool }
+
+data Sample {
+  accession: Accession,
+  flags: List<(Flag, FlagEnding)>,
+  plant: Plant,
+  description: Description,
+  has_underscores: Bool,
+}
 
 fn Binomial.words(self) -> List<Text> {
   [Text(@genus.text)] + @qualifier.words + [Text(@epithet.text)]
@@ -74,8 +98,9 @@ fn Plant.label(self) -> Text { @words().join(" ") }
 
 fn Sample.parts(self) -> Parts {
   space = if @has_underscores { "_" } else { " " }
+  flagged = @flags.map(((flag, ending)) => "{flag.text}{ending.text}").join("")
   Parts {
-    before: @accession.text.replace(" ", space),
+    before: "{@accession.text}{flagged}".replace(" ", space),
     species: @plant.words().join(space),
     after: @description.words.map(word => "{space}{word}").join(""),
   }
@@ -106,4 +131,16 @@ test "a row shows its plant, and typing that puts it first" (others: List<Sample
   typed = each(hers.plant.label(), hers.plant.label().upper_ascii(), "{hers.plant.label()} ")
   marked = [false] + samples.map(sample => sample.plant == hers.plant)
   expect picks(names, typed).first() == Pick { label: hers.plant.label(), marked }
+}
+
+const scraps = [
+  "_R_", "_", "|", " ", " ", " x ", "×", "é", "gb", "Oak", "oak", "R", "A1", "7", "TPA",
+  "PREDICTED: ", ":", "cf", ".", "-",
+]
+
+test "any name's species shows as the one that chooses it" (pieces: List<u8>) {
+  name = pieces.map(piece => Text(scraps[Int(piece) % scraps.size])).join("")
+  shown = parts_of(name).species
+  expect picks([name], "") == picks([shown], "")
+  expect shown.is_empty() == picks([name], "").is_empty()
 }
