@@ -38,6 +38,7 @@ A species is a name's first two words, apart from numbers and accession codes. *
 misread, so check the ticks.**
 
 - An accession's prefix is passed over too, as in `ENA|MN100001|MN100001.1` or `gb|MN100001.1|`.
+  So is a flag before the species: UNVERIFIED, PREDICTED, TPA or TSA, with any ending, up to its colon.
 - An x, ×, cf. or aff. between the two words belongs to the species, as in `Populus x canescens`.
 - If a small x or a ×, standing alone, follows the two words, the species runs on through the second
   parent. That's the next word, or the next two if the first begins with a capital. Parents in the

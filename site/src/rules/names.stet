@@ -17,24 +17,45 @@ const hybrid_signs = ["x", "×"]
 // These stand between a genus and its epithet, for a hybrid or a plant that's in doubt.
 const qualifiers = ["x", "×", "cf.", "aff."]
 
+// GenBank may put these between an accession and its species, as in "TPA_asm: ".
 const flags = ["UNVERIFIED", "PREDICTED", "TPA", "TSA"]
 
-// `text` leaves out the word's number.
-data Word { text: Text, has_number: Bool }
+// The word is `name[start..end]`, and `text` leaves out its number.
+data Word { text: Text, has_number: Bool, start: Size, end: Size }
 
-// The words that aren't numbers or accession codes.
+// The words that aren't numbers, accession codes or flags.
 fn words_of(name: Str) -> List<Word> {
-  var words = List<Word>()
+  plain = spaced(name)
 
   // MAFFT puts _R_ before a row that it reversed.
-  for word in spaced(name.strip_prefix("_R_") else name).split(' ') {
-    letters = word.first_bytes(word.bytes.find_where(byte => byte.is_digit()) else word.size)
-    is_code = letters != word and letters == letters.upper_ascii()
-    if letters.is_empty() or is_code or tags.has(word) { continue }
-    words.push(Word { text: letters, has_number: letters != word })
+  var words = List<Word>(), start: Size = if name.starts_with("_R_") { 3 } else { 0 }
+  while start < plain.size {
+    if flag_size(plain[start..]) is some(size) {
+      start += size
+      continue
+    }
+
+    word = plain[start..].cut(' ').0
+    end = start + word.size
+    text = word.first_bytes(word.bytes.find_where(byte => byte.is_digit()) else word.size)
+    has_number = text != word
+    is_code = has_number and text == text.upper_ascii()
+    if not (text.is_empty() or is_code or tags.has(word)) {
+      words.push(Word { text, has_number, start, end })
+    }
+
+    start = end + 1
   }
 
   words
+}
+
+// A word that only begins like a flag, as the code TSA12 does, doesn't reach for a later colon.
+fn flag_size(rest: Str) -> Size? {
+  flag = try flags.first_where(flag => rest.starts_with(flag))
+  colon = try rest.bytes.find(':')
+  ending = rest[flag.size..colon]
+  if ending.starts_with(" ") or not ending.has(' ') { colon + 1 } else { none }
 }
 
 // A species is the first two words, and runs on through a hybrid's second parent.
@@ -60,25 +81,10 @@ fn species_of(name: Str) -> Text { species_words(name).map(word => word.text).jo
 pub data Parts { before: Text, species: Text, after: Text }
 
 pub fn parts_of(name: Str) -> Parts {
-  words = spaced(name)
-  from = past_flag(words)
-  var start: Size? = none, end = from
-  for word in species_of(name[from..]).split(' ') {
-    at = end + (words[end..].find_bytes(word) else panic("a species' words are its name's"))
-    start = start else at
-    end = at + word.size
-  }
-
-  end += words[end..].find(' ') else words.size - end
-  Parts { before: name[..start else 0], species: name[start else 0..end], after: name[end..] }
-}
-
-// GenBank may put a flag such as "UNVERIFIED: " or "TPA_asm: " between an accession and its
-// species.
-fn past_flag(name: Str) -> Size {
-  (head, some(_)) = name.cut_text(": ") else return 0
-  word = head.cut_last(' ').1 else head
-  if flags.any(flag => word.starts_with(flag)) { head.size + 2 } else { 0 }
+  words = species_words(name)
+  if words.is_empty() { return Parts { before: name, species: "", after: "" } }
+  (start, end) = (words[0].start, words[words.size - 1].end)
+  Parts { before: name[..start], species: name[start..end], after: name[end..] }
 }
 
 fn spaced(name: Str) -> Text { name.replace("_", " ").replace("|", " ") }
