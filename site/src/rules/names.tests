@@ -144,3 +144,23 @@ test "any name's species shows as the one that chooses it" (pieces: List<u8>) {
   expect picks([name], "") == picks([shown], "")
   expect shown.is_empty() == picks([name], "").is_empty()
 }
+
+fn choices(names: List<Text>, typed: Str) -> List<(Text, List<Int>)> {
+  rows = List.filled_by(names.size, row => Int(row))
+  picks(names, typed).map(pick => (pick.label, rows.filter(row => pick.marked[row])))
+}
+
+test "cf counts with or without its dot, and punctuation between letters stays" {
+  names: List<Text> = [
+    "Quercus_cf_robur", "Quercus cf. robur 2", "Quercus_cf_alba", "Quercus robur",
+    "Capsella bursa-pastoris 1", "Capsella bursa-pastoris-2", "Q.robur", "Q.alba",
+  ]
+  expect choices(names, "") == [
+    ("Quercus cf. robur", [0, 1]),
+    ("Quercus cf. alba", [2]),
+    ("Quercus robur", [3]),
+    ("Capsella bursa-pastoris", [4, 5]),
+    ("Q.robur", [6]),
+    ("Q.alba", [7]),
+  ]
+}

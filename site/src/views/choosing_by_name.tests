@@ -112,3 +112,14 @@ test "a flag with an underscore doesn't hide the species" {
   expect offered(tab, "suber") == ["Quercus suber 1 row"]
   expect_enter_marks(tab, names[2..], "1–4", "1+")
 }
+
+test "punctuation after a species doesn't split it" {
+  names: List<Text> = [
+    "Quercus_robur/1-10",
+    each("Quercus_robur_2/1-10", "Quercus robur-3", "Quercus robur, Kew"),
+    "Quercus_alba/1-10",
+  ]
+  tab = tab_of(names, ["ACGTACGTAC", "ACGTACGTAT", "TCGTTCGTAC"])
+  expect offered(tab, "robur") == ["Quercus robur 2 rows"]
+  expect_enter_marks(tab, names[..2], "1–9", "2+")
+}
