@@ -9,13 +9,14 @@ table Qualifier | words: List<Text> {
   sure          | []
   cross         | ["x"]
   times         | ["×"]
-  compare       | ["cf."]
-  akin          | ["aff."]
+  compare       | ["cf"]
+  akin          | ["aff"]
 }
 
 table Epithet | text: Str {
   white       | "alba"
   aspen       | "tremula"
+  purse       | "bursa-pastoris"
 }
 
 table Sign | text: Str {
@@ -70,6 +71,23 @@ table FlagEnding | text: Str {
   tight          | ":"
 }
 
+// What may follow any word of a species: `joined` on to it, and then `apart` from it.
+table Tail  | joined: Str | apart: Str {
+  nothing   | ""          | ""
+  dot       | "."         | ""
+  comma     | ","         | ""
+  colon     | ":"         | ""
+  closing   | "”);"       | ""
+  number    | "2"         | ""
+  hyphened  | "-3"        | ""
+  range     | "/1-10"     | ""
+  both      | ".#4,"      | ""
+  counted   | ""          | " 5"
+  repeated  | ","         | " (2)"
+  dash      | ""          | " –"
+  accession | ""          | " (MN100001.1)"
+}
+
 data Binomial { genus: Genus, qualifier: Qualifier, epithet: Epithet }
 type Parent = whole(Binomial) | epithet_only(Epithet)
 data Plant { first: Binomial, second: (Sign, Parent)? }
@@ -78,6 +96,7 @@ data Sample {
   accession: Accession,
   flags: List<(Flag, FlagEnding)>,
   plant: Plant,
+  tails: List<Tail>,
   description: Description,
   has_underscores: Bool,
 }
@@ -94,15 +113,25 @@ fn Plant.words(self) -> List<Text> {
   }
 }
 
-fn Plant.label(self) -> Text { @words().join(" ") }
+fn Plant.label(self) -> Text { @words().join(" ").replace("f ", "f. ") }
 
 fn Sample.parts(self) -> Parts {
-  space = if @has_underscores { "_" } else { " " }
+  var species = "", gap = ""
+  for index, word in @plant.words() {
+    tail = @tails.get(index) else Tail.nothing
+
+    // With a number on it, a hybrid's sign wouldn't stand alone.
+    is_bare = (word == "x" or word == "×") and tail.joined.bytes.any(byte => byte.is_digit())
+    species.add("{gap}{word}{if is_bare { "" } else { tail.joined }}")
+    gap = "{tail.apart} "
+  }
+
   flagged = @flags.map(((flag, ending)) => "{flag.text}{ending.text}").join("")
+  space = if @has_underscores { "_" } else { " " }
   Parts {
     before: "{@accession.text}{flagged}".replace(" ", space),
-    species: @plant.words().join(space),
-    after: @description.words.map(word => "{space}{word}").join(""),
+    species: species.replace(" ", space),
+    after: "{gap}{@description.words.join(" ")}".trim_end().replace(" ", space),
   }
 }
 
@@ -128,7 +157,8 @@ test "a row shows its plant, and typing that puts it first" (others: List<Sample
   // A longer name that contains hers comes before it among the rows.
   samples = others + [hers]
   names = [Text("Sub{hers.plant.label()}")] + samples.map(sample => sample.name())
-  typed = each(hers.plant.label(), hers.plant.label().upper_ascii(), "{hers.plant.label()} ")
+  words = hers.plant.words()
+  typed = each(hers.plant.label(), words.join("_").upper_ascii(), "{words.join(". ")}, ")
   marked = [false] + samples.map(sample => sample.plant == hers.plant)
   expect picks(names, typed).first() == Pick { label: hers.plant.label(), marked }
 }
@@ -163,4 +193,16 @@ test "cf counts with or without its dot, and punctuation between letters stays" 
     ("Q.robur", [6]),
     ("Q.alba", [7]),
   ]
+}
+
+test "a dot that she types ends a word, and a number finds only the names that have it" {
+  names: List<Text> = [
+    "Mentha spicata", "Mentha sp. 1", "M. spicata", "Mentha cf. spicata", "M.alba",
+  ]
+  expect choices(names, "sp.") == [("Mentha sp", [1])]
+  expect choices(names, "M. spi") == [("M spicata", [2])]
+  expect choices(names, "M.") == [("M spicata", [2]), ("M.alba", [4]), ("Names with “M.”", [2, 4])]
+  expect choices(names, "cf spi") == [("Mentha cf. spicata", [3])]
+  expect choices(names, "Mentha sp. 1") == [("Names with “Mentha sp. 1”", [1])]
+  expect choices(names, "?") == []
 }
