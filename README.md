@@ -39,7 +39,10 @@ misread, so check the ticks.**
 
 - An accession's prefix is passed over too, as in `ENA|MN100001|MN100001.1` or `gb|MN100001.1|`.
   So is a flag before the species: UNVERIFIED, PREDICTED, TPA or TSA, with any ending, up to its colon.
-- An x, ×, cf. or aff. between the two words belongs to the species, as in `Populus x canescens`.
+- Punctuation at a word's end, or just before its number, makes no difference, in a name or in what
+  you type. Punctuation between letters stays, as in `bursa-pastoris`.
+- An x, ×, cf or aff before an epithet belongs to the species, as in `Populus x canescens`. The last
+  two count with or without their dot, and are offered with it.
 - If a small x or a ×, standing alone, follows the two words, the species runs on through the second
   parent. That's the next word, or the next two if the first begins with a capital. Parents in the
   other order, or abbreviated, make another species, and so does × in place of x.

@@ -15,12 +15,12 @@ const tags = [
 const hybrid_signs = ["x", "×"]
 
 // These stand between a genus and its epithet, for a hybrid or a plant that's in doubt.
-const qualifiers = ["x", "×", "cf.", "aff."]
+const qualifiers = ["x", "×", "cf", "aff"]
 
 // GenBank may put these between an accession and its species, as in "TPA_asm: ".
 const flags = ["UNVERIFIED", "PREDICTED", "TPA", "TSA"]
 
-// The word is `name[start..end]`, and `text` leaves out its number.
+// The word is `name[start..end]`, and `text` leaves out its number and closing punctuation.
 data Word { text: Text, has_number: Bool, start: Size, end: Size }
 
 // The words that aren't numbers, accession codes or flags.
@@ -37,10 +37,11 @@ fn words_of(name: Str) -> List<Word> {
 
     word = plain[start..].cut(' ').0
     end = start + word.size
-    text = word.first_bytes(word.bytes.find_where(byte => byte.is_digit()) else word.size)
-    has_number = text != word
+    number_at = word.bytes.find_where(byte => byte.is_digit()) else word.size
+    text = unpunctuated(word[..number_at])
+    has_number = number_at < word.size
     is_code = has_number and text == text.upper_ascii()
-    if not (text.is_empty() or is_code or tags.has(word)) {
+    if not (text.is_empty() or is_code or tags.has(text)) {
       words.push(Word { text, has_number, start, end })
     }
 
@@ -48,6 +49,11 @@ fn words_of(name: Str) -> List<Word> {
   }
 
   words
+}
+
+// Drops the punctuation at a word's end. A × is a hybrid's sign, so it stays.
+fn unpunctuated(word: Str) -> Str {
+  unicode.split_suffix_where(word, c => unicode.is_punctuation_or_symbol(c) and c != '×').0
 }
 
 // A word that only begins like a flag, as the code TSA12 does, doesn't reach for a later colon.
@@ -75,7 +81,12 @@ fn past_epithet(words: [Word], count: Size) -> Size {
   end
 }
 
-fn species_of(name: Str) -> Text { species_words(name).map(word => word.text).join(" ") }
+// However a row writes cf or aff, its species has the usual dot.
+fn species_of(name: Str) -> Text {
+  species_words(name)
+    .map(word => if word.text == "cf" or word.text == "aff" { "{word.text}." } else { word.text })
+    .join(" ")
+}
 
 // A name, cut round its species, so that the rest can give way where there's little room.
 pub data Parts { before: Text, species: Text, after: Text }
@@ -93,8 +104,16 @@ fn mentions(name: Str, typed: Str) -> Bool {
   unicode.lower(spaced(name)).contains(unicode.lower(spaced(typed.trim())))
 }
 
-fn is_typed_in_full(species: Str, typed: Str) -> Bool {
-  unicode.lower(species) == unicode.lower(spaced(typed.trim()))
+// Just the words, in small letters, for comparing a species with what's been typed.
+fn plainly(text: Str) -> Text {
+  words = unicode.lower(spaced(text)).words().list().map(word => Text(unpunctuated(word)))
+  words.filter(word => not word.is_empty()).join(" ")
+}
+
+// Punctuation that's typed ends a word, so "sp." finds "Mentha sp" but not "Mentha spicata".
+fn fits(species: Str, typed: Str) -> Bool {
+  ending = if unpunctuated(typed.trim()) == typed.trim() { "" } else { " " }
+  mentions(species, typed) or " {plainly(species)} ".contains(" {plainly(typed)}{ending}")
 }
 
 // The species that fit what's been typed, and then every row that mentions it, if that's new.
@@ -102,13 +121,13 @@ pub fn picks(names: [Text], typed: Str) -> List<Pick> {
   guesses = names.map(name => species_of(name))
   var found = List<Pick>()
   for species in Set.of(guesses) {
-    if not species.is_empty() and mentions(species, typed) {
+    if not species.is_empty() and fits(species, typed) {
       found.push(Pick { label: species, marked: guesses.map(guess => guess == species) })
     }
   }
 
   // Enter takes the first, and a hybrid's name contains its parent's.
-  found.sort_by(pick => not is_typed_in_full(pick.label, typed))
+  found.sort_by(pick => plainly(pick.label) != plainly(typed))
 
   marked = names.map(name => mentions(name, typed))
   if not typed.is_blank() and marked.has(true) and found.all(pick => pick.marked != marked) {

@@ -20,7 +20,7 @@ fn offered(tab: BrowserTab, typed: Str) -> List<Text> {
 // Enter marks just these rows and gives this one window, as ticking them does.
 fn expect_enter_marks(tab: BrowserTab, names: [Text], columns: Str, count: Str) {
   tab.press("enter")
-  expect tab.texts(css(".marked .name")) == names
+  expect tab.count(css(".marked")) == names.size and names.all(name => tab.is_checked(name))
   expect tab.texts(windows) == ["Columns {columns}", "{count} differences"]
   by_name = tab.texts(css(".find"))
   tab.click("Clear")
