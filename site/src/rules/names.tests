@@ -206,3 +206,8 @@ test "a dot that she types ends a word, and a number finds only the names that h
   expect choices(names, "Mentha sp. 1") == [("Names with “Mentha sp. 1”", [1])]
   expect choices(names, "?") == []
 }
+
+test "a number doesn't turn a word in capitals or in another alphabet into a code" {
+  names: List<Text> = ["QUERCUS_ROBUR/1-10", "QUERCUS ROBUR", "QUERCUS_ALBA/1-10", "Дуб", "Дуб2"]
+  expect choices(names, "") == [("QUERCUS ROBUR", [0, 1]), ("QUERCUS ALBA", [2]), ("Дуб", [3, 4])]
+}
