@@ -211,3 +211,15 @@ test "a number doesn't turn a word in capitals or in another alphabet into a cod
   names: List<Text> = ["QUERCUS_ROBUR/1-10", "QUERCUS ROBUR", "QUERCUS_ALBA/1-10", "Дуб", "Дуб2"]
   expect choices(names, "") == [("QUERCUS ROBUR", [0, 1]), ("QUERCUS ALBA", [2]), ("Дуб", [3, 4])]
 }
+
+test "in any letters, a number or an accession leaves a species as it was" {
+  species = each("QUERCUS ROBUR", "POPULUS x CANESCENS", "CHÊNE VERT", "Дуб черешчатый", "栎树")
+  for accession in Accession.all {
+    for tail in Tail.all {
+      expect species_of("{accession.text}{species}{tail.joined}{tail.apart}") == species
+    }
+  }
+}
+
+expect species_of("Oak K12") == "Oak"
+expect species_of("OAK MN100001.1") == "OAK"
