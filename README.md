@@ -37,8 +37,10 @@ longer accepts is put in the dialog to be corrected, and stays saved until you o
 A species is a name's first two words, apart from numbers and accession codes. **Other names may be
 misread, so check the ticks.**
 
-- An accession's prefix is passed over too, as in `ENA|MN100001|MN100001.1` or `gb|MN100001.1|`.
-  So is a flag before the species: UNVERIFIED, PREDICTED, TPA or TSA, with any ending, up to its colon.
+- A code is capitals and a number, as `K12` is. Once a species has begun in capitals, it takes five
+  digits, as an accession has, so `QUERCUS ROBUR2` is QUERCUS ROBUR.
+- An accession's prefix is passed over, as in `ENA|MN100001|MN100001.1`. So is a flag before the
+  species: UNVERIFIED, PREDICTED, TPA or TSA, with any ending, up to its colon.
 - Punctuation at a word's end, or just before its number, makes no difference, in a name or in what
   you type. Punctuation between letters stays, as in `bursa-pastoris`.
 - An x, ×, cf or aff before an epithet belongs to the species, as in `Populus x canescens`. The last

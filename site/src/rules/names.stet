@@ -39,16 +39,27 @@ fn words_of(name: Str) -> List<Word> {
     end = start + word.size
     number_at = word.bytes.find_where(byte => byte.is_digit()) else word.size
     text = unpunctuated(word[..number_at])
-    has_number = number_at < word.size
-    is_code = has_number and text == text.upper_ascii()
-    if not (text.is_empty() or is_code or tags.has(text)) {
-      words.push(Word { text, has_number, start, end })
+    if not (text.is_empty() or tags.has(text) or is_code(text, word[number_at..], words)) {
+      words.push(Word { text, has_number: number_at < word.size, start, end })
     }
 
     start = end + 1
   }
 
   words
+}
+
+// A code is capitals and a number, as K12 is. In a species that's itself in capitals, that could be
+// a numbered epithet, so there it takes the five digits that any GenBank accession has.
+fn is_code(letters: Str, number: Str, earlier: [Word]) -> Bool {
+  if number.is_empty() or not is_in_capitals(letters) { return false }
+  earlier.is_empty()
+    or earlier.any(word => not is_in_capitals(word.text) and not qualifiers.has(word.text))
+    or number.first_bytes(5).bytes.count(byte => byte.is_digit()) == 5
+}
+
+fn is_in_capitals(text: Str) -> Bool {
+  text.char_list().all(c => unicode.is_upper(c) or not unicode.is_letter(c))
 }
 
 // Drops the punctuation at a word's end. A × is a hybrid's sign, so it stays.
