@@ -194,13 +194,20 @@ What the page does with their answers is only tested, as the list at the end say
 - There's no warning of a row whose read ends partway through the letters, or for a window with no
   letters. The other cards and the CSV have no warnings.
 
+**A species' choice picks all the rows that were read as that species, and no other.**
+
+- Each species that fits what you typed is offered (names.stet). Reading a species from a name, and
+  whether it fits, are only tested.
+
 Also, where a base or a gap outnumbers each of the others in its column, it's the consensus
 (tally.stet).
 
 The rest is only tested:
 
-- which rows a species' name picks, and which part of a name is kept in view as its species. Both
-  can be wrong (REVIEWS.md), so check the ticks;
+- which species a name is read as, and that an accession, a flag, a number or closing punctuation
+  doesn't change it. The tests draw plants, write names for them, and expect those plants back;
+- that a row shows the species that chooses it, the order of the choices, "Names with …", and that
+  choosing by name gives the windows that ticking those rows does;
 - where the text's lines and words break, that a well-formed text is accepted, and what's said of one
   that isn't;
 - that a text is split into the same rows whether it's padded with `?` or with dashes;

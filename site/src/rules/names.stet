@@ -129,23 +129,26 @@ fn fits(species: Str, typed: Str) -> Bool {
 
 // The species that fit what's been typed, and then every row that mentions it, if that's new.
 pub fn picks(names: [Text], typed: Str) -> List<Pick> {
-  guesses = names.map(name => species_of(name))
-  var found = List<Pick>()
-  for species in Set.of(guesses) {
-    if not species.is_empty() and fits(species, typed) {
-      found.push(Pick { label: species, marked: guesses.map(guess => guess == species) })
-    }
-  }
-
-  // Enter takes the first, and a hybrid's name contains its parent's.
-  found.sort_by(pick => plainly(pick.label) != plainly(typed))
-
+  var found = species_picks(names.map(name => species_of(name)), typed)
   marked = names.map(name => mentions(name, typed))
   if not typed.is_blank() and marked.has(true) and found.all(pick => pick.marked != marked) {
     found.push(Pick { label: "Names with “{typed.trim()}”", marked })
   }
 
   found
+}
+
+// `guesses` has each row's species. Enter takes the first pick, and a hybrid's name contains its
+// parent's, so a species that's typed in full goes first.
+fn species_picks(guesses: [Text], typed: Str) -> List<Pick> {
+  claim every pick in result { pick.marked == guesses.map(guess => guess == pick.label) }
+  claim every guess in guesses {
+    guess.is_empty() or not fits(guess, typed) or any pick in result { pick.label == guess }
+  }
+
+  var offered = Set.of(guesses).keys().filter(guess => not guess.is_empty() and fits(guess, typed))
+  offered.sort_by(species => plainly(species) != plainly(typed))
+  offered.map(species => Pick { label: species, marked: guesses.map(guess => guess == species) })
 }
 
 expect species_of("MN123456.1 Quercus robur voucher 12") == "Quercus robur"

@@ -1,6 +1,6 @@
 // The alignment itself, in a box that scrolls.
-import extra/panes/divider { Divider }
 import unicode
+import extra/panes/divider { Divider }
 import ../paint/sequence
 import ../rules/names
 import ../state/camera
