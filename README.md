@@ -28,9 +28,10 @@ It opens on a sample of made-up sundews, whose DNA is simulated.
    and the differences between their rows. The Distances tab compares one row with all the others.
 
 Press `?` for help and the keys. The alignment, the marks and the rows set aside are kept for your
-next visit, and replacing them can be undone for ten seconds. With several tabs open, each keeps its
-own work through a reload, and a new tab gets the work that changed last. Saved work that the page no
-longer accepts is put in the dialog to be corrected, and stays saved until you open something else.
+next visit. Only opening an alignment can be undone, for ten seconds, so Clear and choosing by name
+replace your ticks for good. With several tabs open, each keeps its own work through a reload, and a
+new tab gets the work that changed last. Saved work that the page no longer accepts is put in the
+dialog to be corrected, and stays saved until you open something else.
 
 ## Choosing a species by name
 
@@ -47,9 +48,15 @@ misread, so check the ticks.**
   two count with or without their dot, and are offered with it.
 - If a small x or a ×, standing alone, follows the two words, the species runs on through the second
   parent. That's the next word, or the next two if the first begins with a capital. Parents in the
-  other order, or abbreviated, make another species, and so does × in place of x.
+  other order, or abbreviated, make another species, and so does × in place of x. An x with no word
+  after it is passed over.
 - A species that you've typed in full, in capitals or not, comes first among the choices. The others
   keep the order of their rows. "Names with …" marks every row whose name has what you typed.
+
+**A question for the owner:** is the `A1` of `Oak A1` a code, or the word A with a number? A number
+shouldn't change a species, but codes are passed over, and the name can't say which it has. It's
+taken for a code, so `Oak A1` and `Oak B/1-10` are both Oak, and `OAK1` has no species. With a space
+or an underscore before the number, the word stays.
 
 ## Sliding the chosen window
 
@@ -66,11 +73,6 @@ misread, so check the ticks.**
   aside or bring one back, or open an alignment. Nothing else moves it, not even choosing it again by
   its number or a key. A slide isn't saved.
 - A button stays under the pointer, and keeps the focus even once it's disabled.
-
-**A question for the owner:** should a window slide on through columns where it doesn't distinguish?
-The request for sliding names only the alignment's ends as stops. But the brief offers a window only
-if every outside row differs inside it, and a slid one keeps its number, its letters to copy and its
-CSV lines. So the brief's rule wins there.
 
 ## Rows set aside, and near misses
 
@@ -105,12 +107,27 @@ each name whole.
 FASTA needs no guess, so use it if you can.
 
 - `Oak CAN ACG TAA` has CAN as DNA, since it fits the blocks. `RYG TAA` has its first codon as a
-  name. A wrong guess puts all of a row's positions off.
+  name. `Tree A` can lose its A to the DNA, if a spreadsheet put a tab before each letter. A wrong
+  guess puts all of a row's positions off.
 - Wrapped rows become extra rows if their blocks are all one width and have no names, no blank
   lines between them, or a running number after each name.
 
 **Only one alignment is kept for your next visit,** the one that changed last. Closing a tab loses
-its work if another tab has changed since.
+its work if another tab has changed since. After "No room to save this", a reload brings back the
+alignment before it, with no message.
+
+**Some results need a second look.**
+
+- The CSV has no lookalike warnings, and nothing warns of a read that ends partway through a lookalike.
+- A short marked read can block every window. The message then names an outside row, and no near
+  miss points to the short one.
+- A long deletion in your species can fill the top of the list with windows that are all dashes, and
+  have nothing to copy.
+- Distances doesn't say how many columns were compared, so a row can be 100% alike on just one.
+- From far away, crowded window numbers of 100 and up can cover each other's last digit.
+
+**A file has to be in UTF-8.** One in UTF-16, or in Windows-1252 with a `×` in a name, "isn't a plain
+text file". If you drop several files, only the first is opened, with no message.
 
 It's made for genes and barcodes of up to some thousands of columns. Sixty rows of 100,000 columns
 work, but took about ten seconds to open and were too large to save, which the page says. A search
