@@ -223,3 +223,6 @@ test "in any letters, a number or an accession leaves a species as it was" {
 
 expect species_of("Oak K12") == "Oak"
 expect species_of("OAK MN100001.1") == "OAK"
+expect species_of("Mentha × tremula × Mentha alba") == "Mentha × tremula × Mentha alba"
+expect species_of("MN100001.1 TPA exp: Mentha aff alba x") == "Mentha aff. alba"
+expect parts_of("Populus ×”); tremula").after == "" and parts_of(" ").species == ""
