@@ -38,8 +38,10 @@ dialog to be corrected, and stays saved until you open something else.
 A species is a name's first two words, apart from numbers and accession codes. **Other names may be
 misread, so check the ticks.**
 
-- A code is capitals and a number, as `K12` is. Once a species has begun in capitals, it takes five
-  digits, as an accession has, so `QUERCUS ROBUR2` is QUERCUS ROBUR.
+- A code is capitals and a number, as `K12` is. So `Oak A1` and `Oak B/1-10` are both Oak, and `OAK1`
+  has no species. With a space or an underscore before the number, the word stays. Once a species
+  has begun in capitals, a code takes five digits, as an accession has, so `QUERCUS ROBUR2` is
+  QUERCUS ROBUR.
 - An accession's prefix is passed over, as in `ENA|MN100001|MN100001.1`. So is a flag before the
   species: UNVERIFIED, PREDICTED, TPA or TSA, with any ending, up to its colon.
 - Punctuation at a word's end, or just before its number, makes no difference, in a name or in what
@@ -52,11 +54,6 @@ misread, so check the ticks.**
   after it is passed over.
 - A species that you've typed in full, in capitals or not, comes first among the choices. The others
   keep the order of their rows. "Names with …" marks every row whose name has what you typed.
-
-**A question for the owner:** is the `A1` of `Oak A1` a code, or the word A with a number? A number
-shouldn't change a species, but codes are passed over, and the name can't say which it has. It's
-taken for a code, so `Oak A1` and `Oak B/1-10` are both Oak, and `OAK1` has no species. With a space
-or an underscore before the number, the word stays.
 
 ## Sliding the chosen window
 
@@ -111,6 +108,8 @@ FASTA needs no guess, so use it if you can.
   guess puts all of a row's positions off.
 - Wrapped rows become extra rows if their blocks are all one width and have no names, no blank
   lines between them, or a running number after each name.
+
+**A number joined to the front of a word hides that word,** so `1.Quercus robur` is read as "robur".
 
 **Only one alignment is kept for your next visit,** the one that changed last. Closing a tab loses
 its work if another tab has changed since. After "No room to save this", a reload brings back the
