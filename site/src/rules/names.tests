@@ -226,3 +226,4 @@ expect species_of("OAK MN100001.1") == "OAK"
 expect species_of("Mentha × tremula × Mentha alba") == "Mentha × tremula × Mentha alba"
 expect species_of("MN100001.1 TPA exp: Mentha aff alba x") == "Mentha aff. alba"
 expect parts_of("Populus ×”); tremula").after == "" and parts_of(" ").species == ""
+expect species_of("1.Quercus robur") == "robur"

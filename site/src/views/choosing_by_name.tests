@@ -123,3 +123,21 @@ test "punctuation after a species doesn't split it" {
   expect offered(tab, "robur") == ["Quercus robur 2 rows"]
   expect_enter_marks(tab, names[..2], "1–9", "2+")
 }
+
+test "capitals that run on to a number are a code, and with a gap before it they're a word" {
+  names: List<Text> = ["Oak A1", "Oak B/1-10", "Oak_A_1", "OAK1"]
+  tab = tab_of(names, ["ACGT", "ACGT", "ACTT", "ACTA"])
+  expect offered(tab, "oak") == ["Oak 2 rows", "Oak A 1 row", "Names with “oak” 4 rows"]
+  expect_enter_marks(tab, names[..2], "1–4", "1+")
+}
+
+test "the names' column fits the longest species, and gives an accession only so much room" {
+  (name, width) = each(
+    ("Oak", 190.0),
+    ("MN100001.1 Quercus robur", 246.0),
+    ("gi|1784561234|gb|MN774113.1| UNVERIFIED: Quercus robur", 360.0),
+    ("MN100002.1 Arctostaphylos uva-ursi x Arctostaphylos columbiana", 462.0),
+  )
+  tab = tab_of([name, "Elm"], ["ACGT", "ACGA"])
+  expect tab.bounding_box(css(".lane:has(#row-0) .row-head")).width == width
+}

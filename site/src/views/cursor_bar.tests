@@ -34,6 +34,20 @@ test "the arrows move a cursor, and stop at the edges" {
   expect reading(tab, "A") == "N|4|4|of 12" and reading(tab, "B") == "T|12|12|of 12"
 }
 
+test "Home and End move the cursor in hand, and C takes the other one" {
+  tab = tab_with(">Oak\nACGTACGTAC\n>Elm\nACGTTCGTAC")
+  expect tab.value("Column of A") == "1" and tab.value("Column of B") == "10"
+  for (key, a, b) in [
+    ("end", "10", "10"),
+    ("c", "10", "10"),
+    ("home", "10", "1"),
+    ("shift+left", "9", "1"),
+  ] {
+    tab.press_in(css("#over-rows"), key)
+    expect tab.value("Column of A") == a and tab.value("Column of B") == b
+  }
+}
+
 test "a typed position skips the row's dashes, and a number that's out of range is refused" {
   tab = tab_with(trees)
   tab.type("Row of A", "Elm")

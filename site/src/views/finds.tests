@@ -134,6 +134,15 @@ test "a window that's all gap has no letters to copy, and no positions" {
   expect tab.downloads()[0].text().lines()[1..] == ["1,2,2,1,,Oak,,,"]
 }
 
+test "the download quotes a name that has a comma or a quotation mark" {
+  tab = tab_with(">Quercus robur, Kew\nAC-GT\n>Elm\nACTGT\n>Ash \"B\"\nAC-GT")
+  tab.click("Quercus robur, Kew")
+  tab.click(`Set Ash "B" aside`)
+  tab.click("Download as CSV")
+  expect tab.downloads()[0].text().lines()[1..]
+    == [`1,1,5,1,ACGT,"Quercus robur, Kew",1,4,"Ash ""B"""`]
+}
+
 test "the download says that it's UTF-8, so that Excel keeps a name's accents" {
   tab = tab_with("Chêne A\nOrme C")
   tab.click("Chêne")

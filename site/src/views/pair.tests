@@ -46,6 +46,12 @@ test "the distances from cursor A's row are listed nearest first" {
   expect tab.texts(css(".figure"))[1] == "3 differ in all 1 letter, 2 gaps of 11 compared"
 }
 
+test "a row that's alike in the one column that can be compared is listed first" {
+  tab = tab_with(">Oak\nACGTACGTAC---\n>Elm\nACGTACGTAT---\n>Yew\n---------CAAA")
+  tab.click("Distances")
+  expect tab.texts(css("tbody tr:has(button)")) == ["Yew 0 100.0%", "Elm 1 90.0%"]
+}
+
 test "the cursor in hand steps over unknown letters and unread ends, and stops at a gap" {
   tab = tab_with("Oak ANCRA-TGAA\nElm CAC?ACUCN-")
   tab.click("Move cursor B")

@@ -153,6 +153,33 @@ test "a window won't slide to where it no longer distinguishes, and says why" {
   expect csv_lines(tab) == ["1,7,11,1,GTCCT,Oak1,6,10,", "1,7,11,1,GTCCT,Oak2,7,11,"]
 }
 
+fn with_three_alike_and_slid() -> BrowserTab {
+  tab = oak_tab("{near_the_start}\n>Ash\nCACGACTTGC\n>Fir\nCACGACTTGC", longest: 5)
+  expect tab.texts(titles) == ["Columns 2–6"]
+  click_card(tab, 1)
+  slide(tab, "right")
+  tab
+}
+
+test "the reason that a slide stops shortens a long list of names" {
+  tab = with_three_alike_and_slid()
+  expect tab.texts(titles) == ["Columns 3–7"] and tab.is_disabled("Slide right")
+  expect tab.texts(notes)
+    == ["Slid from 2–6", "One column further right, nothing would set Elm and 2 others apart."]
+}
+
+test "a card stays open when its slide ends, and opens again if its window comes back" {
+  tab = with_three_alike_and_slid()
+  tab.click("Set Fir aside")
+  expect tab.texts(heading)[1] == "Columns 2–6" and tab.texts(notes) == []
+  expect tab.texts(css(".nearest")) == ["Nearest, with 1 difference: Elm and Ash."]
+  expect tab.texts(css(".left-out li > *")) == ["Fir", "1 difference"]
+  tab.click("Oak")
+  expect tab.texts(titles) == []
+  tab.click("Oak")
+  expect tab.texts(heading)[1] == "Columns 2–6" and tab.count(css(".evidence")) == 1
+}
+
 test "changing a row's role ends a slide for good, even if the search finds the same window" {
   (change, undo) = each(
     ("Ash", "Ash"),
