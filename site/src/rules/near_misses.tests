@@ -1,10 +1,10 @@
 import random
-import ./reading
+import ./helpers { aligned }
 import ./row { Row }
 
 // The first row is marked. Each near miss is given as "rows@columns:margin".
 fn listed(rows: Str, longest: Size, aside: [Int] = []) -> List<Text> {
-  alignment = reading.parse(rows.replace(" ", "\n"))
+  alignment = aligned(rows)
   roles =
     List.filled_by(alignment.rows.size, index => if index == 0 { Role.marked } else { :outside })
   find(alignment, role.setting_aside(roles, aside), longest).map(miss => {
@@ -34,7 +34,7 @@ test "a needless row isn't listed for a higher count" {
   expect listed("AAAA CACC CA-- AAAA CACC", 2) == ["3@1–2:1"]
 }
 
-fn aligned(rows: [Text]) -> Alignment {
+fn alignment_of(rows: [Text]) -> Alignment {
   Alignment(rows.map(symbols => Row("Row", symbols)), rows[0].size)
 }
 
@@ -44,7 +44,7 @@ fn first_without(rows: [Text], roles: [Role], gone: [Int], longest: Size) -> Fin
     .filled_by(rows.size, index => Int(index))
     .filter(index => roles[index] != :aside and not gone.has(index))
   if kept.size < 2 { return none }
-  alignment = aligned(kept.map(index => rows[index]))
+  alignment = alignment_of(kept.map(index => rows[index]))
   windows.find(alignment, kept.map(index => roles[index]), longest).first()
 }
 
@@ -85,6 +85,6 @@ test "the list is the one that trying every set of rows gives" (seed: u32) {
   rng.shuffle(edit roles)
   (width, longest) = (rng.between(1, 24), rng.between(1, 4))
   rows = roles.map(it => patchy_row(edit rng, it, width))
-  alignment = aligned(rows)
+  alignment = alignment_of(rows)
   expect find(alignment, roles, longest) == plain_near_misses(rows, roles, longest)
 }

@@ -1,6 +1,5 @@
+import ./helpers { Symbol, aligned }
 import ./reading
-
-fn aligned(rows: Str) -> Alignment { reading.parse(rows.replace(" ", "\n")) }
 
 fn obstacle_for(rows: Str, roles: [Role], limit: Size = 9) -> Obstacle {
   obstacle(aligned(rows), roles, group.stances(aligned(rows), roles), limit)
@@ -47,8 +46,6 @@ test "an empty search has a reason" {
   expect obstacle_for("AAAAA CAAAA AAACA", [:marked, :outside, :outside]) == :needs_length(4)
   expect obstacle_for("AAAAA CAAAA AAACA", [:marked, :outside, :outside], limit: 3) == :no_stretch
 }
-
-type Symbol = u8 where it < 6
 
 test "the windows, their letters and the reason for none are the same without the rows set aside" (
   columns: List<[Symbol; 6]>,

@@ -1,3 +1,4 @@
+import ./helpers { Symbol, aligned }
 import ./reading
 
 const two_marked: List<Role> = [:marked, :marked, :outside, :outside]
@@ -44,8 +45,6 @@ test "a row that's aside neither stops a window nor lowers its count" {
   expect slid("AAA CAT CCC CAA", 1, 2, :right, roles: roles) == moves_to(2, 3, 2)
 }
 
-type Symbol = u8 where it < 6
-
 // The count in these columns, read off the text, or none if they don't distinguish.
 fn plain_count(rows: [Text], start: Int, end: Int) -> Int? {
   if start < 0 or end > rows[0].size { return none }
@@ -75,7 +74,7 @@ test "sliding each window as far as it goes agrees with a plain count" (
 
   for edit row in rows { row.add("A") }
 
-  alignment = reading.parse(rows.join("\n"))
+  alignment = aligned(rows.join(" "))
   stances = group.stances(alignment, two_marked)
   shift = if side == :left { -1 } else { 1 }
   for found in windows.find(alignment, two_marked, longest) {

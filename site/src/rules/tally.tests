@@ -1,6 +1,6 @@
-import ./reading
+import ./helpers { aligned }
 
-fn tallies(rows: Str) -> List<Tally> { of_columns(reading.parse(rows.replace(" ", "\n"))) }
+fn tallies(rows: Str) -> List<Tally> { of_columns(aligned(rows)) }
 
 fn consensus_of(rows: Str) -> Text { tallies(rows).map(tally => tally.consensus()).utf8_lossy() }
 

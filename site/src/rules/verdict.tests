@@ -1,8 +1,8 @@
-import ./reading
+import ./helpers { aligned }
 
 // The first row is marked, and the verdict is on the second, in all but the first column.
 fn verdict_for(rows: Str) -> Text {
-  alignment = reading.parse(rows.replace(" ", "\n"))
+  alignment = aligned(rows)
   stances = group.stances(alignment, [:marked, :aside])
   of_row(alignment.rows[1], stances, Span { start: 1, end: alignment.width }).label()
 }

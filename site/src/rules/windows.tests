@@ -1,8 +1,8 @@
-import ./reading
+import ./helpers { Symbol, aligned }
 
 // The first `members` rows are the group. Each window is given as "columns:margin".
 fn offered(rows: Str, members: Int, longest: Size) -> List<Text> {
-  alignment = reading.parse(rows.replace(" ", "\n"))
+  alignment = aligned(rows)
   roles = List.filled_by(alignment.rows.size, index => if index < members {
     Role.marked
   } else {
@@ -59,8 +59,6 @@ test "an unknown letter or an unread end raises no margin, in the group or outsi
   expect offered("AAAAA AN?R- CCCCC", 2, 5) == ["1–5:1"]
 }
 
-type Symbol = u8 where it < 6
-
 test "margins agree with a plain count, and windows don't overlap" (
   columns: List<(Symbol, Symbol, Symbol, Symbol)>,
   longest: Symbol,
@@ -74,11 +72,7 @@ test "margins agree with a plain count, and windows don't overlap" (
   for edit row in rows { row.add("G") }
 
   var seen = Set<Int>()
-  for found in find(
-    reading.parse(rows.join("\n")),
-    [:marked, :outside, :marked, :outside],
-    longest,
-  ) {
+  for found in find(aligned(rows.join(" ")), [:marked, :outside, :marked, :outside], longest) {
     inside = List.filled_by(found.columns.size(), offset => found.columns.start + offset)
     counts = [rows[1], rows[3]].map(other => inside.count(at => {
       rows[0][at] == rows[2][at]
