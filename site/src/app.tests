@@ -1,5 +1,5 @@
 import test_tabs { css, wait }
-import ./helpers { in_view, sample_tab, tab_with }
+import ./helpers { click_card, in_view, sample_tab, tab_with }
 
 with test_tabs
 
@@ -75,7 +75,7 @@ test "sixty rows of ten thousand columns can be opened, searched and read" {
   expect tab.count(css(".find")) == 60
 
   // The C in column 15 is too near the edge to rank first.
-  tab.click(css("#find-0 > button"))
+  click_card(tab, 1)
   wait(1s)
   expect tab.texts(css(".own-positions li")) == ["Position 105–124 of Plant 15"]
   tab.click("Plant 16")

@@ -1,5 +1,4 @@
 // What the page tests share.
-import csv
 import test_tabs { BrowserTab, css, open_tab }
 
 // This is small enough to work out every answer by hand, and each column is drawn 32 pixels wide.
@@ -48,8 +47,20 @@ pub fn expect_whole_species(tab: BrowserTab, species: List<Text>) {
   expect head.x + head.width <= tab.bounding_box(css("#over-rows")).x
 }
 
-pub fn csv_column(tab: BrowserTab, column: Int) -> List<Text> {
-  csv.rows(tab.downloads()[0].text(), ',').map(line => line[column])
+// Cards count from 1, as they do on the page.
+pub fn card_button(number: Int) -> Text { css("#find-button-{number - 1}") }
+
+// This opens the card, or closes it.
+pub fn click_card(tab: BrowserTab, number: Int) { tab.click(card_button(number)) }
+
+// Downloads the CSV, checks its header, and gives the lines after that.
+pub fn csv_lines(tab: BrowserTab) -> List<Text> {
+  tab.click("Download as CSV")
+  download = tab.downloads().last() else panic("there's a download")
+  lines = download.text().lines()
+  expect lines[0]
+    == "Window,First column,Last column,Fewest differences,Letters,Row,First position,Last position,Set aside"
+  lines[1..].map(line => Text(line))
 }
 
 pub fn paste_alignment(tab: BrowserTab, text: Str) {

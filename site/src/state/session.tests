@@ -1,5 +1,5 @@
 import test_tabs { BrowserTab, css, open_blank_tab, open_tab }
-import ../helpers { paste_alignment, rows_aside, tab_with, trees }
+import ../helpers { click_card, paste_alignment, rows_aside, tab_with, trees }
 
 with test_tabs
 
@@ -60,7 +60,7 @@ test "saved work that's padded with question marks opens without them, and keeps
   tab.store(:local, "work", json.encode(Work { text: helpers.padded, marked: [true, false] }))
   tab.visit("/")
   expect tab.texts(css(".marked .name")) == ["Oak"]
-  tab.click(css("#find-0 > button"))
+  click_card(tab, 1)
   expect tab.texts(css(".own-positions li")) == ["Position 1–6 of Oak"]
 }
 

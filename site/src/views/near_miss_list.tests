@@ -1,6 +1,6 @@
 import test_tabs { BrowserTab, css, wait }
 import ../helpers {
-  expect_whole_species, csv_column, grove, in_view, oak_tab, rows_aside, tab_with,
+  card_button, csv_lines, expect_whole_species, grove, in_view, oak_tab, rows_aside, tab_with,
 }
 
 with test_tabs
@@ -31,11 +31,10 @@ test "taking a near miss sets its row aside, and chooses its window" {
   tab = oak_tab(grove("Oak Elm Ash Fir"))
   tab.click("Set 1 row aside for 9–12")
   expect tab.count(css(".find")) == 1 and tab.texts(chosen) == ["Columns 9–12", "3+ differences"]
-  expect tab.is_focused(css("#find-0 > button"))
+  expect tab.is_focused(card_button(1))
   expect tab.has_text(css(".outcome"), "1 row is set aside.")
   expect tab.texts(verdicts) == ["Ash", "not read here"]
-  tab.click("Download as CSV")
-  expect tab.downloads()[0].text().lines()[1..] == ["1,9,12,3,TCCA,Oak,9,12,Ash"]
+  expect csv_lines(tab) == ["1,9,12,3,TCCA,Oak,9,12,Ash"]
   tab.click("Bring Ash back")
   expect_ash_and_then_fir(tab)
 }
@@ -107,8 +106,7 @@ test "a GenBank row's species shows beside it, and its whole name in the lists a
   expect not tab.overflows_horizontally(css(".near-miss, .whole-name, [role=tabpanel]"))
   tab.click("Set 1 row aside for 9–12")
   expect tab.texts(verdicts) == [from_genbank, "not read here"]
-  tab.click("Download as CSV")
-  expect csv_column(tab, 8) == ["Set aside", from_genbank]
+  expect csv_lines(tab) == [`"1","9","12","3","TCCA","Oak","9","12",` + "\"{from_genbank}\""]
 }
 
 test "a long accession gives way to a long species, even in bold" {

@@ -1,6 +1,6 @@
 // These read the canvases back, a pixel at a time.
 import test_tabs { BrowserTab, TestColor, css }
-import ../helpers { tab_with, trees }
+import ../helpers { click_card, tab_with, trees }
 
 with test_tabs
 
@@ -48,7 +48,7 @@ test "they can pick out what differs from the marked rows, or every letter" {
 test "choosing a window colors the differences that it rests on" {
   tab = tab_with(trees)
   tab.click("Yew")
-  tab.click(css("#find-0 > button"))
+  click_card(tab, 1)
   expect tiles(tab, "#row-0") == "..G.A......."
 }
 

@@ -1,5 +1,5 @@
 import test_tabs { BrowserTab, css, open_blank_tab, wait }
-import ../helpers { oak_tab, tab_with }
+import ../helpers { click_card, csv_lines, oak_tab, tab_with }
 
 with test_tabs
 
@@ -14,9 +14,6 @@ const two_oaks = ">Oak1\nG-ATCAGTCCTA\n>Oak2\nGCATCAGTCCTA\n>Elm\nGCATCGATCCTA"
 const near_the_start = ">Oak\nCATGACTTGC\n>Elm\nCACGACTTGC"
 const side_by_side = ">Oak\nACGTCAGGATCC\n>Elm\nACGTTAGGCTCC"
 
-// This opens the card with that number, or closes it.
-fn click_card(tab: BrowserTab, number: Int) { tab.click(css("#find-button-{number - 1}")) }
-
 fn slide(tab: BrowserTab, side: Str, times: Int = 1) {
   for _ in 0..times { tab.click("Slide {side}") }
 }
@@ -24,12 +21,6 @@ fn slide(tab: BrowserTab, side: Str, times: Int = 1) {
 fn copied_letters(tab: BrowserTab) -> Text {
   tab.click("Copy the letters")
   tab.copied() else panic("something was copied")
-}
-
-fn csv_lines(tab: BrowserTab) -> List<Text> {
-  tab.click("Download as CSV")
-  download = tab.downloads().last() else panic("there's a download")
-  download.text().lines()[1..].map(line => Text(line))
 }
 
 test "the whole card and the CSV follow a slide, and it keeps its place whatever its count" {
