@@ -16,10 +16,6 @@ pub var longest: Length = 20
 
 pub live found = windows.find(study.alignment, study.roles, @longest)
 
-// These get their number drawn above them, in a badge that's this wide.
-pub const badge_width = 18.0
-pub live numbered = pins(camera.frame, badge_width)
-
 // The choice is looked up in the results, so a window that stops distinguishing can't stay chosen.
 var picked: Span? = none
 pub live chosen = @found.find_where(find => find.columns == @picked)
@@ -50,11 +46,6 @@ pub fn pins(frame: Viewport, room: F64) -> List<Pin> {
   kept = spacing.pins(@found, frame, room)
   (some(window), some(index)) = (@slid, @chosen) else return kept
   spacing.moving(kept, index, window.columns, frame, room)
-}
-
-// A slid window's number goes below any that it would cover.
-pub fn badge_top(pin: Pin) -> F64 {
-  if pin.is_crowded { badge_width } else { 0.0 }
 }
 
 pub fn set_longest(length: Length) {

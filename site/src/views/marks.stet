@@ -16,14 +16,6 @@ pub view WindowBands() {
   }
 }
 
-pub view WindowNumbers() {
-  for pin in finder.numbered {
-    <span class="rank" style.left="{pin.x}px" style.top="{finder.badge_top(pin)}px">
-      {pin.index + 1}
-    </span>
-  }
-}
-
 pub view PointedColumn() {
   if hover.column is some(column) {
     <Over class="pointed-column" columns={span.of_one(column)}/>

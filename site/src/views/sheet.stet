@@ -8,11 +8,12 @@ import ../state/cursors
 import ../state/finder
 import ../state/hover
 import ../state/study
-import ./marks { CursorFlags, CursorRings, PointedColumn, WindowBands, WindowNumbers }
+import ./marks { CursorFlags, CursorRings, PointedColumn, WindowBands }
 import ./overview { Overview }
 import ./rows { Rows }
 import ./surface { Surface }
 import ./tracks { Tracks }
+import ./window_numbers { WindowNumbers }
 
 const narrowest_names = 120
 const widest_names = 480
@@ -92,12 +93,8 @@ fn row_at(y: F64) -> Size {
 
 // The windows' numbers are along the top, where a click chooses one.
 fn tap_tracks(tap: PointerEvent) {
-  badge = finder.numbered.first_where(pin => {
-    (pin.x - tap.x).abs() <= finder.badge_width / 2.0
-      and 0.0 <= tap.y - finder.badge_top(pin) <= finder.badge_width
-  })
-
-  if badge is some(pin) { finder.choose(pin.index) } else { place_cursor(tap, none) }
+  tapped = window_numbers.window_at(tap.x, tap.y)
+  if tapped is some(index) { finder.choose(index) } else { place_cursor(tap, none) }
 }
 
 // Above the rows, a click changes only the cursor's column.
