@@ -29,8 +29,8 @@ pub fn press(key: KeyEvent) {
     :zoom_out => camera.zoom_by(0.5)
     :whole => camera.show_whole()
     :letters => camera.show_letters()
-    :next => finder.step(1)
-    :previous => finder.step(-1)
+    :next => finder.choose_along_list(1)
+    :previous => finder.choose_along_list(-1)
     :swap_cursor => cursors.activate(cursors.in_hand(true))
     :help => show_help(true)
   }

@@ -16,27 +16,35 @@ pub var longest: Length = 20
 
 pub live found = windows.find(study.alignment, study.roles, @longest)
 
-// The choice is looked up in the results, so a window that stops distinguishing can't stay chosen.
-var picked: Span? = none
-pub live chosen = @found.find_where(find => find.columns == @picked)
+// `found_at` is where the search put the window, and `slid_to` is where she has moved it since.
+data Choice { found_at: Span, slid_to: Find? = none }
+var choice: Choice? = none
 
-// Where the chosen window has got to. That lapses as soon as any row's role changes.
-data Slide { window: Find, roles_edition: Int }
-var last_slide: Slide? = none
+// A slide is part of its choice, so it goes when she closes the card, chooses another window or
+// opens an alignment. The only other thing that ends it is a new search, even one that finds the
+// same window. This runs before the page is next drawn.
+task end_slide {
+  restart on study.roles, @longest
 
-// This is none while the chosen window is where the search put it.
-pub live slid: Find? = if @last_slide is some(slide)
-    and @chosen is some(index)
-    and slide.roles_edition == study.roles_edition
-    and slide.window != @found[index] {
-  slide.window
-} else {
-  none
+  if edit @choice is some(choice) { choice.slid_to = none }
 }
 
-// The windows as she sees them, in the cards, the alignment and the CSV.
-pub live offered: List<Find> = if @slid is some(window) and @chosen is some(index) {
-  sliding.in_place(@found, index, window)
+// `index` is the window's place in the list. `slid_from` is none while it's where it was found.
+pub data Chosen { index: Size, window: Find, slid_from: Span? }
+
+// The choice is looked up in the results, so it shows only while the search finds that window.
+pub live chosen = look_up(@choice, @found)
+
+fn look_up(choice: Choice?, found: [Find]) -> Chosen? {
+  Choice { found_at, slid_to } = try choice
+  index = try found.find_where(find => find.columns == found_at)
+  window = slid_to else found[index]
+  Chosen { index, window, slid_from: if window.columns == found_at { none } else { found_at } }
+}
+
+// The windows as she sees them, in the cards and the CSV.
+pub live offered: List<Find> = if @chosen is some(chosen) {
+  sliding.in_place(@found, chosen.index, chosen.window)
 } else {
   @found
 }
@@ -44,16 +52,17 @@ pub live offered: List<Find> = if @slid is some(window) and @chosen is some(inde
 // Which windows get a pin goes by where the search put them, so a slide takes no other's away.
 pub fn pins(frame: Viewport, room: F64) -> List<Pin> {
   kept = spacing.pins(@found, frame, room)
-  (some(window), some(index)) = (@slid, @chosen) else return kept
-  spacing.moving(kept, index, window.columns, frame, room)
+  if @chosen is some(chosen) and chosen.slid_from is not none {
+    spacing.moving(kept, chosen.index, chosen.window.columns, frame, room)
+  } else {
+    kept
+  }
 }
 
-pub fn set_longest(length: Length) {
-  if length != @longest { (@longest, @last_slide) = (length, none) }
-}
+pub fn set_longest(length: Length) { @longest = length }
 
 pub fn choose(index: Size) {
-  if index != @chosen { (@picked, @last_slide) = (@found[index].columns, none) }
+  if index != @chosen?.index { @choice = Choice { found_at: @found[index].columns } }
   look.color_by(:species)
   camera.read(copy @offered[index].columns)
 
@@ -61,23 +70,23 @@ pub fn choose(index: Size) {
   if Window.matches_media("(width >= 900px)") { Window.scroll_into_view("find-{index}") }
 }
 
-pub fn clear_choice() { (@picked, @last_slide) = (none, none) }
+// Goes this far down the list, and round to the other end if it runs out.
+pub fn choose_along_list(places: Int) {
+  if @found.is_empty() { return }
+  from = @chosen.map(chosen => Int(chosen.index)) else (if places > 0 { -1 } else { 0 })
+  choose((from + places).floor_mod(@found.size))
+}
+
+pub fn clear_choice() { @choice = none }
 
 // What sliding the chosen window would do. This is none if no window is chosen.
-pub fn step_to(side: Side) -> Step? {
-  from = @offered[try @chosen].columns
+pub fn preview_slide(side: Side) -> Step? {
+  from = try @chosen?.window.columns
   sliding.step(study.alignment, study.roles, study.stances, from, side)
 }
 
 pub fn slide(side: Side) {
-  if step_to(side) is some(:moves(window)) {
-    @last_slide = Slide { window, roles_edition: study.roles_edition }
+  if preview_slide(side) is some(:moves(window)) and edit @choice is some(choice) {
+    choice.slid_to = window
   }
-}
-
-// Goes this far down the list, and round to the other end if it runs out.
-pub fn step(places: Int) {
-  if @found.is_empty() { return }
-  from = @chosen.map(index => Int(index)) else (if places > 0 { -1 } else { 0 })
-  choose((from + places).floor_mod(@found.size))
 }

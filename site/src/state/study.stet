@@ -15,9 +15,6 @@ pub var alignment = Frozen.of(read_sample())
 pub var roles = sample.roles(@alignment)
 var last_ticked: Size? = none
 
-// This goes up whenever the roles change, even if it's back to what they once were.
-pub var roles_edition = 0
-
 pub live marked_count = @roles.count(it => it == :marked)
 pub live aside = role.rows_with(@roles, :aside)
 pub live stances = group.stances(@alignment, @roles)
@@ -50,8 +47,9 @@ pub fn assign(new_roles: [Role]) {
   @last_ticked = none
 }
 
+// Storing an equal list would run the search again.
 fn set_roles(take new_roles: List<Role>) {
-  if new_roles != @roles { (@roles, @roles_edition) = (new_roles, @roles_edition + 1) }
+  if new_roles != @roles { @roles = new_roles }
 }
 
 pub fn mark_only(rows: [Bool]) { assign(role.marking_only(@roles, rows)) }

@@ -12,7 +12,7 @@ import ./left_out { LeftOut }
 import ./slide_controls { SlideControls }
 
 pub view FindCard(index: Size, find: Find) {
-  live is_chosen = finder.chosen == index
+  live is_chosen = finder.chosen?.index == index
   live letters = report.letters(study.alignment, study.roles, study.stances, find.columns)
 
   <li id="find-{index}" class="find" class.chosen={@is_chosen}>

@@ -13,7 +13,7 @@ const cards_at_a_time = 30
 pub view Finds() {
   var extra_cards = 0
   live shown =
-    min(max(cards_at_a_time + @extra_cards, (finder.chosen else 0) + 1), finder.found.size)
+    min(max(cards_at_a_time + @extra_cards, (finder.chosen?.index else 0) + 1), finder.found.size)
 
   <label class="length">
     <span>"Up to {finder.longest.with_noun("column", "columns")}"</span>

@@ -8,11 +8,11 @@ import ../state/finder
 import ../state/hover
 
 pub view WindowBands() {
-  for pin in finder.pins(camera.frame, 4.0) if pin.index != finder.chosen {
+  for pin in finder.pins(camera.frame, 4.0) if pin.index != finder.chosen?.index {
     <Over class="band" columns={pin.columns}/>
   }
-  if finder.chosen is some(index) {
-    <Over class="band chosen" columns={finder.offered[index].columns}/>
+  if finder.chosen is some(chosen) {
+    <Over class="band chosen" columns={chosen.window.columns}/>
   }
 }
 

@@ -15,8 +15,8 @@ pub view SlideControls(on.slide: Side) {
       </SlideButton>
     </div>
     <div class="slide-notes" aria-live="polite">
-      if finder.slid is not none and finder.chosen is some(index) {
-        <span class="slid-from">"Slid from {finder.found[index].columns.label()}"</span>
+      if finder.chosen?.slid_from is some(columns) {
+        <span class="slid-from">"Slid from {columns.label()}"</span>
       }
       for side in Side.all {
         if obstacle(side) is some(words) {
@@ -29,13 +29,13 @@ pub view SlideControls(on.slide: Side) {
 
 // A button with `disabled` would drop the focus when the window got as far as it can go.
 view SlideButton(side: Side, on.press, children: view()) {
-  live can_move = finder.step_to(side) is some(:moves(_))
+  live can_move = finder.preview_slide(side) is some(:moves(_))
 
   <button class="small" aria-disabled={not @can_move} on.click={on.press()}>children()</button>
 }
 
 fn obstacle(side: Side) -> Text? {
-  match try finder.step_to(side) {
+  match try finder.preview_slide(side) {
     :moves(_) | :at_end => none
     :splits => "your rows would differ from each other"
     :loses(names) => "nothing would set {report.in_words(names)} apart"
