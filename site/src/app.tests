@@ -37,12 +37,6 @@ test "the keys go round the windows, and do nothing if there are none" {
   }
 }
 
-test "the names can be given more room" {
-  tab = sample_tab()
-  tab.press_in(css(".names-divider"), "right")
-  expect tab.bounding_box(css("#over-rows")).width == 704.0 and in_view(tab) == "1–720"
-}
-
 test "the page fits a phone, a tablet and a small laptop" {
   tab = sample_tab()
   for width in [360, 600, 920] {

@@ -39,14 +39,6 @@ pub fn oak_tab(fasta: Str, longest: Int = 4) -> BrowserTab {
 
 pub fn rows_aside(tab: BrowserTab) -> List<Text> { tab.texts(css(".rows .aside .name")) }
 
-// The rows show these species, and none is cut short or runs under the letters.
-pub fn expect_whole_species(tab: BrowserTab, species: List<Text>) {
-  expect tab.texts(css(".name .species")) == species
-  expect not tab.overflows_horizontally(css(".name .species, .name, .row-head"))
-  head = tab.bounding_box(css(".lane:has(#row-0) .row-head"))
-  expect head.x + head.width <= tab.bounding_box(css("#over-rows")).x
-}
-
 // Cards count from 1, as they do on the page.
 pub fn card_button(number: Int) -> Text { css("#find-button-{number - 1}") }
 

@@ -150,41 +150,3 @@ fn species_picks(guesses: [Text], typed: Str) -> List<Pick> {
   offered.sort_by(species => plainly(species) != plainly(typed))
   offered.map(species => Pick { label: species, marked: guesses.map(guess => guess == species) })
 }
-
-expect species_of("MN123456.1 Quercus robur voucher 12") == "Quercus robur"
-expect species_of("Quercus_robur_2") == "Quercus robur"
-expect species_of("Oak12") == "Oak"
-expect species_of("NC_046388.1 Quercus robur chloroplast") == "Quercus robur"
-expect species_of("Mentha x piperita voucher 3") == "Mentha x piperita"
-
-test "a species picks only its own rows, and typed text picks any that mention it" {
-  names: List<Text> = ["Oak1", "Poison oak", "Oak2", "Elm"]
-  expect picks(names, "oak ").map(pick => (pick.label, pick.count()))
-    == [("Oak", 2), ("Poison oak", 1), ("Names with “oak”", 3)]
-  expect picks(names, "elm").size == 1 and picks(names, "fir").is_empty()
-}
-
-test "a species has the same rows, wherever their names came from" {
-  source =
-    each("", "MN1234.1 ", "NC_0463.1 ", "NR_1234.1 ", "gi|12|gb|AB12.1| ", "GBVH12-11|", "_R_")
-  plants: List<Text> = [
-    "Mentha spicata", "Mentha x piperita", "Mentha × gracilis", "Mentha cf. spicata",
-  ]
-  space = each(" ", "_")
-  names = plants.flat_map(plant => [plant, "{source}{plant} isolate 7".replace(" ", space)])
-  expect picks(names, "").map(pick => (pick.label, pick.count())) == plants.map(plant => (plant, 2))
-}
-
-test "a name is cut round its species, whatever comes before it" {
-  before = each("", "MN774113.1 ", "NC_0463.1 ", "gi|12|gb|AB12.1| ", "_R_", "MN1.1 UNVERIFIED: ")
-  species = each("Quercus pubescens", "Quercus_pubescens", "Mentha × gracilis", "Chêne vert2")
-  after = each("", " voucher TSA12 gene: psbA")
-  expect parts_of("{before}{species}{after}") == Parts { before, species, after }
-}
-
-test "any name can be cut, and loses nothing" (pieces: List<u8>, rest: Text) {
-  stock = ["_R_", "_", "|", " ", "×", "é", "gb", "Oak", "A1", "7", "TPA: ", "cf."]
-  name = pieces.map(piece => Text(stock[Int(piece) % stock.size])).join("") + rest
-  parts = parts_of(name)
-  expect parts.before + parts.species + parts.after == name
-}

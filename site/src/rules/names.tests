@@ -1,4 +1,6 @@
-// Draws plants, writes a name for each, and expects to get just those plants back.
+// Reading, cutting and choosing names. What the page shows of them is in views/names.tests.
+//
+// The first part draws plants, writes a name for each, and expects just those plants back.
 
 table Genus | text: Str {
   poplar    | "Populus"
@@ -175,6 +177,15 @@ test "any name's species shows as the one that chooses it" (pieces: List<u8>) {
   expect shown.is_empty() == picks([name], "").is_empty()
 }
 
+test "any name can be cut, and loses nothing" (pieces: List<u8>, rest: Text) {
+  stock = ["_R_", "_", "|", " ", "×", "é", "gb", "Oak", "A1", "7", "TPA: ", "cf."]
+  name = pieces.map(piece => Text(stock[Int(piece) % stock.size])).join("") + rest
+  parts = parts_of(name)
+  expect parts.before + parts.species + parts.after == name
+}
+
+// The rest are names written out by hand.
+
 fn choices(names: List<Text>, typed: Str) -> List<(Text, List<Int>)> {
   rows = List.filled_by(names.size, row => Int(row))
   picks(names, typed).map(pick => (pick.label, rows.filter(row => pick.marked[row])))
@@ -221,6 +232,36 @@ test "in any letters, a number or an accession leaves a species as it was" {
   }
 }
 
+test "a species picks only its own rows, and typed text picks any that mention it" {
+  names: List<Text> = ["Oak1", "Poison oak", "Oak2", "Elm"]
+  expect picks(names, "oak ").map(pick => (pick.label, pick.count()))
+    == [("Oak", 2), ("Poison oak", 1), ("Names with “oak”", 3)]
+  expect picks(names, "elm").size == 1 and picks(names, "fir").is_empty()
+}
+
+test "a species has the same rows, wherever their names came from" {
+  source =
+    each("", "MN1234.1 ", "NC_0463.1 ", "NR_1234.1 ", "gi|12|gb|AB12.1| ", "GBVH12-11|", "_R_")
+  plants: List<Text> = [
+    "Mentha spicata", "Mentha x piperita", "Mentha × gracilis", "Mentha cf. spicata",
+  ]
+  space = each(" ", "_")
+  names = plants.flat_map(plant => [plant, "{source}{plant} isolate 7".replace(" ", space)])
+  expect picks(names, "").map(pick => (pick.label, pick.count())) == plants.map(plant => (plant, 2))
+}
+
+test "a name is cut round its species, whatever comes before it" {
+  before = each("", "MN774113.1 ", "NC_0463.1 ", "gi|12|gb|AB12.1| ", "_R_", "MN1.1 UNVERIFIED: ")
+  species = each("Quercus pubescens", "Quercus_pubescens", "Mentha × gracilis", "Chêne vert2")
+  after = each("", " voucher TSA12 gene: psbA")
+  expect parts_of("{before}{species}{after}") == Parts { before, species, after }
+}
+
+expect species_of("MN123456.1 Quercus robur voucher 12") == "Quercus robur"
+expect species_of("Quercus_robur_2") == "Quercus robur"
+expect species_of("Oak12") == "Oak"
+expect species_of("NC_046388.1 Quercus robur chloroplast") == "Quercus robur"
+expect species_of("Mentha x piperita voucher 3") == "Mentha x piperita"
 expect species_of("Oak K12") == "Oak"
 expect species_of("OAK MN100001.1") == "OAK"
 expect species_of("Mentha × tremula × Mentha alba") == "Mentha × tremula × Mentha alba"

@@ -1,7 +1,5 @@
 import test_tabs { BrowserTab, css, wait }
-import ../helpers {
-  card_button, csv_lines, expect_whole_species, grove, in_view, oak_tab, rows_aside, tab_with,
-}
+import ../helpers { card_button, csv_lines, grove, in_view, oak_tab, rows_aside, tab_with }
 
 with test_tabs
 
@@ -94,26 +92,6 @@ test "going to a near miss's columns changes nothing else" {
   expect in_view(tab) == "180–225"
   expect tab.texts(css(".panel, .cursor-bar")) == before and rows_aside(tab) == []
   expect tab.count(css(".band, .rank")) == 0 and tab.value("Color") == "consensus"
-}
-
-const from_genbank = "MN774113.1 Quercus pubescens voucher K12 psbA-trnH intergenic spacer, partial sequence; chloroplast"
-
-test "a GenBank row's species shows beside it, and its whole name in the lists and the CSV" {
-  tab = oak_tab(grove("Oak Elm Ash Fir").replace("Ash", from_genbank))
-  tab.resize(1280, 800)
-  expect_whole_species(tab, ["Oak", "Elm", "Quercus pubescens", "Fir"])
-  expect tab.texts(css(".near-miss .whole-name")) == [from_genbank, "Fir"]
-  expect not tab.overflows_horizontally(css(".near-miss, .whole-name, [role=tabpanel]"))
-  tab.click("Set 1 row aside for 9–12")
-  expect tab.texts(verdicts) == [from_genbank, "not read here"]
-  expect csv_lines(tab) == [`"1","9","12","3","TCCA","Oak","9","12",` + "\"{from_genbank}\""]
-}
-
-test "a long accession gives way to a long species, even in bold" {
-  name = "gi|1784561234|gb|MN774113.1| UNVERIFIED: Metasequoia glyptostroboides voucher K12"
-  tab = oak_tab(grove("Oak Elm").replace("Elm", name))
-  tab.click(name)
-  expect_whole_species(tab, ["Oak", "Metasequoia glyptostroboides"])
 }
 
 test "a smaller alignment can be opened while rows are listed, and Undo lists them again" {

@@ -1,6 +1,6 @@
-// Chooses species by name, among rows that are named as databases and other programs name them.
+// Shows rows, and chooses them, by names of the kinds that databases and other programs write.
 import test_tabs { BrowserTab, css }
-import ../helpers { expect_whole_species, tab_with }
+import ../helpers { csv_lines, grove, in_view, oak_tab, sample_tab, tab_with }
 
 with test_tabs
 
@@ -26,6 +26,14 @@ fn expect_enter_marks(tab: BrowserTab, names: [Text], columns: Str, count: Str) 
   tab.click("Clear")
   for name in names { tab.click(name) }
   expect tab.texts(css(".find")) == by_name
+}
+
+// The rows show these species, and none is cut short or runs under the letters.
+fn expect_whole_species(tab: BrowserTab, species: List<Text>) {
+  expect tab.texts(css(".name .species")) == species
+  expect not tab.overflows_horizontally(css(".name .species, .name, .row-head"))
+  head = tab.bounding_box(css(".lane:has(#row-0) .row-head"))
+  expect head.x + head.width <= tab.bounding_box(css("#over-rows")).x
 }
 
 test "a hybrid isn't marked as its first parent, and shows both" {
@@ -140,4 +148,30 @@ test "the names' column fits the longest species, and gives an accession only so
   )
   tab = tab_of([name, "Elm"], ["ACGT", "ACGA"])
   expect tab.bounding_box(css(".lane:has(#row-0) .row-head")).width == width
+}
+
+const from_genbank = "MN774113.1 Quercus pubescens voucher K12 psbA-trnH intergenic spacer, partial sequence; chloroplast"
+
+test "a GenBank row's species shows beside it, and its whole name in the lists and the CSV" {
+  tab = oak_tab(grove("Oak Elm Ash Fir").replace("Ash", from_genbank))
+  tab.resize(1280, 800)
+  expect_whole_species(tab, ["Oak", "Elm", "Quercus pubescens", "Fir"])
+  expect tab.texts(css(".near-miss .whole-name")) == [from_genbank, "Fir"]
+  expect not tab.overflows_horizontally(css(".near-miss, .whole-name, [role=tabpanel]"))
+  tab.click("Set 1 row aside for 9–12")
+  expect tab.texts(css(".left-out li > *")) == [from_genbank, "not read here"]
+  expect csv_lines(tab) == [`"1","9","12","3","TCCA","Oak","9","12",` + "\"{from_genbank}\""]
+}
+
+test "a long accession gives way to a long species, even in bold" {
+  name = "gi|1784561234|gb|MN774113.1| UNVERIFIED: Metasequoia glyptostroboides voucher K12"
+  tab = oak_tab(grove("Oak Elm").replace("Elm", name))
+  tab.click(name)
+  expect_whole_species(tab, ["Oak", "Metasequoia glyptostroboides"])
+}
+
+test "the names can be given more room" {
+  tab = sample_tab()
+  tab.press_in(css(".names-divider"), "right")
+  expect tab.bounding_box(css("#over-rows")).width == 704.0 and in_view(tab) == "1–720"
 }
