@@ -1,11 +1,11 @@
 // Says which rows are marked as the person's species, and marks a whole species at once.
 import widgets/combobox
-import ../rules/names
+import ../rules/names/picks { picks_for }
 import ../state/study
 
 pub view Marking() {
   var typed = ""
-  live picks = names.picks(study.alignment.rows.map(row => row.name), @typed)
+  live picks = picks_for(study.alignment.rows.map(row => row.name), @typed)
 
   <section class="marking" tabindex="-1">
     <header>

@@ -2,7 +2,7 @@
 import browser
 import icons { Icon }
 import ../paint/sequence
-import ../rules/names
+import ../rules/names/parts { parts_of }
 import ../state/camera
 import ../state/hover
 import ../state/look
@@ -30,7 +30,7 @@ pub view Rows() {
 view Name(index: Size, name: Str) {
   // Only the click knows about Shift, and it comes before the change.
   var extends = false
-  live parts = names.parts_of(name)
+  live parts = parts_of(name)
 
   <label>
     <input

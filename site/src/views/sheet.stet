@@ -2,7 +2,7 @@
 import unicode
 import extra/panes/divider { Divider }
 import ../paint/sequence
-import ../rules/names
+import ../rules/names/parts { parts_of }
 import ../state/camera
 import ../state/cursors
 import ../state/finder
@@ -25,7 +25,7 @@ live fitted_width =
 // A character takes about 7 pixels, a species' capital 9, and the tick and the button 76. Past 360,
 // what comes before the species gives way, down to the 25 that the style sheet keeps for it.
 fn room_for(name: Str) -> Int {
-  parts = names.parts_of(name)
+  parts = parts_of(name)
   before = parts.before.char_count() * 7
   needed = parts.species.char_list().sum(c => if unicode.is_upper(c) { 9 } else { 7 }) + 76
   max(min(needed + before, 360), needed + if before > 0 { 25 } else { 0 })

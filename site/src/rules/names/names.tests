@@ -1,6 +1,9 @@
 // Reading, cutting and choosing names. What the page shows of them is in views/names.tests.
 //
 // The first part draws plants, writes a name for each, and expects just those plants back.
+import ./parts { Parts, parts_of }
+import ./picks { Pick, picks_for }
+import ./species { species_of }
 
 table Genus | text: Str {
   poplar    | "Populus"
@@ -150,7 +153,7 @@ test "each plant is one choice, which marks all its rows and no other" (samples:
     expected.push(Pick { label: plant.label(), marked })
   }
 
-  expect picks(samples.map(sample => sample.name()), "") == expected
+  expect picks_for(samples.map(sample => sample.name()), "") == expected
 }
 
 test "a row shows its plant, and typing that puts it first" (others: List<Sample>, hers: Sample) {
@@ -162,7 +165,7 @@ test "a row shows its plant, and typing that puts it first" (others: List<Sample
   words = hers.plant.words()
   typed = each(hers.plant.label(), words.join("_").upper_ascii(), "{words.join(". ")}, ")
   marked = [false] + samples.map(sample => sample.plant == hers.plant)
-  expect picks(names, typed).first() == Pick { label: hers.plant.label(), marked }
+  expect picks_for(names, typed).first() == Pick { label: hers.plant.label(), marked }
 }
 
 const scraps = [
@@ -173,8 +176,8 @@ const scraps = [
 test "any name's species shows as the one that chooses it" (pieces: List<u8>) {
   name = pieces.map(piece => Text(scraps[Int(piece) % scraps.size])).join("")
   shown = parts_of(name).species
-  expect picks([name], "") == picks([shown], "")
-  expect shown.is_empty() == picks([name], "").is_empty()
+  expect picks_for([name], "") == picks_for([shown], "")
+  expect shown.is_empty() == picks_for([name], "").is_empty()
 }
 
 test "any name can be cut, and loses nothing" (pieces: List<u8>, rest: Text) {
@@ -188,7 +191,7 @@ test "any name can be cut, and loses nothing" (pieces: List<u8>, rest: Text) {
 
 fn choices(names: List<Text>, typed: Str) -> List<(Text, List<Int>)> {
   rows = List.filled_by(names.size, row => Int(row))
-  picks(names, typed).map(pick => (pick.label, rows.filter(row => pick.marked[row])))
+  picks_for(names, typed).map(pick => (pick.label, rows.filter(row => pick.marked[row])))
 }
 
 test "cf counts with or without its dot, and punctuation between letters stays" {
@@ -234,9 +237,9 @@ test "in any letters, a number or an accession leaves a species as it was" {
 
 test "a species picks only its own rows, and typed text picks any that mention it" {
   names: List<Text> = ["Oak1", "Poison oak", "Oak2", "Elm"]
-  expect picks(names, "oak ").map(pick => (pick.label, pick.count()))
+  expect picks_for(names, "oak ").map(pick => (pick.label, pick.count()))
     == [("Oak", 2), ("Poison oak", 1), ("Names with “oak”", 3)]
-  expect picks(names, "elm").size == 1 and picks(names, "fir").is_empty()
+  expect picks_for(names, "elm").size == 1 and picks_for(names, "fir").is_empty()
 }
 
 test "a species has the same rows, wherever their names came from" {
@@ -247,7 +250,8 @@ test "a species has the same rows, wherever their names came from" {
   ]
   space = each(" ", "_")
   names = plants.flat_map(plant => [plant, "{source}{plant} isolate 7".replace(" ", space)])
-  expect picks(names, "").map(pick => (pick.label, pick.count())) == plants.map(plant => (plant, 2))
+  expect picks_for(names, "").map(pick => (pick.label, pick.count()))
+    == plants.map(plant => (plant, 2))
 }
 
 test "a name is cut round its species, whatever comes before it" {
