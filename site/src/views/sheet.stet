@@ -1,39 +1,21 @@
 // The alignment itself, in a box that scrolls.
-import unicode
-import extra/panes/divider { Divider }
 import ../paint/sequence
-import ../rules/names/parts { parts_of }
 import ../state/camera
 import ../state/cursors
 import ../state/finder
 import ../state/hover
 import ../state/study
 import ./marks { CursorFlags, CursorRings, PointedColumn, WindowBands }
+import ./names_column { NamesDivider }
 import ./overview { Overview }
 import ./rows { Rows }
 import ./surface { Surface }
 import ./tracks { Tracks }
 import ./window_numbers { WindowNumbers }
 
-const narrowest_names = 120
-const widest_names = 480
-
-// Until she drags the divider, there's room for each name as far as the end of its species.
-live fitted_width =
-  (study.alignment.rows.map(row => room_for(row.name)).max() else 0).clamp(190, widest_names)
-
-// A character takes about 7 pixels, a species' capital 9, and the tick and the button 76. Past 360,
-// what comes before the species gives way, down to the 25 that the style sheet keeps for it.
-fn room_for(name: Str) -> Int {
-  parts = parts_of(name)
-  before = parts.before.char_count() * 7
-  needed = parts.species.char_list().sum(c => if unicode.is_upper(c) { 9 } else { 7 }) + 76
-  max(min(needed + before, 360), needed + if before > 0 { 25 } else { 0 })
-}
-
 pub view Sheet() {
   var dragged_width: Int? = none
-  live names_width = @dragged_width else @fitted_width
+  live names_width = @dragged_width else names_column.fitted_width
 
   <div id="sheet" class="sheet" style.--names-wanted="{@names_width}px">
     <div class="sheet-head">
@@ -71,20 +53,6 @@ pub view Sheet() {
       </Surface>
     </div>
   </div>
-}
-
-view NamesDivider(width: Int, on.resize: Int) {
-  var width_when_grabbed = 0
-
-  <Divider
-    class="names-divider"
-    label="Width of the names"
-    size={width}
-    least={narrowest_names}
-    most={widest_names}
-    on.grab={@width_when_grabbed = width}
-    on.move={on.resize((@width_when_grabbed + value).clamp(narrowest_names, widest_names))}
-  />
 }
 
 fn row_at(y: F64) -> Size {
