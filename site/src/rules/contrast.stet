@@ -1,10 +1,10 @@
 // All that the search needs to know of an alignment. A row that's set aside has no part in it.
 import ./alignment { Alignment }
+import ./counting
 import ./group { Stance }
 import ./role { Role }
 import ./row { Row }
 import ./span { Span }
-import ./windows
 
 // Each outside row has a running total of its differences, so a stretch of any length is counted in
 // one step.
@@ -93,7 +93,7 @@ pub proof fn counts_truly(contrast: Contrast, alignment: Alignment, roles: [Role
   require contrast.is_of(alignment, roles) and columns.end <= alignment.width
   claim every place, index in outside_rows(roles) {
     contrast.count(place, columns)
-      == windows.count_set_apart(alignment.rows[index], contrast.stances, columns)
+      == counting.count_set_apart(alignment.rows[index], contrast.stances, columns)
   }
 }
 
@@ -107,12 +107,13 @@ pub proof fn margin_is_true(
 
   spec margin = contrast.margin_in(columns)
   claim every index, row in alignment.rows {
-    roles[index] != :outside or margin <= windows.count_set_apart(row, contrast.stances, columns)
+    roles[index] != :outside or margin <= counting.count_set_apart(row, contrast.stances, columns)
   }
 
   claim if roles.has(:outside) {
     any index, row in alignment.rows {
-      roles[index] == :outside and margin == windows.count_set_apart(row, contrast.stances, columns)
+      roles[index] == :outside
+        and margin == counting.count_set_apart(row, contrast.stances, columns)
     }
   } else {
     margin == 0

@@ -2,6 +2,7 @@
 import ./alignment { Alignment }
 import ./cell { Cell }
 import ./role { Role }
+import ./span { Span }
 
 pub type Stance =
   | split         // Two of the marked rows differ.
@@ -78,6 +79,18 @@ pub fn stances(alignment: Alignment, roles: [Role]) -> List<Stance> {
   claim every column, stance in result { describes(stance, alignment, roles, column) }
 
   List.filled_by(alignment.width, column => stance_in(alignment, roles, column))
+}
+
+// The longest stretch from this column in which no two marked rows differ.
+pub fn agreeing_from(stances: [Stance], start: Size, longest: Size) -> Span {
+  require start <= stances.size
+  claim result.start == start and result.end <= stances.size and result.size() <= longest
+  claim every column in start..result.end { stances[column] != :split }
+  claim result.end == stances.size or result.size() == longest or stances[result.end] == :split
+
+  var end = start
+  while end < stances.size and end - start < longest and stances[end] != :split { end += 1 }
+  Span { start, end }
 }
 
 // This cell is one that a marked row really has there, and it hides nothing that another knows.

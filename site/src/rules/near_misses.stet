@@ -1,6 +1,7 @@
 // When there's no window, finds the few outside rows that are in the way of one.
 import ./alignment { Alignment }
 import ./contrast { Contrast, outside_rows }
+import ./counting
 import ./group
 import ./role { Role }
 import ./span { Span }
@@ -167,8 +168,7 @@ fn blockages(alignment: Alignment, roles: [Role], longest: Size) -> List<Blockag
       }
     }
 
-    blockage =
-      blockage_in(windows.agreeing_from(contrast.stances, start, longest), contrast, outside)
+    blockage = blockage_in(group.agreeing_from(contrast.stances, start, longest), contrast, outside)
     proof blockage_is_least(blockage, contrast, alignment, roles, longest)
     if blockage.margin > 0 and blockage.rows.size * 2 <= outside.size { found.push(blockage) }
   }
@@ -320,8 +320,8 @@ proof fn freeing_goes_by_counts(
         group.is_apart(alignment, after, column, alignment.rows[index].cells[column])
       }
     } by {
-      windows.stances_count_truly(alignment, after, given.stances, columns)
-      windows.counting_finds_any(alignment, after, alignment.rows[index], columns)
+      counting.stances_count_truly(alignment, after, given.stances, columns)
+      counting.counting_finds_any(alignment, after, alignment.rows[index], columns)
     }
   }
 }

@@ -1,6 +1,7 @@
 // What there is to say about a window, or about why there isn't one.
 import ./alignment { Alignment }
 import ./cell { Cell }
+import ./counting
 import ./group { Stance }
 import ./role { Role }
 import ./row { Row }
@@ -78,26 +79,6 @@ pub fn spelled(cells: [Cell]) -> Text {
   claim result == spelling(cells)
 
   cells.map(cell => cell.symbol()).filter(symbol => symbol != row.dash).utf8_lossy()
-}
-
-// The names of the outside rows that have just this many differences in these columns.
-pub fn outsiders_at(
-  count: Size,
-  alignment: Alignment,
-  roles: [Role],
-  stances: [Stance],
-  columns: Span,
-) -> List<Text> {
-  require roles.size == alignment.rows.size and columns.end <= stances.size == alignment.width
-  claim result
-    == range_list(0, roles.size)
-      .filter(index => roles[index] == :outside)
-      .filter(index => windows.count_set_apart(alignment.rows[index], stances, columns) == count)
-      .map(index => alignment.rows[index].name)
-
-  role.rows_with(roles, :outside)
-    .filter(index => windows.differences(alignment.rows[index], stances, columns) == count)
-    .map(index => alignment.rows[index].name)
 }
 
 spec fn letters_of(symbols: [u8]) -> [Cell] {
@@ -211,7 +192,7 @@ pub fn obstacle(alignment: Alignment, roles: [Role], stances: [Stance], limit: S
     return if roles.has(:aside) { :rest_set_aside } else { :everything_marked }
   }
 
-  twins = outsiders_at(0, alignment, roles, stances, alignment.all_columns())
+  twins = counting.outsiders_at(0, alignment, roles, stances, alignment.all_columns())
   if not twins.is_empty() { return :twins(twins) }
 
   lengths = List.filled_by(limit + 1, length => length)

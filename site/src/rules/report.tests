@@ -78,7 +78,7 @@ fn search(
     find => (
       find,
       letters(alignment, roles, stances, find.columns),
-      outsiders_at(find.margin, alignment, roles, stances, find.columns),
+      counting.outsiders_at(find.margin, alignment, roles, stances, find.columns),
     )
   )
 

@@ -1,7 +1,7 @@
 // Moves a window one column at a time, for as long as it still distinguishes.
 import ./alignment { Alignment }
+import ./counting
 import ./group { Stance }
-import ./report
 import ./role { Role }
 import ./row
 import ./span { Span }
@@ -71,13 +71,13 @@ pub fn step(
   if stances[columns.start..columns.end].has(:split) { return :splits }
   margin = margin_in(alignment, roles, stances, columns)
   if margin == 0 {
-    return :loses(report.outsiders_at(0, alignment, roles, stances, columns))
+    return :loses(counting.outsiders_at(0, alignment, roles, stances, columns))
   }
 
   prove if is_told_truly {
     windows.has_true_margin(alignment, roles, Find { columns, margin })
   } by {
-    windows.stances_count_truly(alignment, roles, stances, columns)
+    counting.stances_count_truly(alignment, roles, stances, columns)
   }
 
   :moves(Find { columns, margin })
@@ -123,14 +123,14 @@ fn margin_in(alignment: Alignment, roles: [Role], stances: [Stance], columns: Sp
   require roles.size == alignment.rows.size and columns.end <= stances.size == alignment.width
   require roles.has(:outside)
   claim every index, other in alignment.rows {
-    roles[index] != :outside or result <= windows.count_set_apart(other, stances, columns)
+    roles[index] != :outside or result <= counting.count_set_apart(other, stances, columns)
   }
 
   claim any index, other in alignment.rows {
-    roles[index] == :outside and result == windows.count_set_apart(other, stances, columns)
+    roles[index] == :outside and result == counting.count_set_apart(other, stances, columns)
   }
 
   counts = role.rows_with(roles, :outside)
-    .map(index => windows.differences(alignment.rows[index], stances, columns))
+    .map(index => counting.differences(alignment.rows[index], stances, columns))
   counts.min() else panic("there's an outside row")
 }

@@ -1,8 +1,8 @@
 // What can be said of a row that a window leaves out.
+import ./counting
 import ./group { Stance }
 import ./row { Row }
 import ./span { Span }
-import ./windows
 
 pub type Verdict = differs(count: Size) | not_read | partly_read | alike
 
@@ -14,7 +14,7 @@ pub spec fn is_verdict_on(
 ) -> Bool {
   require columns.end <= stances.size == left_out.cells.size
 
-  apart = windows.count_set_apart(left_out, stances, columns)
+  apart = counting.count_set_apart(left_out, stances, columns)
   is_any_read = any column in columns.start..columns.end {
     left_out.cells[column] is not :unknown | :unread
   }
@@ -35,7 +35,7 @@ pub fn of_row(left_out: Row, stances: [Stance], columns: Span) -> Verdict {
   require columns.end <= stances.size == left_out.cells.size
   claim is_verdict_on(result, left_out, stances, columns)
 
-  count = windows.differences(left_out, stances, columns)
+  count = counting.differences(left_out, stances, columns)
   if count > 0 { return :differs(count) }
   cells = left_out.cells[columns.start..columns.end]
   if not cells.any(cell => cell.is_known()) { return :not_read }

@@ -1,7 +1,8 @@
 // Finds short windows in which the marked rows match each other and differ from all the rest.
 import ./alignment { Alignment }
 import ./contrast { Contrast }
-import ./group { Stance }
+import ./counting
+import ./group
 import ./layout { Layout, are_separate, without_overlaps }
 import ./role { Role }
 import ./row { Row }
@@ -39,7 +40,7 @@ pub spec fn distinguishes(alignment: Alignment, roles: [Role], columns: Span) ->
 }
 
 // In how many of these columns the row differs from every marked row.
-spec fn columns_apart(alignment: Alignment, roles: [Role], outside: Row, columns: Span) -> Int {
+pub spec fn columns_apart(alignment: Alignment, roles: [Role], outside: Row, columns: Span) -> Int {
   require roles.size == alignment.rows.size
   require columns.end <= alignment.width == outside.cells.size
   claim every index, hers in alignment.rows {
@@ -174,28 +175,15 @@ proof fn contrast_tells_truly(
   if columns.end <= alignment.width
       and every column in columns.start..columns.end { given.stances[column] != :split } {
     contrast.margin_is_true(given, alignment, roles, columns)
-    stances_count_truly(alignment, roles, given.stances, columns)
+    counting.stances_count_truly(alignment, roles, given.stances, columns)
     prove every row in alignment.rows {
       (columns_apart(alignment, roles, row, columns) > 0)
         == any column in columns.start..columns.end {
           group.is_apart(alignment, roles, column, row.cells[column])
         }
     } by {
-      counting_finds_any(alignment, roles, row, columns)
+      counting.counting_finds_any(alignment, roles, row, columns)
     }
-  }
-}
-
-pub proof fn counting_finds_any(alignment: Alignment, roles: [Role], row: Row, columns: Span) {
-  require roles.size == alignment.rows.size and columns.end <= alignment.width == row.cells.size
-  decreases columns.size()
-  claim (columns_apart(alignment, roles, row, columns) > 0)
-    == any column in columns.start..columns.end {
-      group.is_apart(alignment, roles, column, row.cells[column])
-    }
-
-  if columns.start < columns.end {
-    counting_finds_any(alignment, roles, row, Span { start: columns.start, end: columns.end - 1 })
   }
 }
 
@@ -258,7 +246,7 @@ fn best_from(start: Size, contrast: Contrast, longest: Size) -> Find? {
     }
   }
 
-  columns = agreeing_from(contrast.stances, start, longest)
+  columns = group.agreeing_from(contrast.stances, start, longest)
   margin = contrast.margin_in(columns)
   if margin > 0 { Find { columns, margin } } else { none }
 }
@@ -283,57 +271,6 @@ fn fill_in(edit layout: Layout, contrast: Contrast, longest: Size) {
     room = layout.room_from(start, longest)
     if best_from(start, contrast, room) is some(best) { layout.add(best) }
   }
-}
-
-pub proof fn stances_count_truly(
-  alignment: Alignment,
-  roles: [Role],
-  stances: [Stance],
-  columns: Span,
-) {
-  require roles.size == alignment.rows.size and columns.end <= stances.size == alignment.width
-  require every column in columns.start..columns.end {
-    stances[column] != :split and group.describes(stances[column], alignment, roles, column)
-  }
-
-  claim if roles.has(:marked) {
-    every row in alignment.rows {
-      count_set_apart(row, stances, columns) == columns_apart(alignment, roles, row, columns)
-    }
-  }
-}
-
-pub fn agreeing_from(stances: [Stance], start: Size, longest: Size) -> Span {
-  require start <= stances.size
-  claim result.start == start and result.end <= stances.size and result.size() <= longest
-  claim every column in start..result.end { stances[column] != :split }
-  claim result.end == stances.size or result.size() == longest or stances[result.end] == :split
-
-  var end = start
-  while end < stances.size and end - start < longest and stances[end] != :split { end += 1 }
-  Span { start, end }
-}
-
-pub spec fn count_set_apart(outside: Row, stances: [Stance], columns: Span) -> Int {
-  require columns.end <= stances.size == outside.cells.size
-
-  range_list(columns.start, columns.end)
-    .count(column => stances[column].sets_apart(outside.cells[column]))
-}
-
-// In how many of these columns the row differs from the whole group.
-pub fn differences(row: Row, stances: [Stance], columns: Span) -> Size {
-  require columns.end <= stances.size == row.cells.size
-  claim result == count_set_apart(row, stances, columns)
-  claim (result > 0)
-    == any column in columns.start..columns.end { stances[column].sets_apart(row.cells[column]) }
-
-  var count: Size = 0
-  for column in columns.start..columns.end {
-    if stances[column].sets_apart(row.cells[column]) { count += 1 }
-  }
-
-  count
 }
 
 fn best_first(found: [Find]) -> List<Find> {

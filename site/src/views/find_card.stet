@@ -2,6 +2,7 @@
 import browser
 import icons { Icon }
 import widgets/toasts
+import ../rules/counting
 import ../rules/excerpt
 import ../rules/report
 import ../rules/sliding { Side }
@@ -42,7 +43,7 @@ pub view FindCard(index: Size, find: Find) {
 view Evidence(find: Find) {
   live dna = excerpt.of_group(study.alignment, study.roles, find.columns)
   live nearest =
-    report.outsiders_at(find.margin, study.alignment, study.roles, study.stances, find.columns)
+    counting.outsiders_at(find.margin, study.alignment, study.roles, study.stances, find.columns)
   live lookalikes = report.others_having(@dna, study.alignment, study.roles)
 
   // If a slide shortened the list while it's scrolled to its end, the buttons would drop from under
