@@ -4,7 +4,7 @@ import ./cell
 import ./contrast { Contrast, outside_rows }
 import ./group { Stance }
 import ./role { Role }
-import ./windows
+import ./search
 
 spec fn kept_of(roles: [Role], count: Int) -> [Int] {
   require 0 <= count <= roles.size
@@ -31,7 +31,7 @@ pub proof fn rows_aside_change_no_window(
   longest: Size,
 ) {
   require is_rest_of(rest, rest_roles, whole, roles)
-  claim windows.find(whole, roles, longest) == windows.find(rest, rest_roles, longest)
+  claim search.find(whole, roles, longest) == search.find(rest, rest_roles, longest)
 
   prove roles.has(:marked) == rest_roles.has(:marked)
 

@@ -5,6 +5,7 @@ import ./group { Stance }
 import ./role { Role }
 import ./row { Row }
 import ./span { Span }
+import ./windows { Find, columns_apart, distinguishes, has_true_margin }
 
 // Each outside row has a running total of its differences, so a stretch of any length is counted in
 // one step.
@@ -97,12 +98,7 @@ pub proof fn counts_truly(contrast: Contrast, alignment: Alignment, roles: [Role
   }
 }
 
-pub proof fn margin_is_true(
-  contrast: Contrast,
-  alignment: Alignment,
-  roles: [Role],
-  columns: Span,
-) {
+proof fn margin_is_true(contrast: Contrast, alignment: Alignment, roles: [Role], columns: Span) {
   require contrast.is_of(alignment, roles) and columns.end <= alignment.width
 
   spec margin = contrast.margin_in(columns)
@@ -120,4 +116,54 @@ pub proof fn margin_is_true(
   }
 
   counts_truly(contrast, alignment, roles, columns)
+}
+
+// The marked rows agree in these columns, and every outside row differs somewhere in them.
+pub spec fn works(contrast: Contrast, longest: Int, columns: Span) -> Bool {
+  columns.size() <= longest
+    and columns.end <= contrast.stances.size
+    and (every column in columns.start..columns.end { contrast.stances[column] != :split })
+    and contrast.margin_in(columns) > 0
+}
+
+// Going by the running totals gives the windows and counts that the rule in windows.stet does.
+pub spec fn means_the_same(
+  contrast: Contrast,
+  alignment: Alignment,
+  roles: [Role],
+  longest: Int,
+  columns: Span,
+) -> Bool {
+  require roles.size == alignment.rows.size
+
+  works(contrast, longest, columns)
+      == (columns.size() <= longest and distinguishes(alignment, roles, columns))
+    and if works(contrast, longest, columns) {
+      has_true_margin(alignment, roles, Find { columns, margin: contrast.margin_in(columns) })
+    }
+}
+
+pub proof fn contrast_tells_truly(
+  given: Contrast,
+  alignment: Alignment,
+  roles: [Role],
+  longest: Int,
+  columns: Span,
+) {
+  require given.is_of(alignment, roles) and roles.has(:marked)
+  claim means_the_same(given, alignment, roles, longest, columns)
+
+  if columns.end <= alignment.width
+      and every column in columns.start..columns.end { given.stances[column] != :split } {
+    margin_is_true(given, alignment, roles, columns)
+    counting.stances_count_truly(alignment, roles, given.stances, columns)
+    prove every row in alignment.rows {
+      (columns_apart(alignment, roles, row, columns) > 0)
+        == any column in columns.start..columns.end {
+          group.is_apart(alignment, roles, column, row.cells[column])
+        }
+    } by {
+      counting.counting_finds_any(alignment, roles, row, columns)
+    }
+  }
 }

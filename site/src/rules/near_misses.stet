@@ -4,6 +4,7 @@ import ./contrast { Contrast, outside_rows }
 import ./counting
 import ./group
 import ./role { Role }
+import ./search
 import ./span { Span }
 import ./windows { Find }
 
@@ -53,7 +54,7 @@ pub fn find(alignment: Alignment, roles: [Role], longest: Size) -> List<NearMiss
 
   // Taking one makes the window that it showed the first.
   claim every miss in result {
-    windows.find(alignment, with_aside(roles, miss.rows), longest).first() == miss.first
+    search.find(alignment, with_aside(roles, miss.rows), longest).first() == miss.first
   }
 
   // It sets no row aside needlessly.
@@ -124,11 +125,11 @@ fn without(rows: [Int], alignment: Alignment, roles: [Role], longest: Size) -> N
   require roles.size == alignment.rows.size
   proved require any columns: Span { frees(alignment, roles, longest, rows, columns) }
   claim result.rows == rows
-  claim windows.find(alignment, with_aside(roles, rows), longest).first() == result.first
+  claim search.find(alignment, with_aside(roles, rows), longest).first() == result.first
 
   after = role.setting_aside(roles, rows)
   prove after == with_aside(roles, rows)
-  found = windows.find(alignment, after, longest)
+  found = search.find(alignment, after, longest)
 
   // So there's always a first window to show.
   prove found.size > 0

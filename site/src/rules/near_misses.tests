@@ -45,7 +45,7 @@ fn first_without(rows: [Text], roles: [Role], gone: [Int], longest: Size) -> Fin
     .filter(index => roles[index] != :aside and not gone.has(index))
   if kept.size < 2 { return none }
   alignment = alignment_of(kept.map(index => rows[index]))
-  windows.find(alignment, kept.map(index => roles[index]), longest).first()
+  search.find(alignment, kept.map(index => roles[index]), longest).first()
 }
 
 fn plain_near_misses(rows: [Text], roles: [Role], longest: Size) -> List<NearMiss> {

@@ -5,8 +5,8 @@ import ./counting
 import ./group { Stance }
 import ./role { Role }
 import ./row { Row }
+import ./search
 import ./span { Span }
-import ./windows
 
 // How many of the outside rows one column sets apart.
 pub type Weight = no_rows | some_rows | all_rows
@@ -196,7 +196,7 @@ pub fn obstacle(alignment: Alignment, roles: [Role], stances: [Stance], limit: S
   if not twins.is_empty() { return :twins(twins) }
 
   lengths = List.filled_by(limit + 1, length => length)
-  shortest = lengths.partition_point(length => windows.find(alignment, roles, length).is_empty())
+  shortest = lengths.partition_point(length => search.find(alignment, roles, length).is_empty())
   if shortest <= limit { :needs_length(shortest) } else { :no_stretch }
 }
 

@@ -1,5 +1,6 @@
 import ./helpers { Symbol, aligned }
 import ./reading
+import ./windows
 
 fn obstacle_for(rows: Str, roles: [Role], limit: Size = 9) -> Obstacle {
   obstacle(aligned(rows), roles, group.stances(aligned(rows), roles), limit)
@@ -63,18 +64,18 @@ test "the windows, their letters and the reason for none are the same without th
   })
 
   kept = [0, 1, 2, 3, 4, 5].filter(index => roles[index] != :aside)
-  expect search(rows, roles, longest)
-    == search(kept.map(index => rows[index]), kept.map(index => roles[index]), longest)
+  expect all_that_shows(rows, roles, longest)
+    == all_that_shows(kept.map(index => rows[index]), kept.map(index => roles[index]), longest)
 }
 
-fn search(
+fn all_that_shows(
   rows: [Text],
   roles: [Role],
   longest: Size,
 ) -> (List<(windows.Find, List<Letter>, List<Text>)>, Obstacle) {
   alignment = reading.parse(rows.join(""))
   stances = group.stances(alignment, roles)
-  cards = windows.find(alignment, roles, longest).map(
+  cards = search.find(alignment, roles, longest).map(
     find => (
       find,
       letters(alignment, roles, stances, find.columns),
@@ -96,7 +97,7 @@ test "the reason for an empty search is true" (columns: List<(Symbol, Symbol, Sy
     (rows[0][at], rows[1][at], rows[other][at]) is not ('A', 'A', 'C') | ('C', 'C', 'A')
   }))
 
-  shortest = [1, 2, 3, 4].first_where(length => windows.find(alignment, roles, length).size > 0)
+  shortest = [1, 2, 3, 4].first_where(length => search.find(alignment, roles, length).size > 0)
   expected: Obstacle = if not twins.is_empty() {
     :twins(twins.map(index => "Sequence {index + 1}"))
   } else if shortest is some(length) {

@@ -1,5 +1,5 @@
 import ./reading
-import ./windows
+import ./search
 
 test "every species in the sample has a window to find" {
   alignment = reading.parse(fasta())
@@ -8,7 +8,7 @@ test "every species in the sample has a window to find" {
     for name in clade {
       roles =
         alignment.rows.map(row => if row.name.starts_with(name) { Role.marked } else { :outside })
-      expect windows.find(alignment, roles, 20).size > 0
+      expect search.find(alignment, roles, 20).size > 0
     }
   }
 }

@@ -1,5 +1,6 @@
 import ./helpers { Symbol, aligned }
 import ./reading
+import ./search
 
 const two_marked: List<Role> = [:marked, :marked, :outside, :outside]
 
@@ -77,7 +78,7 @@ test "sliding each window as far as it goes agrees with a plain count" (
   alignment = aligned(rows.join(" "))
   stances = group.stances(alignment, two_marked)
   shift = if side == :left { -1 } else { 1 }
-  for found in windows.find(alignment, two_marked, longest) {
+  for found in search.find(alignment, two_marked, longest) {
     var here = found.columns
     loop {
       (start, end) = (here.start + shift, here.end + shift)

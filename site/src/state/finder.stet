@@ -1,4 +1,5 @@
 // The search for distinguishing windows, and the one that's been chosen and perhaps slid.
+import ../rules/search
 import ../rules/sliding { Side, Step }
 import ../rules/spacing { Pin }
 import ../rules/span { Span }
@@ -14,7 +15,7 @@ pub type Length = Int where 1 <= it <= length_limit
 // A primer is about 20 letters long.
 pub var longest: Length = 20
 
-pub live found = windows.find(study.alignment, study.roles, @longest)
+pub live found = search.find(study.alignment, study.roles, @longest)
 
 // `found_at` is where the search put the window, and `slid_to` is where she has moved it since.
 data Choice { found_at: Span, slid_to: Find? = none }
