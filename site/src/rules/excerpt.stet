@@ -2,7 +2,6 @@
 import ./alignment { Alignment }
 import ./cell { Cell }
 import ./group
-import ./report
 import ./role { Role }
 import ./row { Row }
 import ./span { Span }
@@ -20,6 +19,17 @@ spec fn as_read(letter: u8) -> u8 {
     'U' => 'T'
     else => 'N'
   }
+}
+
+spec fn spelling(cells: [Cell]) -> [u8] {
+  cells.filter(cell => cell is not :gap | :unread).map(cell => cell.symbol())
+}
+
+// The DNA itself, without dashes.
+pub fn spelled(cells: [Cell]) -> Text {
+  claim result == spelling(cells)
+
+  cells.map(cell => cell.symbol()).filter(symbol => symbol != row.dash).utf8_lossy()
 }
 
 // One row's part of a window.
@@ -45,7 +55,7 @@ fn of_row(source: Row, columns: Span) -> Excerpt {
   Excerpt {
     name: source.name,
     positions: source.positions_in(columns),
-    letters: report.spelled(source.cells[start..end]),
+    letters: spelled(source.cells[start..end]),
   }
 }
 
@@ -85,13 +95,13 @@ pub fn of_group(alignment: Alignment, roles: [Role], columns: Span) -> Text {
   )
   prove every index, member in alignment.rows {
     if roles[index] == :marked and is_complete(member, alignment, roles, columns) {
-      report.spelling(cells) == sequence(member.symbols[columns.start..columns.end])
+      spelling(cells) == sequence(member.symbols[columns.start..columns.end])
     }
   } by {
     cells_spell_symbols(cells, member.symbols[columns.start..columns.end])
   }
 
-  report.spelled(cells)
+  spelled(cells)
 }
 
 proof fn cells_spell_symbols(cells: [Cell], symbols: [u8]) {
@@ -100,7 +110,7 @@ proof fn cells_spell_symbols(cells: [Cell], symbols: [u8]) {
     if symbol == '-' { cells[at] is :gap | :unread } else { cells[at] == cell.of_letter(symbol) }
   }
 
-  claim report.spelling(cells) == sequence(symbols)
+  claim spelling(cells) == sequence(symbols)
 
   if cells.size > 0 {
     cells_spell_symbols(cells[..cells.size - 1], symbols[..cells.size - 1])

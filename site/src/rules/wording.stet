@@ -1,4 +1,4 @@
-// How the page describes a cell or a column.
+// How the page describes a cell, a column or some rows.
 import ./cell { Cell }
 import ./row { Row }
 import ./span { Span }
@@ -29,6 +29,10 @@ pub fn of_votes(votes: Tally, row_count: Size) -> Text {
 
   if votes.known() < row_count { parts.push("{row_count - votes.known()} unknown") }
   parts.join(", ")
+}
+
+pub fn of_names(names: [Text]) -> Text {
+  if names.size > 2 { "{names[0]} and {names.size - 1} others" } else { names.join(" and ") }
 }
 
 expect List.filled_by(5, column => of_cell(Row("Oak", "-A-R-"), column)) == [

@@ -2,11 +2,13 @@
 import browser
 import icons { Icon }
 import widgets/toasts
+import ../rules/card_letters
 import ../rules/counting
 import ../rules/excerpt
-import ../rules/report
+import ../rules/lookalikes
 import ../rules/sliding { Side }
 import ../rules/windows { Find }
+import ../rules/wording
 import ../state/finder
 import ../state/study
 import ./left_out { LeftOut }
@@ -14,7 +16,7 @@ import ./slide_controls { SlideControls }
 
 pub view FindCard(index: Size, find: Find) {
   live is_chosen = finder.chosen?.index == index
-  live letters = report.letters(study.alignment, study.roles, study.stances, find.columns)
+  live letters = card_letters.letters(study.alignment, study.roles, study.stances, find.columns)
 
   <li id="find-{index}" class="find" class.chosen={@is_chosen}>
     <button
@@ -44,7 +46,7 @@ view Evidence(find: Find) {
   live dna = excerpt.of_group(study.alignment, study.roles, find.columns)
   live nearest =
     counting.outsiders_at(find.margin, study.alignment, study.roles, study.stances, find.columns)
-  live lookalikes = report.others_having(@dna, study.alignment, study.roles)
+  live others = lookalikes.others_having(@dna, study.alignment, study.roles)
 
   // If a slide shortened the list while it's scrolled to its end, the buttons would drop from under
   // the pointer. So the card is never shorter after a slide than before it.
@@ -58,16 +60,16 @@ view Evidence(find: Find) {
   <div id="evidence" class="evidence" style.min-height="{@least_height}px">
     <SlideControls on.slide={slide(value)}/>
     <p class="nearest">
-      "Nearest, with {find.margin.with_noun("difference", "differences")}: {report.in_words(@nearest)}."
+      "Nearest, with {find.margin.with_noun("difference", "differences")}: {wording.of_names(@nearest)}."
     </p>
-    if not @lookalikes.same_strand.is_empty() {
+    if not @others.same_strand.is_empty() {
       <p class="warning">
-        "Dashes and unknowns aside, these letters also occur in {report.in_words(@lookalikes.same_strand)}."
+        "Dashes and unknowns aside, these letters also occur in {wording.of_names(@others.same_strand)}."
       </p>
     }
-    if not @lookalikes.other_strand.is_empty() {
+    if not @others.other_strand.is_empty() {
       <p class="warning">
-        "On the other strand, these letters also occur in {report.in_words(@lookalikes.other_strand)}."
+        "On the other strand, these letters also occur in {wording.of_names(@others.other_strand)}."
       </p>
     }
     if not study.aside.is_empty() {

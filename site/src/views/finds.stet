@@ -1,8 +1,9 @@
 // The windows that distinguish the marked rows, best first.
 import browser
 import icons { Icon }
-import ../rules/report
+import ../rules/obstacle
 import ../rules/spreadsheet
+import ../rules/wording
 import ../state/finder
 import ../state/study
 import ./find_card { FindCard }
@@ -75,16 +76,16 @@ fn download() {
 }
 
 view Obstacle() {
-  live obstacle = report.obstacle(study.alignment, study.roles, study.stances, finder.length_limit)
+  live reason = obstacle.find(study.alignment, study.roles, study.stances, finder.length_limit)
 
   <div class="obstacle">
-    match @obstacle {
+    match @reason {
       :nothing_marked => <p>"Tick the rows of your species to find what sets it apart."</p>
       :everything_marked => <p>"Every row is marked. Leave some out to compare against."</p>
       :rest_set_aside => <p>"No row is left to compare against. Bring some back."</p>
       :twins(names) => {
         <p>
-          "No window can work, since no column sets {report.in_words(names)} apart from all of your rows."
+          "No window can work, since no column sets {wording.of_names(names)} apart from all of your rows."
         </p>
         <p class="muted">
           "Check that the marked rows are all of one species, and that none is left out."

@@ -1,7 +1,7 @@
 // The buttons that slide the chosen window, and what there is to say about that.
 import icons { Icon }
-import ../rules/report
 import ../rules/sliding { Side }
+import ../rules/wording
 import ../state/finder
 
 pub view SlideControls(on.slide: Side) {
@@ -38,6 +38,6 @@ fn obstacle(side: Side) -> Text? {
   match try finder.preview_slide(side) {
     :moves(_) | :at_end => none
     :splits => "your rows would differ from each other"
-    :loses(names) => "nothing would set {report.in_words(names)} apart"
+    :loses(names) => "nothing would set {wording.of_names(names)} apart"
   }
 }

@@ -1,85 +1,8 @@
-// What there is to say about a window, or about why there isn't one.
+// Finds the unmarked rows that have a window's letters, for the warnings on its card.
 import ./alignment { Alignment }
 import ./cell { Cell }
-import ./counting
-import ./group { Stance }
 import ./role { Role }
 import ./row { Row }
-import ./search
-import ./span { Span }
-
-// How many of the outside rows one column sets apart.
-pub type Weight = no_rows | some_rows | all_rows
-
-pub data Letter { cell: Cell, weight: Weight }
-
-spec fn is_weight_of(
-  weight: Weight,
-  stance: Stance,
-  alignment: Alignment,
-  roles: [Role],
-  column: Int,
-) -> Bool {
-  require roles.size == alignment.rows.size and 0 <= column < alignment.width
-
-  has_any = any i, row in alignment.rows {
-    roles[i] == :outside and stance.sets_apart(row.cells[column])
-  }
-
-  has_all = every i, row in alignment.rows {
-    roles[i] != :outside or stance.sets_apart(row.cells[column])
-  }
-
-  match weight {
-    :no_rows => not has_any
-    :some_rows => has_any and not has_all
-    :all_rows => has_any and has_all
-  }
-}
-
-// What the group has in each column of a window.
-pub fn letters(
-  alignment: Alignment,
-  roles: [Role],
-  stances: [Stance],
-  columns: Span,
-) -> List<Letter> {
-  require roles.size == alignment.rows.size and columns.end <= stances.size == alignment.width
-  claim result.size == columns.size()
-  claim every offset, letter in result {
-    group.speaks_for(letter.cell, alignment, roles, columns.start + offset)
-  }
-
-  // A letter is picked out only where its column sets rows apart, and in full if that's all of
-  // them.
-  claim every offset, letter in result {
-    column = columns.start + offset
-    is_weight_of(letter.weight, stances[column], alignment, roles, column)
-  }
-
-  outsiders = role.rows_with(roles, :outside)
-  List.filled_by(columns.size(), offset => {
-    column = columns.start + offset
-    apart =
-      outsiders.count(index => stances[column].sets_apart(alignment.rows[index].cells[column]))
-    Letter { cell: group.cell_in(alignment, roles, column), weight: weigh(apart, outsiders.size) }
-  })
-}
-
-fn weigh(apart: Size, outsiders: Size) -> Weight {
-  if apart == 0 { :no_rows } else if apart < outsiders { :some_rows } else { :all_rows }
-}
-
-pub spec fn spelling(cells: [Cell]) -> [u8] {
-  cells.filter(cell => cell is not :gap | :unread).map(cell => cell.symbol())
-}
-
-// The DNA itself, without dashes.
-pub fn spelled(cells: [Cell]) -> Text {
-  claim result == spelling(cells)
-
-  cells.map(cell => cell.symbol()).filter(symbol => symbol != row.dash).utf8_lossy()
-}
 
 spec fn letters_of(symbols: [u8]) -> [Cell] {
   symbols.filter(symbol => symbol != '-').map(symbol => cell.of_letter(symbol))
@@ -175,31 +98,4 @@ fn letters_in_common(one: [Cell], other: [Cell]) -> Int? {
   }
 
   count
-}
-
-pub type Obstacle =
-  | nothing_marked
-  | everything_marked
-  | rest_set_aside
-  | twins(names: List<Text>)
-  | needs_length(Size)
-  | no_stretch
-
-// Why a search came up empty. `limit` is the longest window that could be asked for.
-pub fn obstacle(alignment: Alignment, roles: [Role], stances: [Stance], limit: Size) -> Obstacle {
-  if not roles.has(:marked) { return :nothing_marked }
-  if not roles.has(:outside) {
-    return if roles.has(:aside) { :rest_set_aside } else { :everything_marked }
-  }
-
-  twins = counting.outsiders_at(0, alignment, roles, stances, alignment.all_columns())
-  if not twins.is_empty() { return :twins(twins) }
-
-  lengths = List.filled_by(limit + 1, length => length)
-  shortest = lengths.partition_point(length => search.find(alignment, roles, length).is_empty())
-  if shortest <= limit { :needs_length(shortest) } else { :no_stretch }
-}
-
-pub fn in_words(names: [Text]) -> Text {
-  if names.size > 2 { "{names[0]} and {names.size - 1} others" } else { names.join(" and ") }
 }
