@@ -9,7 +9,7 @@ dialog.opener { width: min(44rem, 100vw - 2rem); max-width: none; }
 }
 
 .opener footer { flex-wrap: wrap; }
-.verdict { min-height: 2lh; overflow-wrap: anywhere; }
+.draft-state { min-height: 2lh; overflow-wrap: anywhere; }
 
 dialog.help { width: min(50rem, 100vw - 2rem); max-width: none; }
 .help-topics { margin-top: 0.75rem; columns: 20rem; column-gap: 2rem; }

@@ -34,7 +34,7 @@
   font-size: 12.5px;
 }
 
-.aside-count { display: flex; align-items: baseline; justify-content: space-between; }
+.aside-controls { display: flex; align-items: baseline; justify-content: space-between; }
 .pick small { color: var(--muted-foreground); }
 
 .length { display: flex; align-items: center; }
@@ -102,10 +102,10 @@
 }
 
 .evidence h3 { font: 700 1em var(--font-sans); }
-.left-out-count { font-weight: 700; }
-.left-out { display: grid; gap: 0.3rem; width: 100%; margin: 0; padding: 0; list-style: none; }
+.aside-count { font-weight: 700; }
+.verdicts { display: grid; gap: 0.3rem; width: 100%; margin: 0; padding: 0; list-style: none; }
 
-.left-out li {
+.verdicts li {
   display: flex;
   flex-wrap: wrap;
   justify-content: space-between;

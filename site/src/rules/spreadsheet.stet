@@ -51,10 +51,10 @@ fn lines_of(alignment: Alignment, roles: [Role], found: [Find]) -> List<List<Tex
   }
 
   // No line hides a row that was set aside.
-  spec left_out = range_list(0, roles.size)
+  spec aside_names = range_list(0, roles.size)
     .filter(index => roles[index] == :aside)
     .map(index => alignment.rows[index].name)
-  claim every line in result[1..] { line.size == 9 and line[8] == left_out.join("; ") }
+  claim every line in result[1..] { line.size == 9 and line[8] == aside_names.join("; ") }
 
   aside = role.rows_with(roles, :aside).map(index => alignment.rows[index].name).join("; ")
   var lines: List<List<Text>> = [header]

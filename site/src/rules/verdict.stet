@@ -1,4 +1,4 @@
-// What can be said of a row that a window leaves out.
+// What can be said of a row that's set aside, in a window's columns.
 import ./counting
 import ./group { Stance }
 import ./row { Row }
@@ -8,19 +8,19 @@ pub type Verdict = differs(count: Size) | not_read | partly_read | alike
 
 pub spec fn is_verdict_on(
   verdict: Verdict,
-  left_out: Row,
+  aside_row: Row,
   stances: [Stance],
   columns: Span,
 ) -> Bool {
-  require columns.end <= stances.size == left_out.cells.size
+  require columns.end <= stances.size == aside_row.cells.size
 
-  apart = counting.count_set_apart(left_out, stances, columns)
+  apart = counting.count_set_apart(aside_row, stances, columns)
   is_any_read = any column in columns.start..columns.end {
-    left_out.cells[column] is not :unknown | :unread
+    aside_row.cells[column] is not :unknown | :unread
   }
 
   is_any_unread = any column in columns.start..columns.end {
-    left_out.cells[column] is :unknown | :unread
+    aside_row.cells[column] is :unknown | :unread
   }
 
   match verdict {
@@ -31,13 +31,13 @@ pub spec fn is_verdict_on(
   }
 }
 
-pub fn of_row(left_out: Row, stances: [Stance], columns: Span) -> Verdict {
-  require columns.end <= stances.size == left_out.cells.size
-  claim is_verdict_on(result, left_out, stances, columns)
+pub fn of_row(aside_row: Row, stances: [Stance], columns: Span) -> Verdict {
+  require columns.end <= stances.size == aside_row.cells.size
+  claim is_verdict_on(result, aside_row, stances, columns)
 
-  count = counting.differences(left_out, stances, columns)
+  count = counting.differences(aside_row, stances, columns)
   if count > 0 { return :differs(count) }
-  cells = left_out.cells[columns.start..columns.end]
+  cells = aside_row.cells[columns.start..columns.end]
   if not cells.any(cell => cell.is_known()) { return :not_read }
   if cells.all(cell => cell.is_known()) { :alike } else { :partly_read }
 }

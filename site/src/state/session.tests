@@ -106,7 +106,7 @@ test "saved work that's no longer accepted is kept, and shown with the reason" {
   tab.click("Bog sundew 1")
   later = open_tab("/")
   expect later.is_visible("Your alignment") and later.value("Aligned sequences") == refused_text
-  expect later.has_text(css(".verdict"), "Line 1 has “.”")
+  expect later.has_text(css(".draft-state"), "Line 1 has “.”")
   later.type("Aligned sequences", refused_text.replace(".", "-"))
   later.click("View it")
   later.reload()

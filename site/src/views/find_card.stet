@@ -11,8 +11,8 @@ import ../rules/windows { Find }
 import ../rules/wording
 import ../state/finder
 import ../state/study
-import ./left_out { LeftOut }
 import ./slide_controls { SlideControls }
+import ./verdict_list { VerdictList }
 
 pub view FindCard(index: Size, find: Find) {
   live is_chosen = finder.chosen?.index == index
@@ -74,7 +74,7 @@ view Evidence(find: Find) {
     }
     if not study.aside.is_empty() {
       <h3>"Set aside"</h3>
-      <LeftOut rows={study.aside} columns={find.columns}/>
+      <VerdictList rows={study.aside} columns={find.columns}/>
     }
     <ul class="own-positions muted">
       for place, own in excerpt.of_members(study.alignment, study.roles, find.columns) key place {

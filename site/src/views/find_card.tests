@@ -77,7 +77,7 @@ test "the line, the card and the CSV all say which rows were set aside" {
   expect tab.has_text(css(".outcome p"), "2 rows are set aside.")
   expect tab.texts(headings) == ["Columns 1–4", "2+ differences"]
   expect tab.texts(css(".evidence p")) == ["Nearest, with 2 differences: Ash and Box."]
-  expect tab.texts(css(".left-out li > *")) == ["Elm", "2 differences", "Fir", "not read here"]
+  expect tab.texts(css(".verdicts li > *")) == ["Elm", "2 differences", "Fir", "not read here"]
   expect tab.texts(warnings) == []
 
   // A line that has a semicolon is quoted throughout, in case a spreadsheet splits there.
@@ -89,7 +89,7 @@ test "with no row aside, nothing says that there is one" {
   click_card(tab, 1)
   expect tab.texts(css(".outcome p"))
     == ["1 window where your rows match and every other row differs."]
-  expect tab.count(css(".left-out")) == 0
+  expect tab.count(css(".verdicts")) == 0
 }
 
 test "both warnings name rows that are aside, and one that's just like hers is a warning too" {

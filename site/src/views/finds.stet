@@ -63,9 +63,7 @@ pub view Finds() {
 }
 
 view AsideCount() {
-  <span class="left-out-count">
-    "{study.aside.size.with_noun("row is", "rows are")} set aside."
-  </span>
+  <span class="aside-count">"{study.aside.size.with_noun("row is", "rows are")} set aside."</span>
 }
 
 fn download() {

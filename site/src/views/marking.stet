@@ -40,7 +40,7 @@ pub view Marking() {
       }
     </combobox.Combobox>
     if not study.aside.is_empty() {
-      <p class="aside-count">
+      <p class="aside-controls">
         <span>"{study.aside.size.with_noun("row", "rows")} set aside"</span>
         <button class="link" on.click={study.bring_back(copy study.aside)}>"Bring all back"</button>
       </p>

@@ -159,7 +159,7 @@ test "a GenBank row's species shows beside it, and its whole name in the lists a
   expect tab.texts(css(".near-miss .whole-name")) == [from_genbank, "Fir"]
   expect not tab.overflows_horizontally(css(".near-miss, .whole-name, [role=tabpanel]"))
   tab.click("Set 1 row aside for 9–12")
-  expect tab.texts(css(".left-out li > *")) == [from_genbank, "not read here"]
+  expect tab.texts(css(".verdicts li > *")) == [from_genbank, "not read here"]
   expect csv_lines(tab) == [`"1","9","12","3","TCCA","Oak","9","12",` + "\"{from_genbank}\""]
 }
 

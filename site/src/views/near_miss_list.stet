@@ -3,7 +3,7 @@ import ../rules/near_misses { NearMiss }
 import ../state/camera
 import ../state/finder
 import ../state/study
-import ./left_out { LeftOut }
+import ./verdict_list { VerdictList }
 
 pub view NearMissList() {
   live misses = near_misses.find(study.alignment, study.roles, finder.longest)
@@ -28,7 +28,7 @@ view NearMissCard(miss: NearMiss) {
       <strong>{columns.as_columns()}</strong>
       " would have {miss.first.margin}+ differences, without:"
     </p>
-    <LeftOut rows={miss.rows} columns={columns}/>
+    <VerdictList rows={miss.rows} columns={columns}/>
     <div class="row">
       <button class="small" aria-label="{offer} for {columns.label()}" on.click={take_up(miss)}>
         {offer}

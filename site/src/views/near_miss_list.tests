@@ -4,7 +4,7 @@ import ../helpers { card_button, csv_lines, grove, in_view, oak_tab, rows_aside,
 with test_tabs
 
 const titles = css(".near-miss-title")
-const verdicts = css(".left-out li > *")
+const verdicts = css(".verdicts li > *")
 const chosen = css(".chosen .find-title > :not(.rank)")
 
 fn expect_ash_and_then_fir(tab: BrowserTab) {

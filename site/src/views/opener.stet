@@ -9,7 +9,7 @@ import ../state/session
 const example = ">Red oak\nATGTCACC--AAAC\n>White oak\nATGTCNCCACAAAC"
 const pasted_title = "Pasted alignment"
 
-type Verdict = waiting | readable(summary: Text) | unreadable(message: Text)
+type DraftState = waiting | readable(summary: Text) | unreadable(message: Text)
 
 var is_open = false
 
@@ -18,7 +18,7 @@ var draft = ""
 var title = ""
 var file_problem: Text? = none
 
-live verdict = judge(@draft)
+live draft_state = judge(@draft)
 
 task offer_to_mend {
   restart on session.refused
@@ -28,7 +28,7 @@ task offer_to_mend {
   }
 }
 
-fn judge(text: Str) -> Verdict {
+fn judge(text: Str) -> DraftState {
   if text.is_blank() { return :waiting }
   alignment = reading.parse(text) catch problem { return :unreadable(problem.message()) }
   :readable("{alignment.summary()}, starting with “{alignment.rows[0].name}”")
@@ -82,8 +82,8 @@ view DraftForm() {
         on.input={@file_problem = none}
       ></textarea>
     </label>
-    <p role="status" class="verdict">
-      match @file_problem.map(message => Verdict.unreadable(message)) else @verdict {
+    <p role="status" class="draft-state">
+      match @file_problem.map(message => DraftState.unreadable(message)) else @draft_state {
         :waiting => <span class="muted">
           "Paste or drop FASTA, Clustal, or a row on each line. It stays on this device."
         </span>
@@ -107,7 +107,7 @@ view DraftForm() {
         "Use the sample"
       </button>
       <button type="button" class="end" on.click={@is_open = false}>"Cancel"</button>
-      <button class="primary" disabled={@verdict is not :readable(_)}>"View it"</button>
+      <button class="primary" disabled={@draft_state is not :readable(_)}>"View it"</button>
     </footer>
   </form>
 }

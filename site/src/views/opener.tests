@@ -17,7 +17,7 @@ test "rows that aren't aligned are refused, and the draft survives a cancel" {
   tab = open_tab("/")
   tab.click("Paste an alignment")
   tab.paste("Aligned sequences", "Oak ACGT\nElm ACG\nFir AC-T")
-  expect tab.has_text(css(".verdict"), "“Elm” has 3 columns, where others have 4.")
+  expect tab.has_text(css(".draft-state"), "“Elm” has 3 columns, where others have 4.")
   expect tab.is_disabled("View it")
   tab.press("escape")
   expect tab.is_visible("36 sequences · 720 columns")
@@ -31,9 +31,9 @@ test "a dropped file gives its text and its name, unless it isn't text" {
   tab.add_file("oaks.fasta", "text/plain", ">Red\nAC-\n>White\nACT".bytes)
   tab.click("Paste an alignment")
   tab.drop_files("Aligned sequences", ["trace.ab1"])
-  expect tab.texts(css(".verdict")) == ["“trace.ab1” isn't a plain text file."]
+  expect tab.texts(css(".draft-state")) == ["“trace.ab1” isn't a plain text file."]
   tab.drop_files("Aligned sequences", ["oaks.fasta"])
-  expect tab.texts(css(".verdict")) == ["2 sequences · 3 columns, starting with “Red”"]
+  expect tab.texts(css(".draft-state")) == ["2 sequences · 3 columns, starting with “Red”"]
   tab.click("View it")
   expect tab.texts(css(".subject > *")) == ["oaks.fasta", "2 sequences · 3 columns"]
 }
@@ -59,7 +59,7 @@ test "only the text in the box decides whether it can be viewed" {
     tab.click("Cancel")
     tab.click("Paste an alignment")
     expect tab.is_disabled("View it") == (text != trees)
-    expect not tab.has_text(css(".verdict"), "trace.ab1")
+    expect not tab.has_text(css(".draft-state"), "trace.ab1")
     tab.click("Cancel")
   }
 }

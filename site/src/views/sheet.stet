@@ -5,8 +5,8 @@ import ../state/cursors
 import ../state/finder
 import ../state/hover
 import ../state/study
-import ./marks { CursorFlags, CursorRings, PointedColumn, WindowBands }
 import ./names_column { NamesDivider }
+import ./overlays { CursorFlags, CursorRings, PointedColumn, WindowBands }
 import ./overview { Overview }
 import ./rows { Rows }
 import ./surface { Surface }

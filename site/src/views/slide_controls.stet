@@ -19,7 +19,7 @@ pub view SlideControls(on.slide: Side) {
         <span class="slid-from">"Slid from {columns.label()}"</span>
       }
       for side in Side.all {
-        if obstacle(side) is some(words) {
+        if reason_to_stop(side) is some(words) {
           <span class="slide-stop muted">"One column further {side.name}, {words}."</span>
         }
       }
@@ -34,7 +34,7 @@ view SlideButton(side: Side, on.press, children: view()) {
   <button class="small" aria-disabled={not @can_move} on.click={on.press()}>children()</button>
 }
 
-fn obstacle(side: Side) -> Text? {
+fn reason_to_stop(side: Side) -> Text? {
   match try finder.preview_slide(side) {
     :moves(_) | :at_end => none
     :splits => "your rows would differ from each other"

@@ -164,7 +164,7 @@ test "a card stays open when its slide ends, and opens again if its window comes
   tab.click("Set Fir aside")
   expect tab.texts(heading)[1] == "Columns 2–6" and tab.texts(notes) == []
   expect tab.texts(css(".nearest")) == ["Nearest, with 1 difference: Elm and Ash."]
-  expect tab.texts(css(".left-out li > *")) == ["Fir", "1 difference"]
+  expect tab.texts(css(".verdicts li > *")) == ["Fir", "1 difference"]
   tab.click("Oak")
   expect tab.texts(titles) == []
   tab.click("Oak")

@@ -1,11 +1,11 @@
-// The rows that a window leaves out, each with what can be said of it in those columns.
+// The rows that are aside, or that a near miss would set aside, each with its verdict.
 import icons { Icon }
 import ../rules/span { Span }
 import ../rules/verdict
 import ../state/study
 
-pub view LeftOut(rows: [Int], columns: Span) {
-  <ul class="left-out">
+pub view VerdictList(rows: [Int], columns: Span) {
+  <ul class="verdicts">
     for index in rows {
       row = study.alignment.rows[index]
       said = verdict.of_row(row, study.stances, columns)

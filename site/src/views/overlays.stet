@@ -1,4 +1,4 @@
-// What's drawn over the columns.
+// The bands and cursors that are drawn over the columns.
 import browser
 import ../paint/sequence
 import ../rules/span { Span }
