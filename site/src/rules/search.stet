@@ -35,12 +35,8 @@ pub fn find(alignment: Alignment, roles: [Role], longest: Size) -> List<Find> {
     }
   }
 
-  // When the page says that there are none, there are none.
-  claim every columns: Span {
-    if columns.size() <= longest and distinguishes(alignment, roles, columns) { result.size > 0 }
-  }
-
-  // Every stretch that would do has a window on it.
+  // Every stretch that would do has a window on it. So if the page says that there are none, there
+  // are none.
   claim every columns: Span {
     if columns.size() <= longest and distinguishes(alignment, roles, columns) {
       any found in result {
