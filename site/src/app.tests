@@ -11,6 +11,20 @@ test "the page opens on the sample" {
   expect tab.color_at(css("#row-0"), 300.0, 10.0).a > 0
 }
 
+test "the example in README.md runs as shown" {
+  tab = tab_with(
+    ">Oak 1\nATGCCGTA-CGTTA\n>Oak 2\nATGCCGTA-CGTTG\n>Elm\nATGTCGTAGCGTTA\n>Ash\nATGCCATAGCGTTA"
+  )
+  tab.click("Oak 1")
+  tab.click("Oak 2")
+  expect tab.texts(css(".find-title > *")) == ["1", "Columns 1–13", "2+ differences"]
+  click_card(tab, 1)
+  expect tab.texts(css(".evidence p")) == ["Nearest, with 2 differences: Elm and Ash."]
+  expect tab.texts(css(".own-positions li")) == ["Position 1–12 of Oak 1", "Position 1–12 of Oak 2"]
+  tab.click("Copy the letters")
+  expect tab.copied() == "ATGCCGTACGTT"
+}
+
 test "the keys zoom, except while a name is being typed" {
   tab = sample_tab()
   tab.press("l")
