@@ -90,7 +90,7 @@ pub fn Contrast.margin_in(self, columns: Span) -> Size {
   margin
 }
 
-pub proof fn counts_truly(contrast: Contrast, alignment: Alignment, roles: [Role], columns: Span) {
+proof fn counts_truly(contrast: Contrast, alignment: Alignment, roles: [Role], columns: Span) {
   require contrast.is_of(alignment, roles) and columns.end <= alignment.width
   claim every place, index in outside_rows(roles) {
     contrast.count(place, columns)

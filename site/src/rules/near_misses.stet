@@ -92,8 +92,6 @@ pub fn find(alignment: Alignment, roles: [Role], longest: Size) -> List<NearMiss
   misses = chosen.map(blockage => without(blockage.rows, alignment, roles, longest))
 
   // Any set that frees a stretch holds a blockage, so what's true of those is true of every set.
-  prove misses.size == chosen.size
-    and every place, miss in misses { miss.rows == chosen[place].rows }
   prove every place, miss in misses {
     every fewer: List<Int>, columns: Span {
       if fewer.size < miss.rows.size and are_among(fewer, miss.rows) {
@@ -128,7 +126,6 @@ fn without(rows: [Int], alignment: Alignment, roles: [Role], longest: Size) -> N
   claim search.find(alignment, with_aside(roles, rows), longest).first() == result.first
 
   after = role.setting_aside(roles, rows)
-  prove after == with_aside(roles, rows)
   found = search.find(alignment, after, longest)
 
   // So there's always a first window to show.
@@ -227,7 +224,6 @@ fn leanest(all: [Blockage]) -> List<Blockage> {
 
   var left = all.list(), chosen = List<Blockage>()
   while chosen.size < most_listed {
-    invariant every one in left { all.has(one) }
     invariant every one in all {
       left.has(one) or any best in chosen { are_among(best.rows, one.rows) }
     }
@@ -275,7 +271,6 @@ proof fn blockage_is_least(
   } by {
     freeing_goes_by_counts(contrast, alignment, roles, longest, rows, columns)
 
-    prove are_among(blockage.rows, rows)
     pigeonhole(blockage.rows, index => index, rows)
   }
 
@@ -307,15 +302,7 @@ proof fn freeing_goes_by_counts(
 
   after = with_aside(roles, rows)
   prove every index, it in roles { (after[index] == :marked) == (it == :marked) }
-  prove every index in 0..roles.size {
-    (after[index] == :outside) == (outside.has(index) and not rows.has(index))
-  }
-
-  prove after.has(:marked)
-  prove after.has(:outside) == any index in outside { not rows.has(index) }
-  prove every column, stance in given.stances { group.describes(stance, alignment, after, column) }
   if is_agreed(given, columns) {
-    contrast.counts_truly(given, alignment, roles, columns)
     prove every place, index in outside {
       (given.count(place, columns) > 0) == any column in columns.start..columns.end {
         group.is_apart(alignment, after, column, alignment.rows[index].cells[column])
