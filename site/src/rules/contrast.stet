@@ -90,7 +90,7 @@ pub fn Contrast.margin_in(self, columns: Span) -> Size {
   margin
 }
 
-proof fn counts_truly(contrast: Contrast, alignment: Alignment, roles: [Role], columns: Span) {
+pub proof fn counts_truly(contrast: Contrast, alignment: Alignment, roles: [Role], columns: Span) {
   require contrast.is_of(alignment, roles) and columns.end <= alignment.width
   claim every place, index in outside_rows(roles) {
     contrast.count(place, columns)
@@ -98,7 +98,12 @@ proof fn counts_truly(contrast: Contrast, alignment: Alignment, roles: [Role], c
   }
 }
 
-proof fn margin_is_true(contrast: Contrast, alignment: Alignment, roles: [Role], columns: Span) {
+pub proof fn margin_is_true(
+  contrast: Contrast,
+  alignment: Alignment,
+  roles: [Role],
+  columns: Span,
+) {
   require contrast.is_of(alignment, roles) and columns.end <= alignment.width
 
   spec margin = contrast.margin_in(columns)
