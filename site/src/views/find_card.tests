@@ -1,5 +1,5 @@
-import test_tabs { BrowserTab, css }
-import ../helpers { click_card, csv_lines, grove, oak_tab, tab_with }
+import test_tabs { css }
+import ../helpers { click_card, csv_lines, grove, oak_tab }
 
 with test_tabs
 
